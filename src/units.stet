@@ -1,0 +1,13 @@
+// The quantities that tariffs and shipments are written in. All are exact, and none is negative.
+
+pub type Kilograms = Decimal(3)
+pub type Weight = Kilograms where it >= 0
+
+pub type PerKilogram = Decimal(4)
+pub type Rate = PerKilogram where it >= 0
+
+pub fn weight_text(weight: Weight) -> Text { "{weight.text().without_trailing_zeros()} kg" }
+
+expect weight_text(45) == "45 kg"
+expect weight_text(100.5) == "100.5 kg"
+expect weight_text(0) == "0 kg"
