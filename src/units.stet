@@ -9,6 +9,9 @@ pub type Volume = CubicMeters where it >= 0
 pub type PerKilogram = Decimal(4)
 pub type Rate = PerKilogram where it >= 0
 
+pub type Money = Decimal(2)  // The units are cents, whatever the currency.
+pub type Charge = Money where it >= 0
+
 // A result doesn't fit in its type, which holds about 18 digits.
 pub data TooLarge {}
 
