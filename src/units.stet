@@ -1,4 +1,5 @@
 // The quantities that tariffs and shipments are written in. All are exact, and none is negative.
+import decimal
 
 pub type Kilograms = Decimal(3)  // The units are grams.
 pub type Weight = Kilograms where it >= 0
@@ -14,6 +15,37 @@ pub type Charge = Money where it >= 0
 
 // A result doesn't fit in its type, which holds about 18 digits.
 pub data TooLarge {}
+
+pub type Flaw = not_a_number | negative | too_precise | too_large
+
+// Reads a quantity exactly. It's never rounded to fit.
+pub fn read<D: Decimal>(text: Str) -> D {
+  claim if succeeds { result.units >= 0 }
+
+  written = decimal.Unbounded.read(text) else fail Flaw.not_a_number
+  if written.size().1 > D.places { fail Flaw.too_precise }
+  number = written.to<D>() else fail Flaw.too_large
+  if number.units < 0 { fail Flaw.negative }
+
+  number
+}
+
+// Finishes a sentence that begins with the number.
+pub fn Flaw.complaint(self, places: Int) -> Text {
+  match self {
+    :not_a_number => "isn't a number"
+    :negative => "is negative"
+    :too_precise if places == 0 => "isn't a whole number"
+    :too_precise => "has more than {places} decimal places"
+    :too_large => "is too large"
+  }
+}
+
+expect read<Money>("12.500") == 12.50
+expect read<Money>("12.505") fails :too_precise
+expect read<Money>("1.2.3") fails :not_a_number
+expect read<Money>("-1") fails :negative
+expect read<Money>("99999999999999999999") fails :too_large
 
 pub fn weight_text(weight: Weight) -> Text { "{weight.text().without_trailing_zeros()} kg" }
 

@@ -1,0 +1,115 @@
+// Parses a tariff file into its definitions, as they were written. It stops at the first mistake of
+// syntax. Whether the definitions make sense together is for tariff.stet to check.
+import ./breaks { Break }
+import ./tokens { Mistake, Placed, Tokens }
+import ./units { Charge, Kilograms, Money, PerKilogram, Weight }
+import ./weighing { Divisor, Step }
+
+// A setting that belongs once is still a list here, so that the checker can point at a repeat.
+pub data Definitions {
+  currencies: List<Placed<Text>> = [],
+  divisors: List<Placed<Divisor>> = [],
+  steps: List<Placed<Step>> = [],
+  cargo_types: List<Placed<Text>> = [],
+  routes: List<RouteDefinition> = [],
+}
+
+pub data Lane { origin: Text, destination: Text }
+
+pub fn Lane.text(self) -> Text { "{@origin} -> {@destination}" }
+
+pub data RouteDefinition {
+  at: Size,
+  lane: Lane,
+  minimums: List<Placed<Charge>> = [],
+  breaks: List<Placed<Break>> = [],
+}
+
+pub fn parse(text: Str) -> Definitions fails Mistake {
+  var input = Tokens.new(text), definitions = Definitions {}
+  while not input.is_at_end() {
+    at = input.here()
+    if input.eat("currency") {
+      code = input.code("a currency's three-letter code")
+      definitions.currencies.push(Placed { at, value: code.value })
+    } else if input.eat("divisor") {
+      definitions.divisors.push(Placed { at, value: parse_divisor(edit input) })
+    } else if input.eat("round") {
+      definitions.steps.push(Placed { at, value: parse_step(edit input) })
+    } else if input.eat("cargo") {
+      definitions.cargo_types.push(input.cargo_type())
+      while input.eat(",") { definitions.cargo_types.push(input.cargo_type()) }
+    } else if input.eat("route") {
+      definitions.routes.push(parse_route(edit input, at))
+    } else {
+      fail input.expected("'currency', 'divisor', 'round', 'cargo' or 'route'")
+    }
+  }
+
+  definitions
+}
+
+type Whole = Decimal(0)
+
+// divisor 6000 cm3 per kg
+fn parse_divisor(edit input: Tokens) -> Divisor {
+  at = input.here()
+  number = input.number<Whole>("a divisor, such as 6000")
+  input.demand("cm3 per kg")
+  Divisor.of(number.units) else fail Mistake { at, message: "the divisor can't be 0" }
+}
+
+// round weight up to 0.5 kg
+fn parse_step(edit input: Tokens) -> Step {
+  input.demand("weight up to")
+  at = input.here()
+  step = input.number<Kilograms>("a weight, such as 0.5")
+  input.demand("kg")
+  Step.of(step) else fail Mistake { at, message: "weights can't be rounded to steps of 0 kg" }
+}
+
+// route FRA -> JFK { … }
+fn parse_route(edit input: Tokens, route_at: Size) -> RouteDefinition {
+  origin = input.airport().value
+  input.demand("->")
+  destination = input.airport().value
+  input.demand("\{")
+
+  var route = RouteDefinition { at: route_at, lane: Lane { origin, destination } }
+  while not input.eat("}") {
+    at = input.here()
+    if input.eat("minimum") {
+      route.minimums.push(Placed { at, value: input.number<Money>("an amount, such as 75.00") })
+    } else if input.eat("break") {
+      route.breaks.push(Placed { at, value: parse_break(edit input, at) })
+    } else {
+      fail input.expected("'minimum', 'break' or '}'")
+    }
+  }
+
+  route
+}
+
+// break 45 to 100 kg at 4.10
+// break 100 kg and over at 3.40
+fn parse_break(edit input: Tokens, at: Size) -> Break {
+  start = input.number<Kilograms>("the break's starting weight")
+  has_unit = input.eat("kg")
+  var end: Weight? = none
+  if input.eat("to") {
+    limit = input.number<Kilograms>("the weight at which the break ends")
+    input.demand("kg")
+    if limit <= start {
+      fail Mistake { at, message: "a break has to end above its starting weight" }
+    }
+
+    end = limit
+  } else if has_unit and input.eat("and") {
+    input.demand("over")
+  } else {
+    fail input.expected(if has_unit { "'to' or 'and over'" } else { "'to' or 'kg and over'" })
+  }
+
+  input.demand("at")
+  Break { start, end, rate: input.number<PerKilogram>("a rate, such as 4.10") }
+}

@@ -1,0 +1,57 @@
+const sample = """
+  # Winter rates
+  currency eur
+  divisor 6000 cm3 per kg
+  round weight up to 1 kg
+  cargo general, Live_Animals
+  route FRA -> jfk \{
+    minimum 75  # for each shipment
+    break 0 to 45kg at 5.2
+    break 45 kg and over at 4.1025
+  }
+  """
+
+test "each kind of definition is read" {
+  definitions = parse(sample)
+  expect definitions.currencies == [Placed { at: 15, value: "EUR" }]
+  expect definitions.divisors.map(each => each.value) == [6000]
+  expect definitions.steps.map(each => each.value) == [1]
+  expect definitions.cargo_types.map(each => each.value) == ["general", "live_animals"]
+
+  [route] = definitions.routes else panic("there's one route")
+  expect route.lane.text() == "FRA -> JFK"
+  expect route.minimums.map(each => each.value) == [75]
+  expect route.breaks.map(each => each.value)
+    == [Break { start: 0, end: 45, rate: 5.2 }, Break { start: 45, end: none, rate: 4.1025 }]
+}
+
+// Returns the offset and the message of the mistake in a text.
+fn mistake_in(text: Str) -> Text {
+  _ = parse(text) catch mistake { return "{mistake.at}: {mistake.message}" }
+  "no mistake"
+}
+
+test "a mistake of syntax says what was expected and what was found" {
+  expect mistake_in("currency euro")
+    == "9: expected a currency's three-letter code, but found 'euro'"
+  expect mistake_in("divisor 167 kg per m3") == "12: expected 'cm3 per kg', but found 'kg'"
+  expect mistake_in("route FRA → JFK") == "10: expected '->', but found the character U+2192"
+  expect mistake_in("cargo general,")
+    == "14: expected a type of cargo, but found the end of the file"
+  expect mistake_in("route FRA -> JFK \{ break 45 at 4 }")
+    == "28: expected 'to' or 'kg and over', but found 'at'"
+}
+
+test "a number is refused if it can't be used as it's written" {
+  expect mistake_in("divisor 0 cm3 per kg") == "8: the divisor can't be 0"
+  expect mistake_in("divisor 6.5 cm3 per kg") == "8: 6.5 isn't a whole number"
+  expect mistake_in("divisor 6,000 cm3 per kg")
+    == "8: a number can't have a comma: write 1200.50, not 1,200.50"
+  expect mistake_in("round weight up to 0 kg") == "19: weights can't be rounded to steps of 0 kg"
+  expect mistake_in("route FRA -> JFK \{ minimum 1.005 }")
+    == "27: 1.005 has more than 2 decimal places"
+  expect mistake_in("route FRA -> JFK \{ minimum -1 }")
+    == "27: expected an amount, such as 75.00, but found '-'"
+  expect mistake_in("route FRA -> JFK \{ break 45 to 45 kg at 1 }")
+    == "19: a break has to end above its starting weight"
+}

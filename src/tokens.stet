@@ -1,0 +1,102 @@
+// Reads the words, numbers and symbols of a tariff file. Line breaks count as spaces, and a comment
+// runs from # to the end of its line.
+import scan
+import ./units
+
+// Something wrong in a tariff file. Here and in Placed, `at` is a byte offset in that file.
+pub data Mistake { at: Size, message: Text }
+pub data Placed<T> { at: Size, value: T }
+
+pub type Tokens { scanner: scan.Scanner }
+
+const digits = ascii_set("0123456789")
+const number_chars = ascii_set("0123456789.")
+const word_chars = ascii_set_where(c => c is 'a'..='z' | 'A'..='Z' | '0'..='9' | '_')
+
+pub fn Tokens.new(text: Str) -> Tokens {
+  Tokens { scanner: scan.new(text, scan.Comments { line: "#" }) }
+}
+
+// Returns the offset at which the next token starts.
+pub fn Tokens.here(edit self) -> Size {
+  _ = @scanner.skip_to_token()
+  @scanner.offset()
+}
+
+pub fn Tokens.is_at_end(edit self) -> Bool { @scanner.skip_to_token() is none }
+
+// Consumes a keyword or a symbol if it comes next, and returns whether it did.
+pub fn Tokens.eat(edit self, token: Str) -> Bool {
+  if word_chars.has(token[0]) {
+    @scanner.eat_keyword(token, word_chars)
+  } else {
+    @scanner.eat_token(token)
+  }
+}
+
+// Consumes each token of a phrase such as "cm3 per kg".
+pub fn Tokens.demand(edit self, phrase: Str) {
+  for token in phrase.words() {
+    if not @eat(token) { fail @expected("'{phrase}'") }
+  }
+}
+
+// Describes the next token as the wrong one.
+pub fn Tokens.expected(edit self, what: Str) -> Mistake {
+  at = @here()
+  var ahead = copy @scanner
+  word = ahead.eat_while(word_chars)
+  found = match ahead.peek() {
+    _ if not word.is_empty() => "'{word}'"
+    some(char) if char is '!'..='~' => "'{char}'"
+    some(char) => "the character U+{Int(char).hex(4).upper_ascii()}"
+    none => "the end of the file"
+  }
+
+  Mistake { at, message: "expected {what}, but found {found}" }
+}
+
+// Reads a name that `is_valid` accepts.
+pub fn Tokens.name(edit self, what: Str, is_valid: fn(Str) -> Bool) -> Placed<Text> {
+  at = @here()
+  var ahead = copy @scanner
+  word = ahead.eat_while(word_chars)
+  if word.is_empty() or not is_valid(word) { fail @expected(what) }
+
+  @scanner = ahead
+  Placed { at, value: word }
+}
+
+// Reads an airport's or a currency's code. Case doesn't matter, so this returns it in capitals.
+pub fn Tokens.code(edit self, what: Str) -> Placed<Text> {
+  code = @name(what, word => word.size == 3 and word.bytes.all(byte => byte.is_letter()))
+  Placed { at: code.at, value: code.value.upper_ascii() }
+}
+
+pub fn Tokens.airport(edit self) -> Placed<Text> { @code("an airport's three-letter code") }
+
+// Case doesn't matter, so this returns the name in lower case.
+pub fn Tokens.cargo_type(edit self) -> Placed<Text> {
+  name = @name("a type of cargo", word => word[0].is_letter())
+  Placed { at: name.at, value: name.value.lower_ascii() }
+}
+
+// Reads a number that has no sign and that D holds exactly.
+pub fn Tokens.number<D: Decimal>(edit self, what: Str) -> D {
+  claim if succeeds { result.units >= 0 }
+
+  at = @here()
+  written = @scanner.eat_while(number_chars)
+  if written.is_empty() { fail @expected(what) }
+
+  // Without this, max(0,85 * weight, 10) would be read as the greatest of three amounts.
+  if @scanner.rest.bytes is [',', next, ..] and digits.has(next) {
+    fail Mistake { at, message: "a number can't have a comma: write 1200.50, not 1,200.50" }
+  }
+
+  number = units.read<D>(written) catch flaw {
+    fail Mistake { at, message: "{written} {flaw.complaint(D.places)}" }
+  }
+
+  number
+}
