@@ -1,0 +1,151 @@
+// Checks a tariff's definitions, and makes a Tariff of them only if nothing is wrong.
+import scan
+import ./breaks { Break, Fault, Ladder }
+import ./syntax { Definitions, Lane, RouteDefinition }
+import ./tokens { Mistake, Placed }
+import ./units { Charge, Weight, weight_text }
+import ./weighing { Scale, Step }
+
+pub type Tariff {
+  pub readonly currency: Text,
+  pub readonly scale: Scale,
+  pub readonly cargo_types: Set<Text>,
+  pub readonly routes: Map<Lane, Route>,
+}
+
+pub data Route { minimum: Charge, ladder: Ladder }
+
+pub data Problem { line: Int, column: Int, message: Text }
+
+// The problems are in the order of the file.
+pub data Rejected { problems: List<Problem> }
+
+const usual_step: Step = 0.5  // Airlines round a weight up to the next half kilogram.
+
+pub fn read(file: Str) -> Tariff fails Rejected {
+  text = file.trim_prefix("\u{feff}")
+  var checker = Checker { lines: scan.LineIndex.new(text) }
+  definitions = syntax.parse(text) catch mistake {
+    checker.mistakes.push(mistake)
+    fail checker.rejection()
+  }
+
+  checker.tariff(definitions) else fail checker.rejection()
+}
+
+// Collects mistakes, so that one run reports them all. A method that returns none has noted why.
+type Checker { lines: scan.LineIndex, mistakes: List<Mistake> = [] }
+
+fn Checker.note(edit self, at: Size, take message: Text) { @mistakes.push(Mistake { at, message }) }
+
+fn Checker.note_repeat(edit self, what: Str, at: Size, first_at: Size) {
+  @note(at, "{what} is already defined on line {@lines.line_at(first_at)}")
+}
+
+fn Checker.rejection(self) -> Rejected {
+  problems = @mistakes.sorted_by(mistake => mistake.at).map(mistake => {
+    position = @lines.position(mistake.at)
+    Problem { line: position.line, column: position.column, message: mistake.message }
+  })
+
+  Rejected { problems }
+}
+
+fn Checker.tariff(edit self, definitions: Definitions) -> Tariff? {
+  currency = @single("the currency", definitions.currencies)
+  divisor = @single("the divisor", definitions.divisors)
+  step = @single("the rounding of weights", definitions.steps) else usual_step
+  cargo_types = @cargo_types(definitions.cargo_types)
+  routes = @routes(definitions.routes)
+
+  if currency is none { @note_missing("currency", "currency EUR") }
+  if divisor is none { @note_missing("divisor", "divisor 6000 cm3 per kg") }
+  if cargo_types.is_empty() { @note_missing("types of cargo", "cargo general, perishable") }
+  if definitions.routes.is_empty() { @note_missing("routes", "route FRA -> JFK \{ ... }") }
+  if not @mistakes.is_empty() { return none }
+
+  Tariff {
+    currency: try currency,
+    scale: Scale { divisor: try divisor, step },
+    cargo_types,
+    routes,
+  }
+}
+
+fn Checker.note_missing(edit self, what: Str, example: Str) {
+  @note(0, "the tariff has no {what}: add a line such as '{example}'")
+}
+
+// Returns the value of a setting, and notes any repeat. The caller decides whether it's required.
+fn Checker.single<T: Copy>(edit self, what: Str, written: [Placed<T>]) -> T? {
+  first = try written.first()
+  for repeat in written[1..] { @note_repeat(what, repeat.at, first.at) }
+  first.value
+}
+
+fn Checker.cargo_types(edit self, names: [Placed<Text>]) -> Set<Text> {
+  var offsets = Map<Text, Size>()
+  for name in names {
+    first_at = offsets.get_or_insert(name.value, name.at)
+    if first_at != name.at { @note_repeat("cargo '{name.value}'", name.at, first_at) }
+  }
+
+  Set.of(offsets.keys())
+}
+
+fn Checker.routes(edit self, definitions: [RouteDefinition]) -> Map<Lane, Route> {
+  var offsets = Map<Lane, Size>(), routes = Map<Lane, Route>()
+  for definition in definitions {
+    first_at = offsets.get_or_insert(definition.lane, definition.at)
+    if first_at != definition.at {
+      @note_repeat("route {definition.lane.text()}", definition.at, first_at)
+    }
+
+    if @route(definition) is some(route) { routes[definition.lane] = route }
+  }
+
+  routes
+}
+
+fn Checker.route(edit self, definition: RouteDefinition) -> Route? {
+  name = "route {definition.lane.text()}"
+  minimum = @single("the minimum", definition.minimums)
+  if minimum is none {
+    @note(definition.at, "{name} has no minimum: if it needs none, write 'minimum 0'")
+  }
+
+  if definition.breaks.is_empty() {
+    @note(definition.at, "{name} has no breaks")
+    return none
+  }
+
+  // Breaks may be written in any order. Of two with the same start, the later one is at fault.
+  sorted = definition.breaks.sorted_by(each => each.value.start)
+  ladder = Ladder.of(sorted.map(each => each.value)) catch faults {
+    for fault in faults.list { @note_fault(fault, sorted) }
+    return none
+  }
+
+  Route { minimum: try minimum, ladder }
+}
+
+fn Checker.note_fault(edit self, fault: Fault, sorted: [Placed<Break>]) {
+  match fault {
+    :gap(index, start, end) => {
+      @note(sorted[index].at, "gap before this break: no rate covers {range_text(start, end)}")
+    }
+    :overlap(index, other, start, end) => {
+      line = @lines.line_at(sorted[other].at)
+      shared = range_text(start, end)
+      @note(sorted[index].at, "overlap with the break on line {line}: both cover {shared}")
+    }
+  }
+}
+
+fn range_text(start: Weight, end: Weight?) -> Text {
+  if end is some(limit) {
+    "{weight_text(start)} to {weight_text(limit)}"
+  } else {
+    "{weight_text(start)} and over"
+  }
+}

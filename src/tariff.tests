@@ -1,0 +1,79 @@
+const settings = "currency EUR  divisor 6000 cm3 per kg  cargo general\n"
+
+fn problems_in(text: Str) -> List<Text> {
+  _ = read(text) catch rejected {
+    return rejected.problems.map(each => "{each.line}:{each.column}: {each.message}")
+  }
+
+  []
+}
+
+// Returns a tariff with one route, in which the first of these lines is line 3.
+fn with_route(lines: [Str]) -> Text {
+  "{settings}route FRA -> JFK \{ minimum 75\n{lines.join("\n")}\n}"
+}
+
+test "breaks may be written in any order" {
+  tariff = read(with_route(["break 45 kg and over at 4", "break 0 to 45 kg at 5"]))
+  route = tariff.routes[Lane { origin: "FRA", destination: "JFK" }]
+  expect route.ladder.breaks.map(each => each.rate) == [5, 4]
+  expect tariff.scale == Scale { divisor: 6000, step: 0.5 }
+}
+
+test "every gap and overlap is reported at its break, in the order of the file" {
+  text = with_route([
+    "    break 90 kg and over at 3",
+    "break 5 to 45 kg at 5",
+    "  break 50 to 100 kg at 4   break 300 kg and over at 2",
+  ])
+
+  expect problems_in(text) == [
+    "3:5: overlap with the break on line 5: both cover 90 kg to 100 kg",
+    "4:1: gap before this break: no rate covers 0 kg to 5 kg",
+    "5:3: gap before this break: no rate covers 45 kg to 50 kg",
+    "5:29: overlap with the break on line 3: both cover 300 kg and over",
+  ]
+}
+
+test "of two breaks with the same start, the later one is at fault" {
+  expect problems_in(with_route(["break 0 to 45 kg at 5", "break 0 to 10 kg at 6"]))
+    == ["4:1: overlap with the break on line 3: both cover 0 kg to 10 kg"]
+}
+
+test "a byte-order mark and CR LF don't move a position" {
+  text = with_route(["\tbreak 1 kg and over at 5"]).replace("\n", "\r\n")
+  expect problems_in("\u{feff}{text}")
+    == ["3:2: gap before this break: no rate covers 0 kg to 1 kg"]
+  expect problems_in("\u{feff}currency 5")
+    == ["1:10: expected a currency's three-letter code, but found '5'"]
+}
+
+test "whatever is missing is reported" {
+  expect problems_in("") == [
+    "1:1: the tariff has no currency: add a line such as 'currency EUR'",
+    "1:1: the tariff has no divisor: add a line such as 'divisor 6000 cm3 per kg'",
+    "1:1: the tariff has no types of cargo: add a line such as 'cargo general, perishable'",
+    "1:1: the tariff has no routes: add a line such as 'route FRA -> JFK \{ ... }'",
+  ]
+
+  expect problems_in("{settings}route FRA -> JFK \{}") == [
+    "2:1: route FRA -> JFK has no minimum: if it needs none, write 'minimum 0'",
+    "2:1: route FRA -> JFK has no breaks",
+  ]
+}
+
+test "whatever is defined twice is reported" {
+  text = with_route(["minimum 80 break 0 kg and over at 5"])
+    + "\ncurrency USD\ndivisor 5000 cm3 per kg\ncargo General"
+    + "\nround weight up to 1 kg\nround weight up to 1 kg"
+    + "\nroute fra -> jfk \{ minimum 0 break 0 kg and over at 5 }"
+
+  expect problems_in(text) == [
+    "3:1: the minimum is already defined on line 2",
+    "5:1: the currency is already defined on line 1",
+    "6:1: the divisor is already defined on line 1",
+    "7:7: cargo 'general' is already defined on line 1",
+    "9:1: the rounding of weights is already defined on line 8",
+    "10:1: route FRA -> JFK is already defined on line 2",
+  ]
+}
