@@ -1,0 +1,106 @@
+// Reads a CSV file of shipments. Columns are found by their headings, and any others are ignored.
+import csv
+import unicode
+import ./syntax { Lane }
+import ./units { CubicMeters, Kilograms, Volume, Weight }
+
+pub data Shipment { id: Text, lane: Lane, cargo: Text, weight: Weight, volume: Volume }
+
+// A row that makes no sense is kept with its reason, so that the other rows can still be priced.
+pub data Row { line: Size, content: Content }
+pub type Content = shipment(Shipment) | invalid(reason: Text)
+
+// The file as a whole can't be used.
+pub data Unreadable { line: Size, reason: Text }
+
+type Column = id | origin | destination | cargo | weight_kg | volume_m3
+
+// `positions` has an entry for each Column.
+type Header { width: Size, positions: List<Size> }
+
+type InvalidRow { reason: Text }
+
+pub fn read(text: Str) -> List<Row> fails Unreadable {
+  var reader = csv.reader(text, ',')
+  if not next_row(edit reader) { fail Unreadable { line: 1, reason: "the file is empty" } }
+  header = read_header(reader.row, reader.line)
+
+  var rows = List<Row>()
+  while next_row(edit reader) {
+    content = Content.shipment(header.shipment(reader.row)) catch e { :invalid(e.reason) }
+    rows.push(Row { line: reader.line, content })
+  }
+
+  rows
+}
+
+// Skips rows whose cells are all blank, which spreadsheets often leave.
+fn next_row(edit reader: csv.Reader) -> Bool {
+  loop {
+    has_row = reader.next() catch e {
+      fail Unreadable { line: e.line, reason: "{e.kind.message()}" }
+    }
+
+    if not has_row { return false }
+    if not reader.row.all(cell => cell.is_blank()) { return true }
+  }
+}
+
+fn read_header(cells: [Text], line: Size) -> Header {
+  headings = cells.map(cell => unicode.trim(cell).lower_ascii())
+  var positions = List<Size>()
+  for column in Column.all {
+    position = headings.find_where(heading => heading == column.name)
+      else fail Unreadable { line, reason: "there's no column named {column.name}" }
+
+    if headings.count(heading => heading == column.name) > 1 {
+      fail Unreadable { line, reason: "there's more than one column named {column.name}" }
+    }
+
+    positions.push(position)
+  }
+
+  Header { width: cells.size, positions }
+}
+
+fn Header.shipment(self, cells: [Text]) -> Shipment {
+  // A comma in a number would move every cell after it, so extra cells can't be ignored.
+  if cells.size != @width {
+    fail InvalidRow {
+      reason: "the row has {cells.size.with_noun("cell", "cells")}, but the header has {@width}",
+    }
+  }
+
+  shipment = Shipment {
+    id: @text(cells, :id),
+    lane: Lane {
+      origin: @text(cells, :origin).upper_ascii(),
+      destination: @text(cells, :destination).upper_ascii(),
+    },
+    cargo: @text(cells, :cargo).lower_ascii(),
+    weight: @number<Kilograms>(cells, :weight_kg),
+    volume: @number<CubicMeters>(cells, :volume_m3),
+  }
+
+  if shipment.weight == 0 {
+    fail InvalidRow { reason: "weight_kg has to be more than 0" }
+  }
+
+  shipment
+}
+
+fn Header.text(self, cells: [Text], column: Column) -> Text {
+  cell = unicode.trim(cells[@positions[Int(column)]])
+  if cell.is_empty() { fail InvalidRow { reason: "{column.name} is blank" } }
+
+  cell
+}
+
+fn Header.number<D: Decimal>(self, cells: [Text], column: Column) -> D {
+  claim if succeeds { result.units >= 0 }
+
+  cell = @text(cells, column)
+  units.read<D>(cell) catch flaw {
+    fail InvalidRow { reason: "{column.name} '{cell}' {flaw.complaint(D.places)}" }
+  }
+}

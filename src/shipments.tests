@@ -1,0 +1,55 @@
+const header = "id,origin,destination,cargo,weight_kg,volume_m3\n"
+
+fn reason_for(row: Str) -> Text {
+  match read(header + row)[0].content {
+    :shipment(_) => "valid"
+    :invalid(reason) => reason
+  }
+}
+
+test "a spreadsheet's export is read, whatever its order, case and spacing" {
+  text = "\u{feff}Cargo,Note,ID,Origin,Destination, Weight_kg ,Volume_m3\r\n"
+    + ",,,,,,\r\n"
+    + "General,\"two\r\nlines\",\"A,1\",fra, jfk ,12.5,0.25\r\n"
+    + "general,,,FRA,JFK,1,1\r\n"
+
+  lane = Lane { origin: "FRA", destination: "JFK" }
+  shipment = Shipment { id: "A,1", lane, cargo: "general", weight: 12.5, volume: 0.25 }
+  expect read(text) == [
+    Row { line: 3, content: :shipment(shipment) },
+    Row { line: 5, content: :invalid("id is blank") },
+  ]
+}
+
+test "a row that makes no sense has a reason" {
+  expect reason_for("A,FRA,JFK,general,1,0") == "valid"
+  expect reason_for("A,FRA,JFK,general,0,1") == "weight_kg has to be more than 0"
+  expect reason_for("A,FRA,JFK,general,-5,1") == "weight_kg '-5' is negative"
+  expect reason_for("A,FRA,JFK,general,5 kg,1") == "weight_kg '5 kg' isn't a number"
+  expect reason_for("A,FRA,JFK,general,1e99,1") == "weight_kg '1e99' is too large"
+  expect reason_for("A,FRA,JFK,general,1.0005,1")
+    == "weight_kg '1.0005' has more than 3 decimal places"
+  expect reason_for("A,FRA,JFK,general,1,") == "volume_m3 is blank"
+  expect reason_for("A,FRA,JFK,general,1,200,1") == "the row has 7 cells, but the header has 6"
+  expect reason_for("A") == "the row has 1 cell, but the header has 6"
+}
+
+test "a file with a wrong header or broken quotes is refused whole" {
+  expect read("") fails Unreadable { line: 1, reason: "the file is empty" }
+  expect read("id,origin\n") fails Unreadable {
+    line: 1,
+    reason: "there's no column named destination",
+  }
+
+  expect read("ID," + header) fails Unreadable {
+    line: 1,
+    reason: "there's more than one column named id",
+  }
+
+  expect read(header + "A,FRA,JFK,general,1,1\n\"B,FRA\n") fails Unreadable {
+    line: 3,
+    reason: "a quote isn't closed",
+  }
+}
+
+expect read(header) == []
