@@ -2,13 +2,18 @@
 import cli
 import io
 import printf
+import ./printing
+import ./quotes
+import ./shipments { Row, Unreadable }
 import ./tariff { Rejected, Tariff }
 
-// Checks air freight tariffs.
+// Checks air freight tariffs, and prices shipments by them.
 data Options { command: Command }
 
 type Command =
   | check(tariff: cli.File)  // report the problems in a tariff
+  // check a tariff, then quote each shipment in a CSV file
+  | price(tariff: cli.File, shipments: cli.File)
 
 Options is cli.Cli { command as "COMMAND" }
 
@@ -16,6 +21,7 @@ table Outcome     | exit_code: u8 {
   done            | 0
   tariff_rejected | 1
   file_unusable   | 2
+  some_unpriced   | 3
 }
 
 // A message may quote a file, so this keeps it to one line that's safe to show.
@@ -43,9 +49,48 @@ fn check(file: cli.File) -> Outcome {
   :done
 }
 
+fn price(tariff_file: cli.File, shipments_file: cli.File) -> Outcome {
+  checked = load_tariff(tariff_file) else return :tariff_rejected
+  name = shipments_file.text()
+  rows = shipments.read(io.read_text(shipments_file.path())) catch Unreadable { line, reason } {
+    complain("{name}:{line}: {reason}, so nothing was priced")
+    return :file_unusable
+  }
+
+  var unpriced = 0
+  for row in rows {
+    match answer(checked, row) {
+      :quote(text) => Console.print(text)
+      :refusal(reason) => {
+        complain("{name}:{row.line}: {reason}")
+        unpriced += 1
+      }
+    }
+  }
+
+  Console.print("Priced {rows.size - unpriced} of {rows.size.with_noun("shipment", "shipments")}")
+  if unpriced == 0 { :done } else { :some_unpriced }
+}
+
+type Answer = quote(Text) | refusal(Text)
+
+fn answer(checked: Tariff, row: Row) -> Answer {
+  match row.content {
+    :invalid(reason) => :refusal("not priced: {reason}")
+    :shipment(shipment) => {
+      quote = quotes.quote(checked, shipment) catch refusal {
+        return :refusal("{shipment.id} not priced: {printing.refusal_text(shipment, refusal)}")
+      }
+
+      :quote(printing.quote_text(shipment, quote, checked.currency))
+    }
+  }
+}
+
 fn run(command: Command) -> Outcome {
   match command {
     :check(file) => check(file)
+    :price(tariff_file, shipments_file) => price(tariff_file, shipments_file)
   }
 }
 

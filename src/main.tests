@@ -1,5 +1,5 @@
 // These tests run the real main on a simulated machine.
-import server/scenarios { CommandResult, run_command }
+import server/scenarios { CommandResult, run_command, write_file }
 
 const good_tariff = """
   currency EUR
@@ -49,5 +49,101 @@ test "a missing file or a wrong command line exits with 2" with scenarios {
       == CommandResult { exit_code: 2, stderr: "tariff: x: no such file or folder\n" }
     expect run_command("check").exit_code == 2
     expect run_command("--help").stdout.contains("usage")
+  })
+}
+
+const header = "id,origin,destination,cargo,weight_kg,volume_m3\n"
+
+test "price itemizes each shipment, and says when a heavier break or the minimum applied"
+    with scenarios {
+  with_tool(() => {
+    write_file(
+      "in",
+      header + "A,FRA,JFK,general,120,1.2\nB,FRA,JFK,general,37.6,0.1\nC,FRA,JFK,general,2,0\n",
+    )
+    stdout = """
+      A: FRA -> JFK, general
+        Chargeable weight 200 kg (actual 120 kg, volumetric 200 kg)
+        Freight, 200 kg at 3.40                       680.00
+        Total EUR                                     680.00
+
+      B: FRA -> JFK, general
+        Chargeable weight 38 kg (actual 37.6 kg, volumetric 16.667 kg)
+        Heavier break is cheaper: 45 kg at 4.10 = 184.50, not 38 kg at 5.20 = 197.60
+        Freight, 45 kg at 4.10                        184.50
+        Total EUR                                     184.50
+
+      C: FRA -> JFK, general
+        Chargeable weight 2 kg (actual 2 kg, volumetric 0 kg)
+        Minimum applies: 2 kg at 5.20 = 10.40 is below it
+        Freight, minimum charge                        75.00
+        Total EUR                                      75.00
+
+      Priced 3 of 3 shipments
+
+      """
+
+    expect run_command("price good in") == CommandResult { stdout }
+  })
+}
+
+test "a tariff with a gap or an overlap prices nothing, even at a weight that's clear of it"
+    with scenarios {
+  with_tool(() => {
+    write_file("in", header + "A,FRA,JFK,general,10,0\n")
+    expect run_command("price gap in") == CommandResult { exit_code: 1, stderr: gap_report }
+    expect run_command("price overlap in") == CommandResult { exit_code: 1, stderr: overlap_report }
+  })
+}
+
+test "a shipment that can't be priced gets a reason, and doesn't stop the others" with scenarios {
+  with_tool(() => {
+    rows = [
+      "A,JFK,FRA,general,10,0",
+      "B,FRA,JFK,dangerus,10,0",
+      "C,FRA,JFK,general,4999.9,0",
+      "D,FRA,JFK,general,ten,0",
+      "E,FRA,JFK,general,9223372036854775.807,0",
+      "F,FRA,JFK,general,20,0",
+    ]
+
+    write_file("in", header + rows.join("\n"))
+    stdout = """
+      F: FRA -> JFK, general
+        Chargeable weight 20 kg (actual 20 kg, volumetric 0 kg)
+        Freight, 20 kg at 5.20                        104.00
+        Total EUR                                     104.00
+
+      Priced 1 of 6 shipments
+
+      """
+
+    stderr = """
+      in:2: A not priced: the tariff has no route JFK -> FRA
+      in:3: B not priced: the tariff has no type of cargo named 'dangerus'
+      in:4: C not priced: its chargeable weight is 5000 kg, and the route takes only weights under 5000 kg
+      in:5: not priced: weight_kg 'ten' isn't a number
+      in:6: E not priced: its weight or its price is too large to work out
+
+      """
+
+    expect run_command("price good in") == CommandResult { exit_code: 3, stdout, stderr }
+  })
+}
+
+test "a file that isn't valid CSV prices nothing" with scenarios {
+  with_tool(() => {
+    write_file("in", header + "A,FRA,JFK,general,10,0\n\"B\n")
+    expect run_command("price good in") == CommandResult {
+      exit_code: 2,
+      stderr: "in:3: a quote isn't closed, so nothing was priced\n",
+    }
+  })
+}
+
+test "an id can't forge a line of a quote" with scenarios {
+  with_tool(() => {
+    write_file("in", header + "\"A\n  Total EUR 0.00\",FRA,JFK,general,10,0\n")
+    expect run_command("price good in").stdout.starts_with("A\u{fffd}  Total EUR 0.00: FRA")
   })
 }

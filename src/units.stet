@@ -52,3 +52,11 @@ pub fn weight_text(weight: Weight) -> Text { "{weight.text().without_trailing_ze
 expect weight_text(45) == "45 kg"
 expect weight_text(100.5) == "100.5 kg"
 expect weight_text(0) == "0 kg"
+
+// A rate has two decimal places, like money, unless it needs more.
+pub fn rate_text(rate: Rate) -> Text { rate.text().trim_suffix("0").trim_suffix("0") }
+
+expect rate_text(100) == "100.00"
+expect rate_text(5) == "5.00"
+expect rate_text(4.1) == "4.10"
+expect rate_text(4.125) == "4.125"

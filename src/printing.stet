@@ -1,0 +1,54 @@
+// Words quotes and refusals for the clerk.
+import printf
+import unicode
+import ./freight { Offer }
+import ./quotes { Quote, Refusal }
+import ./shipments { Shipment }
+import ./units { Charge, rate_text, weight_text }
+
+// Amounts line up from one quote to the next, unless one needs more room than this.
+const label_width = 38
+const amount_width = 12
+
+// The lines that explain the price come first, and then the charges, which add up to the total.
+pub fn quote_text(shipment: Shipment, quote: Quote, currency: Str) -> Text {
+  var text = printf.replace_control_chars(shipment.id)
+  text.add(": {shipment.lane.text()}, {shipment.cargo}\n")
+  text.add("  Chargeable weight {weight_text(quote.weights.chargeable)} ")
+  text.add("(actual {weight_text(shipment.weight)}, ")
+  text.add("volumetric {weight_text(quote.weights.volumetric)})\n")
+
+  if quote.freight.heavier is some(heavier) {
+    text.add("  Heavier break is cheaper: {working(heavier)}, not {working(quote.freight.own)}\n")
+  }
+
+  best = quote.freight.best()
+  is_minimum = quote.freight.charge > best.price
+  if is_minimum { text.add("  Minimum applies: {working(best)} is below it\n") }
+
+  basis = if is_minimum { "minimum charge" } else { offer_text(best) }
+  var rows = List<List<Text>>()
+  rows.push(charge_row("Freight, {basis}", quote.freight.charge))
+  rows.push(charge_row("Total {currency}".pad_end(label_width), quote.total))
+  text + unicode.format_table(rows, [:left, :right])
+}
+
+fn offer_text(offer: Offer) -> Text { "{weight_text(offer.weight)} at {rate_text(offer.rate)}" }
+
+fn working(offer: Offer) -> Text { "{offer_text(offer)} = {offer.price}" }
+
+fn charge_row(label: Str, amount: Charge) -> List<Text> {
+  ["  {label}", amount.text().pad_start(amount_width)]
+}
+
+pub fn refusal_text(shipment: Shipment, refusal: Refusal) -> Text {
+  match refusal {
+    :no_route => "the tariff has no route {shipment.lane.text()}"
+    :unknown_cargo => "the tariff has no type of cargo named '{shipment.cargo}'"
+    :over_limit(over) => {
+      "its chargeable weight is {weight_text(over.weight)}, "
+        + "and the route takes only weights under {weight_text(over.limit)}"
+    }
+    :too_large => "its weight or its price is too large to work out"
+  }
+}
