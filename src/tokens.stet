@@ -34,6 +34,16 @@ pub fn Tokens.eat(edit self, token: Str) -> Bool {
   }
 }
 
+pub fn Tokens.is_next(edit self, token: Str) -> Bool {
+  _ = @here()
+  var ahead = copy self
+  ahead.eat(token)
+}
+
+pub fn Tokens.is_number_next(edit self) -> Bool {
+  @scanner.skip_to_token() is some(byte) and number_chars.has(byte)
+}
+
 // Consumes each token of a phrase such as "cm3 per kg".
 pub fn Tokens.demand(edit self, phrase: Str) {
   for token in phrase.words() {

@@ -1,0 +1,79 @@
+import ./formula { Facts }
+import ./shipments { Shipment }
+import ./syntax { Lane }
+
+// Returns a formula's value for 40 kg of flowers, or the offset and message of its mistake.
+fn outcome(text: Str) -> Text {
+  var input = Tokens.new(text), mentions = List<Mention>()
+  amount = parse_amount(edit input, edit mentions) catch e { return "{e.at}: {e.message}" }
+  expect input.is_at_end()
+
+  lane = Lane { origin: "FRA", destination: "JFK" }
+  shipment = Shipment { id: "A", lane, cargo: "perishable", weight: 30, volume: 0.24 }
+  value = amount.value(Facts { shipment, weight: 40, freight: 184.50 }) catch _ {
+    return "divides by 0"
+  }
+
+  (value.to_money() else panic("these are all small")).text()
+}
+
+fn holds(condition: Str) -> Bool {
+  answer = outcome("if {condition} then 1 else 0")
+  expect answer == "1.00" or answer == "0.00"
+  answer == "1.00"
+}
+
+test "arithmetic has its usual precedence, and goes from left to right" {
+  expect outcome("2 + 3 * 4") == "14.00"
+  expect outcome("(2 + 3) * 4") == "20.00"
+  expect outcome("10 - 3 - 2") == "5.00"
+  expect outcome("100 / 5 / 2 * 3") == "30.00"
+  expect outcome("5 + 12.5% of freight") == "28.06"
+  expect outcome("1 / (weight - 40)") == "divides by 0"
+}
+
+test "functions and choices" {
+  expect outcome("max(25, min(weight, 35)) + min(1, 2) + max(4, 3)") == "40.00"
+  expect outcome("8 * ceil(actual_weight / 25 kg)") == "16.00"
+  expect outcome("if weight < 10 then 1 else if weight < 50 then 2 else 3") == "2.00"
+}
+
+test "each comparison, below, at and above its bound" {
+  answers = Relation.all.map(relation => {
+    [39, 40, 41]
+      .map(left => if holds("{left} {relation.symbol} weight") { "y" } else { "n" })
+      .join("")
+  })
+
+  expect Relation.all.map(relation => relation.symbol) == ["<=", ">=", "<", ">", "=", "!="]
+  expect answers == ["yyn", "nyy", "ynn", "nny", "nyn", "yny"]
+}
+
+test "conditions on the route and the cargo" {
+  expect holds("cargo is Perishable") and not holds("cargo is not perishable")
+  expect holds("origin is fra and destination in (ORD, JFK)") and not holds("origin is JFK")
+  expect holds("cargo not in (general, dangerous)") and not holds("destination not in (JFK)")
+}
+
+test "not binds tighter than and, which binds tighter than or" {
+  expect holds("1 = 1 or 1 = 2 and 1 = 2") and not holds("(1 = 1 or 1 = 2) and 1 = 2")
+  expect not holds("not 1 = 1 and 1 = 2") and holds("not (1 = 1 and 1 = 2)")
+}
+
+test "a mistake in a formula is found before anything is priced" {
+  expect outcome("2 * (weight > 5)") == "4: expected an amount, but found a condition"
+  expect outcome("if weight then 1 else 2") == "3: expected a condition, but found an amount"
+  expect outcome("if cargo = general")
+    == "9: expected 'is', 'is not', 'in' or 'not in', but found '='"
+  expect outcome("12%") == "3: expected 'of', as in '12% of freight', but found the end of the file"
+  expect outcome("max(0,85 * weight)")
+    == "4: a number can't have a comma: write 1200.50, not 1,200.50"
+  expect outcome("2 * wieght")
+    == "4: expected a number, weight, actual_weight, volume, freight, min, max, ceil or '(', but found 'wieght'"
+}
+
+test "a formula may be long, but not nested without end" {
+  expect outcome("1" + " + 1".repeat(999)) == "1000.00"
+  expect outcome("ceil(".repeat(499) + "1" + ")".repeat(499)) == "1.00"
+  expect outcome("(".repeat(100_000)) == "0: this formula is nested too deeply"
+}
