@@ -38,6 +38,9 @@ pub table Relation | symbol: Str {
   unequal          | "!="
 }
 
+// A surcharge with no condition always applies.
+pub data Surcharge { name: Text, amount: Amount, condition: Condition? }
+
 // `weight` is the shipment's own chargeable weight, even if a heavier break priced its freight.
 pub data Facts { shipment: read Shipment, weight: Weight, freight: Charge }
 

@@ -147,3 +147,60 @@ test "an id can't forge a line of a quote" with scenarios {
     expect run_command("price good in").stdout.starts_with("A\u{fffd}  Total EUR 0.00: FRA")
   })
 }
+
+test "surcharges come after the minimum, and use the shipment's own weight" with scenarios {
+  with_tool(() => {
+    surcharges = """
+
+      surcharge "Fuel": 0.85 * weight
+      surcharge "Dangerous goods": max(60, 50% of freight) when cargo is dangerous
+      """
+
+    write_file("rates", good_tariff.replace("}", `surcharge "Customs": 12 }`) + surcharges)
+    write_file("in", header + "A,FRA,JFK,dangerous,38,0\nB,FRA,JFK,general,2,0\n")
+    stdout = """
+      A: FRA -> JFK, dangerous
+        Chargeable weight 38 kg (actual 38 kg, volumetric 0 kg)
+        Heavier break is cheaper: 45 kg at 4.10 = 184.50, not 38 kg at 5.20 = 197.60
+        Freight, 45 kg at 4.10                        184.50
+        Fuel                                           32.30
+        Dangerous goods                                92.25
+        Customs                                        12.00
+        Total EUR                                     321.05
+
+      B: FRA -> JFK, general
+        Chargeable weight 2 kg (actual 2 kg, volumetric 0 kg)
+        Minimum applies: 2 kg at 5.20 = 10.40 is below it
+        Freight, minimum charge                        75.00
+        Fuel                                            1.70
+        Customs                                        12.00
+        Total EUR                                      88.70
+
+      Priced 2 of 2 shipments
+
+      """
+
+    expect run_command("price rates in") == CommandResult { stdout }
+  })
+}
+
+test "a surcharge that has no sensible amount refuses the shipment" with scenarios {
+  (formula, reason) = each(
+    ("1 / volume", `surcharge "X" divides by zero`),
+    ("1 when 1 / volume > 1", `surcharge "X" divides by zero`),
+    ("weight - 10.001", `surcharge "X" comes to less than zero`),
+    ("1000000000000 * 1000000000000", "its weight or its price is too large to work out"),
+    // Only the total is.
+    ("9223372036854.7758 * 10000", "its weight or its price is too large to work out"),
+  )
+
+  with_tool(() => {
+    write_file("rates", "{good_tariff}\nsurcharge \"X\": {formula}")
+    write_file("in", header + "A,FRA,JFK,general,10,0\n")
+    expect run_command("price rates in") == CommandResult {
+      exit_code: 3,
+      stdout: "Priced 0 of 1 shipment\n",
+      stderr: "in:2: A not priced: {reason}\n",
+    }
+  })
+}

@@ -29,6 +29,7 @@ pub fn quote_text(shipment: Shipment, quote: Quote, currency: Str) -> Text {
   basis = if is_minimum { "minimum charge" } else { offer_text(best) }
   var rows = List<List<Text>>()
   rows.push(charge_row("Freight, {basis}", quote.freight.charge))
+  for item in quote.surcharges { rows.push(charge_row(item.name, item.amount)) }
   rows.push(charge_row("Total {currency}".pad_end(label_width), quote.total))
   text + unicode.format_table(rows, [:left, :right])
 }
@@ -49,6 +50,8 @@ pub fn refusal_text(shipment: Shipment, refusal: Refusal) -> Text {
       "its chargeable weight is {weight_text(over.weight)}, "
         + "and the route takes only weights under {weight_text(over.limit)}"
     }
+    :division_by_zero(name) => "surcharge \"{name}\" divides by zero"
+    :negative_surcharge(name) => "surcharge \"{name}\" comes to less than zero"
     :too_large => "its weight or its price is too large to work out"
   }
 }

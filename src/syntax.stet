@@ -1,6 +1,8 @@
 // Parses a tariff file into its definitions, as they were written. It stops at the first mistake of
 // syntax. Whether the definitions make sense together is for tariff.stet to check.
 import ./breaks { Break }
+import ./formula { Surcharge }
+import ./formula_syntax { Mention, parse_amount, parse_condition }
 import ./tokens { Mistake, Placed, Tokens }
 import ./units { Charge, Kilograms, Money, PerKilogram, Weight }
 import ./weighing { Divisor, Step }
@@ -12,6 +14,7 @@ pub data Definitions {
   steps: List<Placed<Step>> = [],
   cargo_types: List<Placed<Text>> = [],
   routes: List<RouteDefinition> = [],
+  surcharges: List<SurchargeDefinition> = [],
 }
 
 pub data Lane { origin: Text, destination: Text }
@@ -23,7 +26,10 @@ pub data RouteDefinition {
   lane: Lane,
   minimums: List<Placed<Charge>> = [],
   breaks: List<Placed<Break>> = [],
+  surcharges: List<SurchargeDefinition> = [],
 }
+
+pub data SurchargeDefinition { at: Size, surcharge: Surcharge, mentions: List<Mention> }
 
 pub fn parse(text: Str) -> Definitions fails Mistake {
   var input = Tokens.new(text), definitions = Definitions {}
@@ -41,8 +47,10 @@ pub fn parse(text: Str) -> Definitions fails Mistake {
       while input.eat(",") { definitions.cargo_types.push(input.cargo_type()) }
     } else if input.eat("route") {
       definitions.routes.push(parse_route(edit input, at))
+    } else if input.eat("surcharge") {
+      definitions.surcharges.push(parse_surcharge(edit input, at))
     } else {
-      fail input.expected("'currency', 'divisor', 'round', 'cargo' or 'route'")
+      fail input.expected("'currency', 'divisor', 'round', 'cargo', 'route' or 'surcharge'")
     }
   }
 
@@ -82,8 +90,10 @@ fn parse_route(edit input: Tokens, route_at: Size) -> RouteDefinition {
       route.minimums.push(Placed { at, value: input.number<Money>("an amount, such as 75.00") })
     } else if input.eat("break") {
       route.breaks.push(Placed { at, value: parse_break(edit input, at) })
+    } else if input.eat("surcharge") {
+      route.surcharges.push(parse_surcharge(edit input, at))
     } else {
-      fail input.expected("'minimum', 'break' or '}'")
+      fail input.expected("'minimum', 'break', 'surcharge' or '}'")
     }
   }
 
@@ -112,4 +122,20 @@ fn parse_break(edit input: Tokens, at: Size) -> Break {
 
   input.demand("at")
   Break { start, end, rate: input.number<PerKilogram>("a rate, such as 4.10") }
+}
+
+// surcharge "Cool chain": 0.25 * weight when cargo is perishable
+fn parse_surcharge(edit input: Tokens, at: Size) -> SurchargeDefinition {
+  name = input.quoted("the surcharge's name in double quotes").value
+  input.demand(":")
+
+  var mentions = List<Mention>()
+  amount = parse_amount(edit input, edit mentions)
+  condition = if input.eat("when") {
+    some(parse_condition(edit input, edit mentions))
+  } else {
+    none
+  }
+
+  SurchargeDefinition { at, surcharge: Surcharge { name, amount, condition }, mentions }
 }

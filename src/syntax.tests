@@ -55,3 +55,11 @@ test "a number is refused if it can't be used as it's written" {
   expect mistake_in("route FRA -> JFK \{ break 45 to 45 kg at 1 }")
     == "19: a break has to end above its starting weight"
 }
+
+test "a surcharge needs a name in quotes" {
+  expect mistake_in("surcharge Fuel: 5")
+    == "10: expected the surcharge's name in double quotes, but found 'Fuel'"
+  expect mistake_in("surcharge \"Fuel: 5\nsurcharge \"Tax\": 1")
+    == "10: this quote isn't closed on its line"
+  expect mistake_in("surcharge \" \": 5") == "10: a name can't be blank"
+}

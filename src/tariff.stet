@@ -1,7 +1,9 @@
 // Checks a tariff's definitions, and makes a Tariff of them only if nothing is wrong.
 import scan
+import unicode
 import ./breaks { Break, Fault, Ladder }
-import ./syntax { Definitions, Lane, RouteDefinition }
+import ./formula { Surcharge }
+import ./syntax { Definitions, Lane, RouteDefinition, SurchargeDefinition }
 import ./tokens { Mistake, Placed }
 import ./units { Charge, Weight, weight_text }
 import ./weighing { Scale, Step }
@@ -11,9 +13,10 @@ pub type Tariff {
   pub readonly scale: Scale,
   pub readonly cargo_types: Set<Text>,
   pub readonly routes: Map<Lane, Route>,
+  pub readonly surcharges: List<Surcharge>,  // for every route
 }
 
-pub data Route { minimum: Charge, ladder: Ladder }
+pub data Route { minimum: Charge, ladder: Ladder, surcharges: List<Surcharge> }
 
 pub data Problem { line: Int, column: Int, message: Text }
 
@@ -57,6 +60,8 @@ fn Checker.tariff(edit self, definitions: Definitions) -> Tariff? {
   step = @single("the rounding of weights", definitions.steps) else usual_step
   cargo_types = @cargo_types(definitions.cargo_types)
   routes = @routes(definitions.routes)
+  @check_surcharge_names(definitions)
+  @check_mentions(definitions, cargo_types)
 
   if currency is none { @note_missing("currency", "currency EUR") }
   if divisor is none { @note_missing("divisor", "divisor 6000 cm3 per kg") }
@@ -69,6 +74,7 @@ fn Checker.tariff(edit self, definitions: Definitions) -> Tariff? {
     scale: Scale { divisor: try divisor, step },
     cargo_types,
     routes,
+    surcharges: definitions.surcharges.map(each => each.surcharge),
   }
 }
 
@@ -126,7 +132,11 @@ fn Checker.route(edit self, definition: RouteDefinition) -> Route? {
     return none
   }
 
-  Route { minimum: try minimum, ladder }
+  Route {
+    minimum: try minimum,
+    ladder,
+    surcharges: definition.surcharges.map(each => each.surcharge),
+  }
 }
 
 fn Checker.note_fault(edit self, fault: Fault, sorted: [Placed<Break>]) {
@@ -147,5 +157,46 @@ fn range_text(start: Weight, end: Weight?) -> Text {
     "{weight_text(start)} to {weight_text(limit)}"
   } else {
     "{weight_text(start)} and over"
+  }
+}
+
+// A route that repeats a surcharge's name, or a tariff-wide one's, would charge for it twice.
+fn Checker.check_surcharge_names(edit self, definitions: Definitions) {
+  tariff_wide = @distinct_names(definitions.surcharges, Map())
+  for route in definitions.routes { _ = @distinct_names(route.surcharges, tariff_wide) }
+}
+
+// Returns the offset of each name's first definition.
+fn Checker.distinct_names(
+  edit self,
+  surcharges: [SurchargeDefinition],
+  taken: Map<Text, Size>,
+) -> Map<Text, Size> {
+  var offsets = Map<Text, Size>()
+  for each in surcharges {
+    key = unicode.name_key(each.surcharge.name)
+    first_at = taken.get(key) else offsets.get_or_insert(key, each.at)
+    if first_at != each.at {
+      @note_repeat("surcharge \"{each.surcharge.name}\"", each.at, first_at)
+    }
+  }
+
+  offsets
+}
+
+// A condition with a misspelled name would never match, and its surcharge would go uncharged.
+fn Checker.check_mentions(edit self, definitions: Definitions, cargo_types: Set<Text>) {
+  origins = Set.of(definitions.routes.map(route => route.lane.origin))
+  destinations = Set.of(definitions.routes.map(route => route.lane.destination))
+  surcharges = definitions.surcharges + definitions.routes.flat_map(route => route.surcharges)
+  for mention in surcharges.flat_map(surcharge => surcharge.mentions) {
+    name = mention.name.value
+    (is_known, message) = match mention.subject {
+      :cargo => (cargo_types.has(name), "the tariff has no type of cargo named '{name}'")
+      :origin => (origins.has(name), "the tariff has no route from {name}")
+      :destination => (destinations.has(name), "the tariff has no route to {name}")
+    }
+
+    if not is_known { @note(mention.name.at, message) }
   }
 }

@@ -77,3 +77,30 @@ test "whatever is defined twice is reported" {
     "10:1: route FRA -> JFK is already defined on line 2",
   ]
 }
+
+test "a surcharge can't be on a route twice, though two routes may each have it" {
+  text = with_route([
+    "break 0 kg and over at 5",
+    `surcharge "Customs": 1`,
+    `surcharge "fuel": 1`,
+    `surcharge "Customs": 2`,
+    `} route FRA -> ORD { minimum 0 break 0 kg and over at 5 surcharge "Customs": 3`,
+  ])
+
+  expect problems_in(text + "\n" + `surcharge "Fuel": 1`) == [
+    `5:1: surcharge "fuel" is already defined on line 9`,
+    `6:1: surcharge "Customs" is already defined on line 4`,
+  ]
+}
+
+test "a condition can only name cargo and airports that the tariff has" {
+  text = with_route(["break 0 kg and over at 5", `surcharge "Café": 1 when cargo is genral`])
+    + "\n"
+    + `surcharge "A": if origin in (FRA, JFK) then 1 else 2 when destination is not FRA`
+
+  expect problems_in(text) == [
+    "4:35: the tariff has no type of cargo named 'genral'",
+    "6:35: the tariff has no route from JFK",
+    "6:78: the tariff has no route to FRA",
+  ]
+}

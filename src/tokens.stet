@@ -11,6 +11,7 @@ pub type Tokens { scanner: scan.Scanner }
 
 const digits = ascii_set("0123456789")
 const number_chars = ascii_set("0123456789.")
+const quote_or_line_break = ascii_set("\"\n")
 const word_chars = ascii_set_where(c => c is 'a'..='z' | 'A'..='Z' | '0'..='9' | '_')
 
 pub fn Tokens.new(text: Str) -> Tokens {
@@ -89,6 +90,20 @@ pub fn Tokens.airport(edit self) -> Placed<Text> { @code("an airport's three-let
 pub fn Tokens.cargo_type(edit self) -> Placed<Text> {
   name = @name("a type of cargo", word => word[0].is_letter())
   Placed { at: name.at, value: name.value.lower_ascii() }
+}
+
+// Reads text between double quotes, on one line.
+pub fn Tokens.quoted(edit self, what: Str) -> Placed<Text> {
+  at = @here()
+  if not @eat("\"") { fail @expected(what) }
+  text = @scanner.eat_until_one_of(quote_or_line_break)
+  if not @scanner.eat("\"") {
+    fail Mistake { at, message: "this quote isn't closed on its line" }
+  }
+
+  if text.is_blank() { fail Mistake { at, message: "a name can't be blank" } }
+
+  Placed { at, value: text.trim() }
 }
 
 // Reads a number that has no sign and that D holds exactly.
