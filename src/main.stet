@@ -11,9 +11,8 @@ import ./tariff { Rejected, Tariff }
 data Options { command: Command }
 
 type Command =
-  | check(tariff: cli.File)  // report the problems in a tariff
-  // check a tariff, then quote each shipment in a CSV file
-  | price(tariff: cli.File, shipments: cli.File)
+  | check(tariff: cli.File)                       // report the problems in a tariff
+  | price(tariff: cli.File, shipments: cli.File)  // check it, then quote each shipment in a CSV
 
 Options is cli.Cli { command as "COMMAND" }
 
@@ -35,9 +34,8 @@ fn load_tariff(file: cli.File) -> Tariff? {
       complain("{file.text()}:{problem.line}:{problem.column}: {problem.message}")
     }
 
-    complain(
-      "{file.text()} has {problems.size.with_noun("problem", "problems")}, and can't price anything"
-    )
+    count = problems.size.with_noun("problem", "problems")
+    complain("{file.text()} has {count}, and can't price anything")
     none
   }
 }
@@ -68,7 +66,8 @@ fn price(tariff_file: cli.File, shipments_file: cli.File) -> Outcome {
     }
   }
 
-  Console.print("Priced {rows.size - unpriced} of {rows.size.with_noun("shipment", "shipments")}")
+  priced = (rows.size - unpriced).with_commas()
+  Console.print("Priced {priced} of {rows.size.with_noun("shipment", "shipments")}")
   if unpriced == 0 { :done } else { :some_unpriced }
 }
 

@@ -1,0 +1,49 @@
+#!/bin/sh
+# Runs a large tariff, a large file of shipments and extreme formulas through the built program.
+set -eu
+
+# 17,576 routes, with 10 breaks each.
+awk 'BEGIN {
+  print "currency EUR\ndivisor 6000 cm3 per kg\ncargo general, dangerous"
+  print "surcharge \"Fuel\": 0.85 * weight"
+  print "surcharge \"Hazard\": max(60, 15% of freight) when cargo is dangerous"
+  for (n = 0; n < 17576; n++) {
+    printf "route FRA -> %c%c%c {\n  minimum 75\n", 65 + int(n / 676), 65 + int(n / 26) % 26, 65 + n % 26
+    for (b = 0; b < 10; b++) printf "  break %d to %d kg at %d\n", b * 100, b * 100 + 100, 12 - b
+    print "}"
+  }
+}' > large.tariff
+
+awk 'BEGIN {
+  print "id,origin,destination,cargo,weight_kg,volume_m3"
+  for (n = 0; n < 200000; n++) printf "S%d,FRA,JFK,%s,%d,0.5\n", n, n % 2 ? "dangerous" : "general", 1 + n % 999
+}' > large.csv
+
+"$PROGRAM" price large.tariff large.csv > out
+test "$(tail -n 1 out)" = 'Priced 200,000 of 200,000 shipments'
+test "$(grep -c '^  Total EUR' out)" = 200000
+
+# A gap in every route, and each is reported.
+sed 's/break 100 to/break 101 to/' large.tariff > gaps.tariff
+code=0
+"$PROGRAM" check gaps.tariff 2> err || code=$?
+test "$code" = 1
+test "$(grep -c ':3: gap before this break' err)" = 17576
+
+# The deepest formula that's allowed, and a very long one.
+awk 'BEGIN {
+  print "currency EUR\ndivisor 6000 cm3 per kg\ncargo general"
+  print "route FRA -> JFK { minimum 0 break 0 kg and over at 1 }"
+  printf "surcharge \"Deep\": "
+  for (n = 0; n < 499; n++) printf "1 + 1 * 100%% of max(0, "
+  printf "1"
+  for (n = 0; n < 499; n++) printf ")"
+  printf "\nsurcharge \"Long\": 0"
+  for (n = 0; n < 10000; n++) printf " + 0.01"
+  print ""
+}' > formulas.tariff
+
+head -n 2 large.csv > one.csv
+"$PROGRAM" price formulas.tariff one.csv > out
+grep -q '^  Deep  *500.00$' out
+grep -q '^  Long  *100.00$' out
