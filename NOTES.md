@@ -12,3 +12,16 @@
 4. A tariff with a gap or an overlap prices nothing, and each one is reported at the line and column of the break at fault.
 5. The charges on a quote add up to its total, to the cent, and each surcharge that applies is there once.
 6. Every shipment gets either a quote or a reason. A misspelled airport or type of cargo never quietly drops a charge.
+
+## Other rules that a user would notice
+- Money has two decimal places in every currency. A weight may have 3, a rate 4, and a volume or a number in a formula 6. The divisor is a whole number. A number with more places is refused, and never rounded.
+- A number can't have a comma, so in a formula `max(1,2)` has to be written `max(1, 2)`. A percentage has to say what it's of.
+- Keywords are in lower case. Case doesn't matter in airports, currencies, types of cargo or column headings. Airports and currencies have three letters.
+- A tariff needs a currency, a divisor, a type of cargo and a route, and each route needs a minimum and a break. A missing setting is reported at line 1, column 1.
+- Checking stops at the first mistake of syntax. Once there's none, all other problems are reported together.
+- A gap or an overlap is blamed on the break with the heavier start, or on the later one in the file if they start together. Columns count characters, and a tab is one.
+- Nothing may be defined twice. Two surcharges that could meet on a route can't share a name, whatever their conditions.
+- A quote lists the tariff-wide surcharges and then the route's, each in the order written. One that applies and comes to 0.00 is listed.
+- A formula can be nested 500 levels deep.
+- A shipment needs an id, a weight above 0 and a volume, which may be 0. Ids are only labels, so rows that share one are each priced.
+- Both files are UTF-8. Blank rows of shipments are skipped. A missing column or a broken quote makes the whole file unreadable.

@@ -204,3 +204,19 @@ test "a surcharge that has no sensible amount refuses the shipment" with scenari
     }
   })
 }
+
+const example_tariff: [u8] = embed "../examples/winter.tariff"
+const example_shipments: [u8] = embed "../examples/shipments.csv"
+
+test "the examples come to the totals that were worked out by hand" with scenarios {
+  with_tool(() => {
+    write_file("rates", example_tariff)
+    write_file("in", example_shipments)
+    run = run_command("price rates in")
+    expect run.exit_code == 0
+    expect run.stdout.lines()
+        .filter_map(line => line.strip_prefix("  Total EUR"))
+        .map(total => total.trim())
+      == ["288.80", "1184.00", "88.70"]
+  })
+}
