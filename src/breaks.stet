@@ -47,6 +47,7 @@ fn find_faults(breaks: [Break]) -> List<Fault> {
 
   var faults = List<Fault>(), reach: Weight? = 0, furthest: Size = 0
   for at, next in breaks {
+    // Until there's a fault, the breaks so far are seamless, and the last of them reaches furthest.
     invariant faults.is_empty() == is_seamless(breaks[..at])
     invariant if faults.is_empty() {
       reach == if at == 0 { some(0) } else { breaks[at - 1].end }
@@ -76,16 +77,6 @@ fn ends_before(end: Weight?, other: Weight?) -> Bool {
 pub proof fn no_weight_has_two_rates(ladder: Ladder, weight: Weight, lighter: Size, heavier: Size) {
   require lighter < heavier < ladder.breaks.size
   claim not (ladder.breaks[lighter].covers(weight) and ladder.breaks[heavier].covers(weight))
-
-  ends_in_order(ladder.breaks, lighter, heavier)
-}
-
-// A break ends no later than any heavier one starts.
-pub proof fn ends_in_order(breaks: [Break], lighter: Int, heavier: Int) {
-  require is_seamless(breaks), 0 <= lighter < heavier < breaks.size
-  claim breaks[lighter].end is some(limit) and limit <= breaks[heavier].start
-
-  if lighter + 1 < heavier { ends_in_order(breaks, lighter, heavier - 1) }
 }
 
 // Returns the position of the break that covers a weight, or none if it's over the route's limit.
@@ -96,12 +87,7 @@ pub fn Ladder.find(self, weight: Weight) -> Size? {
   claim (result is none) == (@limit() is some(limit) and weight >= limit)
 
   for at, each in @breaks {
-    invariant at == 0 or (@breaks[at - 1].end is some(passed) and passed <= weight)
-
-    if each.covers(weight) {
-      proof if at < @breaks.size - 1 { ends_in_order(@breaks, at, @breaks.size - 1) }
-      return at
-    }
+    if each.covers(weight) { return at }
   }
 
   none
