@@ -28,11 +28,71 @@ pub type Fault =
 
 pub data Faults { list: List<Fault> }
 
-// The breaks have to be in order of their starting weights.
+pub spec fn Fault.culprit(self) -> Size {
+  match self {
+    :gap(at, _, _) | :overlap(at, _, _, _) => at
+  }
+}
+
+pub spec fn is_in_order(breaks: [Break]) -> Bool {
+  every j in 0..breaks.size {
+    every i in 0..j { breaks[i].start <= breaks[j].start }
+  }
+}
+
+spec fn Break.ends_by(self, weight: Weight) -> Bool { @end is some(limit) and limit <= weight }
+
+spec fn Break.reaches(self, end: Weight?) -> Bool {
+  @end is not some(limit) or (end is some(other) and other <= limit)
+}
+
+// The break at this position starts at 0 kg and is the first, or starts just where those before it
+// leave off. Every other break is at fault.
+pub spec fn fits(breaks: [Break], at: Int) -> Bool {
+  0 <= at < breaks.size
+    and (every i in 0..at { breaks[i].ends_by(breaks[at].start) })
+    and (breaks[at].start == 0 or any i in 0..at { breaks[i].end == breaks[at].start })
+}
+
+// Whether a fault is really there, with just these weights and these breaks.
+pub spec fn Fault.is_true_of(self, breaks: [Break]) -> Bool {
+  match self {
+    :gap(at, start, end) => {
+      at < breaks.size
+        and start < end
+        and end == breaks[at].start
+        and (every i in 0..at { breaks[i].ends_by(start) })
+        and (start == 0 or any i in 0..at { breaks[i].end == start })
+    }
+    :overlap(at, other, start, end) => {
+      other < at < breaks.size
+        and start == breaks[at].start
+        and breaks[other].covers(start)
+        and breaks[at].reaches(end)
+        and breaks[other].reaches(end)
+        and (end == breaks[at].end or end == breaks[other].end)
+        and every i in 0..at { breaks[other].reaches(breaks[i].end) }
+    }
+  }
+}
+
+// Each break at fault is listed once, with what's wrong with it, and no other is.
+pub spec fn are_faults_of(faults: [Fault], breaks: [Break]) -> Bool {
+  (every fault in faults { fault.is_true_of(breaks) })
+    and (every at in 0..breaks.size {
+      fits(breaks, at) or any fault in faults { fault.culprit() == at }
+    })
+    and every j in 0..faults.size {
+      every i in 0..j { faults[i].culprit() < faults[j].culprit() }
+    }
+}
+
 pub fn Ladder.of(take breaks: List<Break>) -> Ladder fails Faults {
   require breaks.size > 0
+  proved require is_in_order(breaks)
   claim succeeds == is_seamless(old breaks)
   claim if succeeds { result.breaks == old breaks }
+  claim if fails Faults { list } { list.size > 0 and are_faults_of(list, old breaks) }
 
   list = find_faults(breaks)
   if not list.is_empty() { fail Faults { list } }
@@ -43,7 +103,9 @@ pub fn Ladder.of(take breaks: List<Break>) -> Ladder fails Faults {
 // Compares each break with the one that reaches furthest among those before it. Comparing only
 // neighbors would miss overlaps under one wide break, and report gaps that it covers.
 fn find_faults(breaks: [Break]) -> List<Fault> {
+  proved require is_in_order(breaks)
   claim result.is_empty() == is_seamless(breaks)
+  claim are_faults_of(result, breaks)
 
   var faults = List<Fault>(), reach: Weight? = 0, furthest: Size = 0
   for at, next in breaks {
@@ -51,6 +113,18 @@ fn find_faults(breaks: [Break]) -> List<Fault> {
     invariant faults.is_empty() == is_seamless(breaks[..at])
     invariant if faults.is_empty() {
       reach == if at == 0 { some(0) } else { breaks[at - 1].end }
+    }
+
+    // `reach` is the end of the break at `furthest`, and none of the breaks so far goes past it.
+    invariant if at == 0 { reach == 0 } else { furthest < at and reach == breaks[furthest].end }
+    invariant every i in 0..at { breaks[furthest].reaches(breaks[i].end) }
+    invariant every fault in faults { fault.culprit() < at and fault.is_true_of(breaks) }
+    invariant every i in 0..at {
+      fits(breaks, i) or any fault in faults { fault.culprit() == i }
+    }
+
+    invariant every j in 0..faults.size {
+      every i in 0..j { faults[i].culprit() < faults[j].culprit() }
     }
 
     if reach is some(covered) and covered <= next.start {
@@ -71,6 +145,52 @@ fn find_faults(breaks: [Break]) -> List<Fault> {
 
 fn ends_before(end: Weight?, other: Weight?) -> Bool {
   end is some(limit) and (other is not some(other_limit) or limit < other_limit)
+}
+
+// The harm of a missed overlap: a weight has two rates, and the clerk isn't told. It's reported at
+// the later of the two breaks.
+pub proof fn every_overlap_is_listed(
+  faults: [Fault],
+  breaks: [Break],
+  weight: Weight,
+  earlier: Size,
+  later: Size,
+) {
+  require is_in_order(breaks), are_faults_of(faults, breaks), earlier < later < breaks.size
+  require breaks[earlier].covers(weight), breaks[later].covers(weight)
+  claim any fault in faults {
+    fault is :overlap(at, _, start, end)
+      and at == later
+      and start <= weight
+      and (end is not some(limit) or weight < limit)
+  }
+}
+
+// The harm of a missed gap: a weight below some break has no rate, and the clerk isn't told. It's
+// reported at the first break above that weight.
+pub proof fn every_gap_is_listed(faults: [Fault], breaks: [Break], weight: Weight, above: Size) {
+  require is_in_order(breaks), are_faults_of(faults, breaks), above < breaks.size
+  require every each in breaks { not each.covers(weight) }
+  require weight < breaks[above].start, every i in 0..above { breaks[i].start <= weight }
+  claim any fault in faults {
+    fault is :gap(at, start, end) and at == above and start <= weight < end
+  }
+
+  prove not fits(breaks, above)
+}
+
+// The harm of a false report: the clerk is sent to mend weights that have just one rate.
+pub proof fn no_fault_is_made_up(fault: Fault, breaks: [Break], weight: Weight) {
+  require is_in_order(breaks), fault.is_true_of(breaks)
+  claim if fault is :gap(_, start, end) and start <= weight < end {
+    every each in breaks { not each.covers(weight) }
+  }
+
+  claim if fault is :overlap(at, other, start, end)
+      and start <= weight
+      and (end is not some(limit) or weight < limit) {
+    at != other and breaks[at].covers(weight) and breaks[other].covers(weight)
+  }
 }
 
 // The harm of an overlap: no weight has two rates.
