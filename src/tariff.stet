@@ -26,7 +26,7 @@ pub data Rejected { problems: List<Problem> }
 const usual_step: Step = 0.5  // Airlines round a weight up to the next half kilogram.
 
 pub fn read(file: Str) -> Tariff fails Rejected {
-  text = file.trim_prefix("\u{feff}")
+  text = plain_text(file)
   var checker = Checker { lines: scan.LineIndex.new(text) }
   definitions = syntax.parse(text) catch mistake {
     checker.mistakes.push(mistake)
@@ -34,6 +34,12 @@ pub fn read(file: Str) -> Tariff fails Rejected {
   }
 
   checker.tariff(definitions) else fail checker.rejection()
+}
+
+// Drops a byte-order mark, and ends every line with LF. An editor shows a lone CR as the end of a
+// line, so a comment that ran on past one would hide definitions that the clerk can see.
+fn plain_text(file: Str) -> Text {
+  file.trim_prefix("\u{feff}").replace("\r\n", "\n").replace("\r", "\n")
 }
 
 // Collects mistakes, so that one run reports them all. A method that returns none has noted why.

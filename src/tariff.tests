@@ -48,6 +48,19 @@ test "a byte-order mark and CR LF don't move a position" {
     == ["1:10: expected a currency's three-letter code, but found '5'"]
 }
 
+test "a line may end with LF, CR LF or CR, and its comment ends there too" {
+  ending = each("\n", "\r\n", "\r")
+  text = with_route(["break 0 kg and over at 5  # flat"]) + "  # winter\n" + `surcharge "Fuel": 1`
+  expect read(text.replace("\n", ending)).surcharges.map(each => each.name) == ["Fuel"]
+  expect problems_in(text.replace("break 0", " break 1").replace("\n", ending))
+    == ["3:2: gap before this break: no rate covers 0 kg to 1 kg"]
+}
+
+test "a comment that ends with a lone CR doesn't hide the surcharge after it" {
+  text = with_route(["break 0 kg and over at 5"]) + "\n# winter\r" + `surcharge "Fuel": 1`
+  expect read(text).surcharges.size == 1
+}
+
 test "whatever is missing is reported" {
   expect problems_in("") == [
     "1:1: the tariff has no currency: add a line such as 'currency EUR'",
