@@ -199,6 +199,18 @@ pub proof fn no_weight_has_two_rates(ladder: Ladder, weight: Weight, lighter: Si
   claim not (ladder.breaks[lighter].covers(weight) and ladder.breaks[heavier].covers(weight))
 }
 
+// Seamless breaks give a weight one rate, unless it's past the end of them all.
+pub proof fn count_rates(breaks: [Break], weight: Weight) {
+  require is_seamless(breaks)
+  claim breaks.count(each => each.covers(weight))
+    == if breaks.size == 0 or breaks[breaks.size - 1].ends_by(weight) { 0 } else { 1 }
+  claim if breaks.size > 0 and breaks[breaks.size - 1].ends_by(weight) {
+    every each in breaks { each.start <= weight }
+  }
+
+  if breaks.size > 0 { count_rates(breaks[..breaks.size - 1], weight) }
+}
+
 // Returns the position of the break that covers a weight, or none if it's over the route's limit.
 pub fn Ladder.find(self, weight: Weight) -> Size? {
   claim if result is some(at) { at < @breaks.size and @breaks[at].covers(weight) }

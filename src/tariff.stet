@@ -1,7 +1,7 @@
 // Checks a tariff's definitions, and makes a Tariff of them only if nothing is wrong.
 import scan
 import unicode
-import ./breaks { Break, Fault, Ladder }
+import ./breaks { Break, Fault, Ladder, is_seamless }
 import ./formula { Surcharge }
 import ./syntax { Definitions, Lane, RouteDefinition, SurchargeDefinition }
 import ./tokens { Mistake, Placed }
@@ -23,9 +23,73 @@ pub data Problem { line: Int, column: Int, message: Text }
 // The problems are in the order of the file.
 pub data Rejected { problems: List<Problem> }
 
+// A route has the minimum and the surcharges that were written for it, and the same breaks, each
+// with its weights and its rate.
+spec fn Route.is_as_written(self, written: RouteDefinition) -> Bool {
+  written.minimums.size == 1
+    and @minimum == written.minimums[0].value
+    and is_permutation(@ladder.breaks, written.breaks.map(each => each.value))
+    and @surcharges == written.surcharges.map(each => each.surcharge)
+}
+
+// There's a route for each that was written, and no other.
+spec fn are_as_written(routes: Map<Lane, Route>, written: [RouteDefinition]) -> Bool {
+  (every each in written {
+    routes.get(each.lane) is some(route) and route.is_as_written(each)
+  })
+    and every lane, _ in routes {
+      any each in written { each.lane == lane }
+    }
+}
+
+spec fn Tariff.is_as_written(self, written: Definitions) -> Bool {
+  are_as_written(@routes, written.routes)
+    and @surcharges == written.surcharges.map(each => each.surcharge)
+    and written.currencies.map(each => each.value) == [@currency]
+    and written.divisors.map(each => each.value) == [@scale.divisor]
+    and (written.steps.map(each => each.value) == [@scale.step]
+      or (written.steps.size == 0 and @scale.step == 0.5))
+    and (every each in written.cargo_types { @cargo_types.has(each.value) })
+    and every name in @cargo_types {
+      any each in written.cargo_types { each.value == name }
+    }
+}
+
+// No weight has two rates, and none that's below a break has no rate.
+spec fn has_no_gap_or_overlap(route: RouteDefinition) -> Bool {
+  every weight: Weight {
+    rates = route.breaks.count(each => each.value.covers(weight))
+    rates == 1 or (rates == 0 and every each in route.breaks { each.value.start <= weight })
+  }
+}
+
+proof fn route_has_no_gap_or_overlap(route: Route, written: RouteDefinition) {
+  require route.is_as_written(written)
+  claim has_no_gap_or_overlap(written)
+
+  prove every weight: Weight {
+    rates = written.breaks.count(each => each.value.covers(weight))
+    rates == 1 or (rates == 0 and every each in written.breaks { each.value.start <= weight })
+  } by {
+    breaks.count_rates(route.ladder.breaks, weight)
+    prove route.ladder.breaks.count(each => each.covers(weight))
+      == written.breaks.map(each => each.value).count(each => each.covers(weight))
+  }
+}
+
 const usual_step: Step = 0.5  // Airlines round a weight up to the next half kilogram.
 
 pub fn read(file: Str) -> Tariff fails Rejected {
+  claim if succeeds {
+    syntax.parse(plain_text(file)) returns written and result.is_as_written(written)
+  }
+
+  // The harm: a tariff is accepted though one of its routes has a gap or an overlap.
+  claim if succeeds {
+    syntax.parse(plain_text(file)) returns written
+      and every route in written.routes { has_no_gap_or_overlap(route) }
+  }
+
   text = plain_text(file)
   var checker = Checker { lines: scan.LineIndex.new(text) }
   definitions = syntax.parse(text) catch mistake {
@@ -61,6 +125,11 @@ fn Checker.rejection(self) -> Rejected {
 }
 
 fn Checker.tariff(edit self, definitions: Definitions) -> Tariff? {
+  claim if result is some(made) { made.is_as_written(definitions) }
+  claim if result is not none {
+    every route in definitions.routes { has_no_gap_or_overlap(route) }
+  }
+
   currency = @single("the currency", definitions.currencies)
   divisor = @single("the divisor", definitions.divisors)
   step = @single("the rounding of weights", definitions.steps) else usual_step
@@ -74,6 +143,10 @@ fn Checker.tariff(edit self, definitions: Definitions) -> Tariff? {
   if cargo_types.is_empty() { @note_missing("types of cargo", "cargo general, perishable") }
   if definitions.routes.is_empty() { @note_missing("routes", "route FRA -> JFK \{ ... }") }
   if not @mistakes.is_empty() { return none }
+
+  prove every route in definitions.routes { has_no_gap_or_overlap(route) } by {
+    route_has_no_gap_or_overlap(routes[route.lane], route)
+  }
 
   Tariff {
     currency: try currency,
@@ -90,12 +163,19 @@ fn Checker.note_missing(edit self, what: Str, example: Str) {
 
 // Returns the value of a setting, and notes any repeat. The caller decides whether it's required.
 fn Checker.single<T: Copy>(edit self, what: Str, written: [Placed<T>]) -> T? {
+  claim @mistakes.size == old @mistakes.size + max(written.size - 1, 0)
+
   first = try written.first()
   for repeat in written[1..] { @note_repeat(what, repeat.at, first.at) }
   first.value
 }
 
 fn Checker.cargo_types(edit self, names: [Placed<Text>]) -> Set<Text> {
+  claim every each in names { result.has(each.value) }
+  claim every name in result {
+    any each in names { each.value == name }
+  }
+
   var offsets = Map<Text, Size>()
   for name in names {
     first_at = offsets.get_or_insert(name.value, name.at)
@@ -106,11 +186,21 @@ fn Checker.cargo_types(edit self, names: [Placed<Text>]) -> Set<Text> {
 }
 
 fn Checker.routes(edit self, definitions: [RouteDefinition]) -> Map<Lane, Route> {
+  claim @mistakes.size >= old @mistakes.size
+  claim if @mistakes.size == old @mistakes.size { are_as_written(result, definitions) }
+
   var offsets = Map<Lane, Size>(), routes = Map<Lane, Route>()
-  for definition in definitions {
-    first_at = offsets.get_or_insert(definition.lane, definition.at)
-    if first_at != definition.at {
+  for index, definition in definitions {
+    invariant @mistakes.size >= old @mistakes.size
+    invariant every each in definitions[..index] { offsets.has(each.lane) }
+    invariant if @mistakes.size == old @mistakes.size {
+      are_as_written(routes, definitions[..index])
+    }
+
+    if offsets.get(definition.lane) is some(first_at) {
       @note_repeat("route {definition.lane.text()}", definition.at, first_at)
+    } else {
+      offsets[definition.lane] = definition.at
     }
 
     if @route(definition) is some(route) { routes[definition.lane] = route }
@@ -120,6 +210,11 @@ fn Checker.routes(edit self, definitions: [RouteDefinition]) -> Map<Lane, Route>
 }
 
 fn Checker.route(edit self, definition: RouteDefinition) -> Route? {
+  claim @mistakes.size >= old @mistakes.size
+  claim if @mistakes.size == old @mistakes.size {
+    result is some(route) and route.is_as_written(definition)
+  }
+
   name = "route {definition.lane.text()}"
   minimum = @single("the minimum", definition.minimums)
   if minimum is none {
