@@ -92,6 +92,10 @@ pub fn Ladder.of(take breaks: List<Break>) -> Ladder fails Faults {
   proved require is_in_order(breaks)
   claim succeeds == is_seamless(old breaks)
   claim if succeeds { result.breaks == old breaks }
+  claim if succeeds {
+    every at in 0..result.breaks.size { fits(old breaks, at) }
+  }
+
   claim if fails Faults { list } { list.size > 0 and are_faults_of(list, old breaks) }
 
   list = find_faults(breaks)

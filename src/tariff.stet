@@ -1,12 +1,14 @@
 // Checks a tariff's definitions, and makes a Tariff of them only if nothing is wrong.
 import scan
 import unicode
-import ./breaks { Break, Fault, Ladder, is_seamless }
+import ./breaks { Break, Fault, Ladder, fits }
 import ./formula { Surcharge }
 import ./syntax { Definitions, Lane, RouteDefinition, SurchargeDefinition }
 import ./tokens { Mistake, Placed }
 import ./units { Charge, Weight, weight_text }
 import ./weighing { Scale, Step }
+
+part tariff_terms
 
 pub type Tariff {
   pub readonly currency: Text,
@@ -23,60 +25,6 @@ pub data Problem { line: Int, column: Int, message: Text }
 // The problems are in the order of the file.
 pub data Rejected { problems: List<Problem> }
 
-// A route has the minimum and the surcharges that were written for it, and the same breaks, each
-// with its weights and its rate.
-spec fn Route.is_as_written(self, written: RouteDefinition) -> Bool {
-  written.minimums.size == 1
-    and @minimum == written.minimums[0].value
-    and is_permutation(@ladder.breaks, written.breaks.map(each => each.value))
-    and @surcharges == written.surcharges.map(each => each.surcharge)
-}
-
-// There's a route for each that was written, and no other.
-spec fn are_as_written(routes: Map<Lane, Route>, written: [RouteDefinition]) -> Bool {
-  (every each in written {
-    routes.get(each.lane) is some(route) and route.is_as_written(each)
-  })
-    and every lane, _ in routes {
-      any each in written { each.lane == lane }
-    }
-}
-
-spec fn Tariff.is_as_written(self, written: Definitions) -> Bool {
-  are_as_written(@routes, written.routes)
-    and @surcharges == written.surcharges.map(each => each.surcharge)
-    and written.currencies.map(each => each.value) == [@currency]
-    and written.divisors.map(each => each.value) == [@scale.divisor]
-    and (written.steps.map(each => each.value) == [@scale.step]
-      or (written.steps.size == 0 and @scale.step == 0.5))
-    and (every each in written.cargo_types { @cargo_types.has(each.value) })
-    and every name in @cargo_types {
-      any each in written.cargo_types { each.value == name }
-    }
-}
-
-// No weight has two rates, and none that's below a break has no rate.
-spec fn has_no_gap_or_overlap(route: RouteDefinition) -> Bool {
-  every weight: Weight {
-    rates = route.breaks.count(each => each.value.covers(weight))
-    rates == 1 or (rates == 0 and every each in route.breaks { each.value.start <= weight })
-  }
-}
-
-proof fn route_has_no_gap_or_overlap(route: Route, written: RouteDefinition) {
-  require route.is_as_written(written)
-  claim has_no_gap_or_overlap(written)
-
-  prove every weight: Weight {
-    rates = written.breaks.count(each => each.value.covers(weight))
-    rates == 1 or (rates == 0 and every each in written.breaks { each.value.start <= weight })
-  } by {
-    breaks.count_rates(route.ladder.breaks, weight)
-    prove route.ladder.breaks.count(each => each.covers(weight))
-      == written.breaks.map(each => each.value).count(each => each.covers(weight))
-  }
-}
-
 const usual_step: Step = 0.5  // Airlines round a weight up to the next half kilogram.
 
 pub fn read(file: Str) -> Tariff fails Rejected {
@@ -88,6 +36,17 @@ pub fn read(file: Str) -> Tariff fails Rejected {
   claim if succeeds {
     syntax.parse(plain_text(file)) returns written
       and every route in written.routes { has_no_gap_or_overlap(route) }
+  }
+
+  // Each gap and overlap, in every route, is reported at the line and column of the break at fault.
+  claim if fails rejected and syntax.parse(plain_text(file)) returns written {
+    every route in written.routes {
+      every at: Size {
+        if is_faulty_break_at(route, at) {
+          rejected.reports(scan.LineIndex.new(plain_text(file)).position(at))
+        }
+      }
+    }
   }
 
   text = plain_text(file)
@@ -116,6 +75,9 @@ fn Checker.note_repeat(edit self, what: Str, at: Size, first_at: Size) {
 }
 
 fn Checker.rejection(self) -> Rejected {
+  claim result.problems.size == @mistakes.size
+  claim every mistake in @mistakes { result.reports(@lines.position(mistake.at)) }
+
   problems = @mistakes.sorted_by(mistake => mistake.at).map(mistake => {
     position = @lines.position(mistake.at)
     Problem { line: position.line, column: position.column, message: mistake.message }
@@ -126,6 +88,7 @@ fn Checker.rejection(self) -> Rejected {
 
 fn Checker.tariff(edit self, definitions: Definitions) -> Tariff? {
   claim if result is some(made) { made.is_as_written(definitions) }
+  claim every route in definitions.routes { @has_noted_faults(route) }
   claim if result is not none {
     every route in definitions.routes { has_no_gap_or_overlap(route) }
   }
@@ -186,13 +149,15 @@ fn Checker.cargo_types(edit self, names: [Placed<Text>]) -> Set<Text> {
 }
 
 fn Checker.routes(edit self, definitions: [RouteDefinition]) -> Map<Lane, Route> {
-  claim @mistakes.size >= old @mistakes.size
+  claim (old @mistakes).is_prefix_of(@mistakes)
   claim if @mistakes.size == old @mistakes.size { are_as_written(result, definitions) }
+  claim every each in definitions { @has_noted_faults(each) }
 
   var offsets = Map<Lane, Size>(), routes = Map<Lane, Route>()
   for index, definition in definitions {
-    invariant @mistakes.size >= old @mistakes.size
+    invariant (old @mistakes).is_prefix_of(@mistakes)
     invariant every each in definitions[..index] { offsets.has(each.lane) }
+    invariant every each in definitions[..index] { @has_noted_faults(each) }
     invariant if @mistakes.size == old @mistakes.size {
       are_as_written(routes, definitions[..index])
     }
@@ -210,10 +175,12 @@ fn Checker.routes(edit self, definitions: [RouteDefinition]) -> Map<Lane, Route>
 }
 
 fn Checker.route(edit self, definition: RouteDefinition) -> Route? {
-  claim @mistakes.size >= old @mistakes.size
+  claim (old @mistakes).is_prefix_of(@mistakes)
   claim if @mistakes.size == old @mistakes.size {
     result is some(route) and route.is_as_written(definition)
   }
+
+  claim @has_noted_faults(definition)
 
   name = "route {definition.lane.text()}"
   minimum = @single("the minimum", definition.minimums)
@@ -228,8 +195,16 @@ fn Checker.route(edit self, definition: RouteDefinition) -> Route? {
 
   // Breaks may be written in any order. Of two with the same start, the later one is at fault.
   sorted = definition.breaks.sorted_by(each => each.value.start)
+  prove identical(sorted, by_weight(definition))
   ladder = Ladder.of(sorted.map(each => each.value)) catch faults {
-    for fault in faults.list { @note_fault(fault, sorted) }
+    for index, fault in faults.list {
+      invariant (old @mistakes).is_prefix_of(@mistakes)
+        and @mistakes.size >= old @mistakes.size + index
+      invariant every done in faults.list[..index] { @has_noted(sorted[done.culprit()].at) }
+
+      @note_fault(fault, sorted)
+    }
+
     return none
   }
 
@@ -241,6 +216,9 @@ fn Checker.route(edit self, definition: RouteDefinition) -> Route? {
 }
 
 fn Checker.note_fault(edit self, fault: Fault, sorted: [Placed<Break>]) {
+  claim (old @mistakes).is_prefix_of(@mistakes) and @mistakes.size == old @mistakes.size + 1
+  claim @has_noted(sorted[fault.culprit()].at)
+
   match fault {
     :gap(index, start, end) => {
       @note(sorted[index].at, "gap before this break: no rate covers {range_text(start, end)}")
@@ -263,6 +241,8 @@ fn range_text(start: Weight, end: Weight?) -> Text {
 
 // A route that repeats a surcharge's name, or a tariff-wide one's, would charge for it twice.
 fn Checker.check_surcharge_names(edit self, definitions: Definitions) {
+  claim (old @mistakes).is_prefix_of(@mistakes)
+
   tariff_wide = @distinct_names(definitions.surcharges, Map())
   for route in definitions.routes { _ = @distinct_names(route.surcharges, tariff_wide) }
 }
@@ -273,6 +253,8 @@ fn Checker.distinct_names(
   surcharges: [SurchargeDefinition],
   taken: Map<Text, Size>,
 ) -> Map<Text, Size> {
+  claim (old @mistakes).is_prefix_of(@mistakes)
+
   var offsets = Map<Text, Size>()
   for each in surcharges {
     key = unicode.name_key(each.surcharge.name)
@@ -287,6 +269,8 @@ fn Checker.distinct_names(
 
 // A condition with a misspelled name would never match, and its surcharge would go uncharged.
 fn Checker.check_mentions(edit self, definitions: Definitions, cargo_types: Set<Text>) {
+  claim (old @mistakes).is_prefix_of(@mistakes)
+
   origins = Set.of(definitions.routes.map(route => route.lane.origin))
   destinations = Set.of(definitions.routes.map(route => route.lane.destination))
   surcharges = definitions.surcharges + definitions.routes.flat_map(route => route.surcharges)

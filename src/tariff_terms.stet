@@ -1,0 +1,86 @@
+// The terms that the checker's claims are stated in. None of this runs.
+part of tariff
+
+// A route has the minimum and the surcharges that were written for it, and the same breaks, each
+// with its weights and its rate.
+spec fn Route.is_as_written(self, written: RouteDefinition) -> Bool {
+  written.minimums.size == 1
+    and @minimum == written.minimums[0].value
+    and is_permutation(@ladder.breaks, written.breaks.map(each => each.value))
+    and @surcharges == written.surcharges.map(each => each.surcharge)
+}
+
+// There's a route for each that was written, and no other.
+spec fn are_as_written(routes: Map<Lane, Route>, written: [RouteDefinition]) -> Bool {
+  (every each in written {
+    routes.get(each.lane) is some(route) and route.is_as_written(each)
+  })
+    and every lane, _ in routes {
+      any each in written { each.lane == lane }
+    }
+}
+
+spec fn Tariff.is_as_written(self, written: Definitions) -> Bool {
+  are_as_written(@routes, written.routes)
+    and @surcharges == written.surcharges.map(each => each.surcharge)
+    and written.currencies.map(each => each.value) == [@currency]
+    and written.divisors.map(each => each.value) == [@scale.divisor]
+    and (written.steps.map(each => each.value) == [@scale.step]
+      or (written.steps.size == 0 and @scale.step == 0.5))
+    and (every each in written.cargo_types { @cargo_types.has(each.value) })
+    and every name in @cargo_types {
+      any each in written.cargo_types { each.value == name }
+    }
+}
+
+// No weight has two rates, and none that's below a break has no rate.
+spec fn has_no_gap_or_overlap(route: RouteDefinition) -> Bool {
+  every weight: Weight {
+    rates = route.breaks.count(each => each.value.covers(weight))
+    rates == 1 or (rates == 0 and every each in route.breaks { each.value.start <= weight })
+  }
+}
+
+proof fn route_has_no_gap_or_overlap(route: Route, written: RouteDefinition) {
+  require route.is_as_written(written)
+  claim has_no_gap_or_overlap(written)
+
+  prove every weight: Weight {
+    rates = written.breaks.count(each => each.value.covers(weight))
+    rates == 1 or (rates == 0 and every each in written.breaks { each.value.start <= weight })
+  } by {
+    breaks.count_rates(route.ladder.breaks, weight)
+    prove route.ladder.breaks.count(each => each.covers(weight))
+      == written.breaks.map(each => each.value).count(each => each.covers(weight))
+  }
+}
+
+// A route's breaks from the lightest, and in the order of the file where two start together.
+spec fn by_weight(route: RouteDefinition) -> [Placed<Break>] {
+  route.breaks.sorted_by(each => each.value.start)
+}
+
+// Whether the break that's written at this offset follows a gap, or runs into another.
+spec fn is_faulty_break_at(route: RouteDefinition, at: Size) -> Bool {
+  sorted = by_weight(route)
+  any index in 0..sorted.size {
+    sorted[index].at == at and not fits(sorted.map(each => each.value), index)
+  }
+}
+
+spec fn Checker.has_noted(self, at: Size) -> Bool {
+  any mistake in @mistakes { mistake.at == at }
+}
+
+// Every gap and overlap in a route has been noted at the break at fault.
+spec fn Checker.has_noted_faults(self, route: RouteDefinition) -> Bool {
+  every at: Size {
+    if is_faulty_break_at(route, at) { @has_noted(at) }
+  }
+}
+
+spec fn Rejected.reports(self, position: scan.Position) -> Bool {
+  any problem in @problems {
+    problem.line == position.line and problem.column == position.column
+  }
+}
