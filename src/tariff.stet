@@ -1,8 +1,9 @@
 // Checks a tariff's definitions, and makes a Tariff of them only if nothing is wrong.
 import scan
 import unicode
-import ./breaks { Break, Fault, Ladder, fits }
+import ./breaks { Break, Fault, Ladder, fits, is_seamless }
 import ./formula { Surcharge }
+import ./formula_syntax { Mention }
 import ./syntax { Definitions, Lane, RouteDefinition, SurchargeDefinition }
 import ./tokens { Mistake, Placed }
 import ./units { Charge, Weight, weight_text }
@@ -17,6 +18,14 @@ pub type Tariff {
   pub readonly routes: Map<Lane, Route>,
   pub readonly surcharges: List<Surcharge>,  // for every route
 }
+  // No route can charge under the same name twice.
+  claim every _, route in @routes { are_each_once(@surcharges + route.surcharges) }
+
+pub spec fn are_each_once(surcharges: [Surcharge]) -> Bool {
+  every j in 0..surcharges.size {
+    every i in 0..j { surcharges[i].name != surcharges[j].name }
+  }
+}
 
 pub data Route { minimum: Charge, ladder: Ladder, surcharges: List<Surcharge> }
 
@@ -28,6 +37,7 @@ pub data Rejected { problems: List<Problem> }
 const usual_step: Step = 0.5  // Airlines round a weight up to the next half kilogram.
 
 pub fn read(file: Str) -> Tariff fails Rejected {
+  claim if syntax.parse(plain_text(file)) returns written { succeeds == is_sound(written) }
   claim if succeeds {
     syntax.parse(plain_text(file)) returns written and result.is_as_written(written)
   }
@@ -87,6 +97,7 @@ fn Checker.rejection(self) -> Rejected {
 }
 
 fn Checker.tariff(edit self, definitions: Definitions) -> Tariff? {
+  claim (result is not none) == (old @mistakes.size == 0 and is_sound(definitions))
   claim if result is some(made) { made.is_as_written(definitions) }
   claim every route in definitions.routes { @has_noted_faults(route) }
   claim if result is not none {
@@ -134,21 +145,35 @@ fn Checker.single<T: Copy>(edit self, what: Str, written: [Placed<T>]) -> T? {
 }
 
 fn Checker.cargo_types(edit self, names: [Placed<Text>]) -> Set<Text> {
+  claim @mistakes.size >= old @mistakes.size
+  claim (@mistakes.size == old @mistakes.size) == has_no_repeat(names.map(each => each.value))
   claim every each in names { result.has(each.value) }
   claim every name in result {
     any each in names { each.value == name }
   }
 
   var offsets = Map<Text, Size>()
-  for name in names {
-    first_at = offsets.get_or_insert(name.value, name.at)
-    if first_at != name.at { @note_repeat("cargo '{name.value}'", name.at, first_at) }
+  for index, name in names {
+    invariant @mistakes.size >= old @mistakes.size
+    invariant (@mistakes.size == old @mistakes.size)
+      == has_no_repeat(names[..index].map(each => each.value))
+    invariant every each in names[..index] { offsets.has(each.value) }
+    invariant every known, _ in offsets {
+      any each in names[..index] { each.value == known }
+    }
+
+    if offsets.get(name.value) is some(first_at) {
+      @note_repeat("cargo '{name.value}'", name.at, first_at)
+    } else {
+      offsets[name.value] = name.at
+    }
   }
 
   Set.of(offsets.keys())
 }
 
 fn Checker.routes(edit self, definitions: [RouteDefinition]) -> Map<Lane, Route> {
+  claim (@mistakes.size == old @mistakes.size) == are_sound(definitions)
   claim (old @mistakes).is_prefix_of(@mistakes)
   claim if @mistakes.size == old @mistakes.size { are_as_written(result, definitions) }
   claim every each in definitions { @has_noted_faults(each) }
@@ -156,7 +181,12 @@ fn Checker.routes(edit self, definitions: [RouteDefinition]) -> Map<Lane, Route>
   var offsets = Map<Lane, Size>(), routes = Map<Lane, Route>()
   for index, definition in definitions {
     invariant (old @mistakes).is_prefix_of(@mistakes)
+    invariant (@mistakes.size == old @mistakes.size) == are_sound(definitions[..index])
     invariant every each in definitions[..index] { offsets.has(each.lane) }
+    invariant every lane, _ in offsets {
+      any each in definitions[..index] { each.lane == lane }
+    }
+
     invariant every each in definitions[..index] { @has_noted_faults(each) }
     invariant if @mistakes.size == old @mistakes.size {
       are_as_written(routes, definitions[..index])
@@ -175,6 +205,7 @@ fn Checker.routes(edit self, definitions: [RouteDefinition]) -> Map<Lane, Route>
 }
 
 fn Checker.route(edit self, definition: RouteDefinition) -> Route? {
+  claim (@mistakes.size == old @mistakes.size) == is_complete(definition)
   claim (old @mistakes).is_prefix_of(@mistakes)
   claim if @mistakes.size == old @mistakes.size {
     result is some(route) and route.is_as_written(definition)
@@ -241,6 +272,7 @@ fn range_text(start: Weight, end: Weight?) -> Text {
 
 // A route that repeats a surcharge's name, or a tariff-wide one's, would charge for it twice.
 fn Checker.check_surcharge_names(edit self, definitions: Definitions) {
+  claim (@mistakes.size == old @mistakes.size) == has_no_surcharge_twice(definitions)
   claim (old @mistakes).is_prefix_of(@mistakes)
 
   tariff_wide = @distinct_names(definitions.surcharges, Map())
@@ -253,14 +285,35 @@ fn Checker.distinct_names(
   surcharges: [SurchargeDefinition],
   taken: Map<Text, Size>,
 ) -> Map<Text, Size> {
+  claim (@mistakes.size == old @mistakes.size)
+    == (are_named_apart(surcharges) and every each in surcharges { not is_named_in(each, taken) })
+  claim every each in surcharges { is_named_in(each, taken) or is_named_in(each, result) }
+  claim every key, _ in result {
+    any each in surcharges { key_of(each) == key }
+  }
+
   claim (old @mistakes).is_prefix_of(@mistakes)
 
   var offsets = Map<Text, Size>()
-  for each in surcharges {
-    key = unicode.name_key(each.surcharge.name)
-    first_at = taken.get(key) else offsets.get_or_insert(key, each.at)
-    if first_at != each.at {
-      @note_repeat("surcharge \"{each.surcharge.name}\"", each.at, first_at)
+  for index, next in surcharges {
+    invariant (old @mistakes).is_prefix_of(@mistakes)
+    invariant (@mistakes.size == old @mistakes.size)
+      == (are_named_apart(surcharges[..index])
+        and every each in surcharges[..index] { not is_named_in(each, taken) })
+    invariant every each in surcharges[..index] {
+      is_named_in(each, taken) or is_named_in(each, offsets)
+    }
+
+    invariant every key, _ in offsets {
+      any each in surcharges[..index] { key_of(each) == key }
+    }
+
+    key = unicode.name_key(next.surcharge.name)
+    prove key_of(next) == key
+    if (taken.get(key) else offsets.get(key)) is some(first_at) {
+      @note_repeat("surcharge \"{next.surcharge.name}\"", next.at, first_at)
+    } else {
+      offsets[key] = next.at
     }
   }
 
@@ -269,12 +322,23 @@ fn Checker.distinct_names(
 
 // A condition with a misspelled name would never match, and its surcharge would go uncharged.
 fn Checker.check_mentions(edit self, definitions: Definitions, cargo_types: Set<Text>) {
+  proved require every name in cargo_types {
+    any each in definitions.cargo_types { each.value == name }
+  }
+
+  proved require every each in definitions.cargo_types { cargo_types.has(each.value) }
+  claim (@mistakes.size == old @mistakes.size) == has_no_misspelling(definitions)
   claim (old @mistakes).is_prefix_of(@mistakes)
 
   origins = Set.of(definitions.routes.map(route => route.lane.origin))
   destinations = Set.of(definitions.routes.map(route => route.lane.destination))
   surcharges = definitions.surcharges + definitions.routes.flat_map(route => route.surcharges)
-  for mention in surcharges.flat_map(surcharge => surcharge.mentions) {
+  mentions = surcharges.flat_map(surcharge => surcharge.mentions)
+  for index, mention in mentions {
+    invariant (old @mistakes).is_prefix_of(@mistakes)
+    invariant (@mistakes.size == old @mistakes.size)
+      == every each in mentions[..index] { is_defined(each, definitions) }
+
     name = mention.name.value
     (is_known, message) = match mention.subject {
       :cargo => (cargo_types.has(name), "the tariff has no type of cargo named '{name}'")

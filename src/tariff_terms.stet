@@ -84,3 +84,76 @@ spec fn Rejected.reports(self, position: scan.Position) -> Bool {
     problem.line == position.line and problem.column == position.column
   }
 }
+
+// Nothing is missing, repeated or misspelled, and every route's breaks meet.
+spec fn is_sound(written: Definitions) -> Bool {
+  written.currencies.size == 1
+    and written.divisors.size == 1
+    and written.steps.size <= 1
+    and written.cargo_types.size > 0
+    and has_no_repeat(written.cargo_types.map(each => each.value))
+    and written.routes.size > 0
+    and are_sound(written.routes)
+    and has_no_surcharge_twice(written)
+    and has_no_misspelling(written)
+}
+
+spec fn has_no_repeat(names: [Text]) -> Bool {
+  every j in 0..names.size {
+    every i in 0..j { names[i] != names[j] }
+  }
+}
+
+spec fn are_sound(routes: [RouteDefinition]) -> Bool {
+  every j in 0..routes.size {
+    is_complete(routes[j]) and every i in 0..j { routes[i].lane != routes[j].lane }
+  }
+}
+
+spec fn is_complete(route: RouteDefinition) -> Bool {
+  route.minimums.size == 1
+    and route.breaks.size > 0
+    and is_seamless(by_weight(route).map(each => each.value))
+}
+
+spec fn has_no_surcharge_twice(written: Definitions) -> Bool {
+  are_named_apart(written.surcharges) and every route in written.routes {
+    are_named_apart(route.surcharges) and share_no_name(route.surcharges, written.surcharges)
+  }
+}
+
+// What a name is compared by. To a proof, this is none if `name_key` doesn't return, as when memory
+// runs out. In a spec function, nothing would be known of such a call.
+fn key_of(written: SurchargeDefinition) -> Text? { unicode.name_key(written.surcharge.name) }
+
+spec fn is_named_in(written: SurchargeDefinition, offsets: Map<Text, Size>) -> Bool {
+  key_of(written) is some(key) and offsets.has(key)
+}
+
+spec fn are_named_apart(surcharges: [SurchargeDefinition]) -> Bool {
+  every j in 0..surcharges.size {
+    key_of(surcharges[j]) is not none
+      and every i in 0..j { key_of(surcharges[i]) != key_of(surcharges[j]) }
+  }
+}
+
+spec fn share_no_name(these: [SurchargeDefinition], those: [SurchargeDefinition]) -> Bool {
+  every one in these {
+    every other in those { key_of(one) != key_of(other) }
+  }
+}
+
+spec fn has_no_misspelling(written: Definitions) -> Bool {
+  every surcharge in written.surcharges + written.routes.flat_map(route => route.surcharges) {
+    every mention in surcharge.mentions { is_defined(mention, written) }
+  }
+}
+
+spec fn is_defined(mention: Mention, written: Definitions) -> Bool {
+  name = mention.name.value
+  match mention.subject {
+    :cargo => any each in written.cargo_types { each.value == name }
+    :origin => any route in written.routes { route.lane.origin == name }
+    :destination => any route in written.routes { route.lane.destination == name }
+  }
+}
