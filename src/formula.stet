@@ -1,6 +1,7 @@
 // The expressions that surcharges are written in, and their values. Amounts and conditions are
 // separate types, so a formula that has been parsed can't mix them up.
 import ./fraction { Fraction }
+import ./meaning
 import ./shipments { Shipment }
 import ./units { Charge, Weight }
 
@@ -47,17 +48,37 @@ pub data Facts { shipment: read Shipment, weight: Weight, freight: Charge }
 pub data DivisionByZero {}
 
 pub fn Amount.value(self, facts: Facts) -> Fraction fails DivisionByZero {
+  claim if meaning.amount(self, facts) is some(exact) {
+    succeeds and result.is_worth(exact)
+  } else {
+    fails
+  }
+
   match self {
     :constant(number) => number
     :quantity(quantity) => facts.quantity(quantity)
     :sum(terms) => {
       var sum = Fraction.ratio(0, 1)
-      for term in terms { sum = sum.plus(term.value(facts)) }
+      for at, term in terms {
+        invariant meaning.sum_of(terms[..at].map(each => meaning.amount(each, facts)))
+            is some(exact)
+          and sum.is_worth(exact)
+
+        sum = sum.plus(term.value(facts))
+      }
+
       sum
     }
     :product(factors) => {
       var product = Fraction.ratio(1, 1)
-      for factor in factors { product = product.times(factor.value(facts)) }
+      for at, factor in factors {
+        invariant meaning.product_of(factors[..at].map(each => meaning.amount(each, facts)))
+            is some(exact)
+          and product.is_worth(exact)
+
+        product = product.times(factor.value(facts))
+      }
+
       product
     }
     :negated(inner) => inner.value(facts).negated()
@@ -73,6 +94,8 @@ pub fn Amount.value(self, facts: Facts) -> Fraction fails DivisionByZero {
 
 // This stops as soon as it knows the answer, so `volume > 0 and weight / volume < 100` is safe.
 pub fn Condition.holds(self, facts: Facts) -> Bool fails DivisionByZero {
+  claim if meaning.truth(self, facts) is some(truth) { succeeds and result == truth } else { fails }
+
   match self {
     :comparison(left, relation, right) => {
       relation.holds(left.value(facts).compare(right.value(facts)))

@@ -8,7 +8,7 @@ import ./units { Money }
 pub type Fraction { numerator: Integer, denominator: Integer }
   claim @denominator.value() > 0
 
-spec fn Fraction.terms(self) -> Ratio {
+pub spec fn Fraction.terms(self) -> Ratio {
   Ratio { top: @numerator.value(), bottom: @denominator.value() }
 }
 
