@@ -54,12 +54,28 @@ pub fn price(ladder: Ladder, minimum: Charge, weight: Weight) -> Freight {
     }
   }
 
+  // Of heavier breaks that cost the same, the lightest is named.
+  claim if succeeds and result.heavier is some(named) {
+    every each in ladder.breaks {
+      if weight < each.start < named.weight { named.price.units < cents(each.start, each.rate) }
+    }
+  }
+
   claim if succeeds { result.charge == max(result.best().price, minimum) }
 
   // A weight is refused only if no break covers it, or its price there is too large to hold.
   claim succeeds == any each in ladder.breaks {
     each.covers(weight) and cents(weight, each.rate) <= Int.max_value()
   }
+
+  // The reason says which it was.
+  claim if ladder.limit() is some(end) and weight >= end {
+    fails OverLimit(over) and over.weight == weight and over.limit == end
+  } else if fails {
+    fails TooLarge {}
+  }
+
+  claim never panics
 
   at = ladder.find(weight) else fail OverLimit {
     weight,

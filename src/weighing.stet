@@ -24,6 +24,13 @@ pub fn Scale.weigh(self, actual: Weight, volume: Volume) -> Weights {
       and not is_enough(result.chargeable.units - @step.units, actual, volume, @divisor)
   }
 
+  // The volumetric weight that a quote shows is the exact one, rounded up to a gram.
+  claim if succeeds {
+    (result.volumetric.units - 1) * @divisor
+      < volume.units * 1000
+      <= result.volumetric.units * @divisor
+  }
+
   // Only weights of trillions of tonnes are refused.
   claim if is_enough(Int.max_value() - @step.units, actual, volume, @divisor) { succeeds }
 
