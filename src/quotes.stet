@@ -2,8 +2,9 @@
 import ./formula { Facts, Surcharge }
 import ./fraction { Fraction }
 import ./freight { Freight, OverLimit }
+import ./meaning
 import ./shipments { Shipment }
-import ./tariff { Tariff }
+import ./tariff { Tariff, are_each_once }
 import ./units { Charge, Money, TooLarge }
 import ./weighing { Weights }
 
@@ -18,6 +19,26 @@ pub type Refusal =
   | division_by_zero(surcharge: Text)
   | negative_surcharge(surcharge: Text)
   | too_large
+
+spec fn applies(surcharge: Surcharge, facts: Facts) -> Bool {
+  surcharge.condition is not some(condition) or meaning.truth(condition, facts) == true
+}
+
+spec fn cents_due(surcharge: Surcharge, facts: Facts) -> Int {
+  if meaning.amount(surcharge.amount, facts) is some(exact) { exact.cents() } else { 0 }
+}
+
+// The items are the surcharges that apply, in the order written, each with its own name and amount.
+spec fn are_itemized(items: [Item], surcharges: [Surcharge], facts: Facts) -> Bool {
+  due = surcharges.filter(each => applies(each, facts))
+  items.size == due.size and every i in 0..due.size {
+    items[i].name == due[i].name and items[i].amount.units == cents_due(due[i], facts)
+  }
+}
+
+spec fn facts_of(shipment: Shipment, made: Quote) -> Facts {
+  Facts { shipment, weight: made.weights.chargeable, freight: made.freight.charge }
+}
 
 pub fn quote(rules: Tariff, shipment: Shipment) -> Quote fails Refusal {
   claim if succeeds { rules.cargo_types.has(shipment.cargo) }
@@ -45,6 +66,24 @@ pub fn quote(rules: Tariff, shipment: Shipment) -> Quote fails Refusal {
     rules.routes.get(shipment.lane) is some(route) and result.total >= route.minimum
   }
 
+  claim if succeeds {
+    rules.routes.get(shipment.lane) is some(route)
+      and are_itemized(
+        result.surcharges,
+        rules.surcharges + route.surcharges,
+        facts_of(shipment, result),
+      )
+  }
+
+  // The harm: a customer is charged for something twice, or for something that doesn't apply, or
+  // isn't charged for something that does.
+  claim if succeeds and rules.routes.get(shipment.lane) is some(route) {
+    every surcharge in rules.surcharges + route.surcharges {
+      result.surcharges.count(item => item.name == surcharge.name)
+        == Int(applies(surcharge, facts_of(shipment, result)))
+    }
+  }
+
   route = rules.routes.get(shipment.lane) else fail Refusal.no_route
   if not rules.cargo_types.has(shipment.cargo) { fail Refusal.unknown_cargo }
 
@@ -58,13 +97,18 @@ pub fn quote(rules: Tariff, shipment: Shipment) -> Quote fails Refusal {
 
   facts = Facts { shipment, weight: weights.chargeable, freight: carriage.charge }
   surcharges = itemize(rules.surcharges, facts) + itemize(route.surcharges, facts)
+  proof each_is_charged_once(surcharges, rules.surcharges + route.surcharges, facts)
   total = add_up(carriage.charge, surcharges)
   Quote { weights, freight: carriage, surcharges, total }
 }
 
 fn itemize(surcharges: [Surcharge], facts: Facts) -> List<Item> {
+  claim if succeeds { are_itemized(result, surcharges, facts) }
+
   var items = List<Item>()
-  for surcharge in surcharges {
+  for at, surcharge in surcharges {
+    invariant are_itemized(items, surcharges[..at], facts)
+
     name = surcharge.name
     due = exact_amount(surcharge, facts) catch _ { fail Refusal.division_by_zero(name) }
     exact = due else continue
@@ -88,4 +132,21 @@ fn add_up(freight_charge: Charge, items: [Item]) -> Charge {
   }
 
   total
+}
+
+proof fn each_is_charged_once(items: [Item], surcharges: [Surcharge], facts: Facts) {
+  require are_each_once(surcharges), are_itemized(items, surcharges, facts)
+  claim every each in surcharges {
+    items.count(item => item.name == each.name) == Int(applies(each, facts))
+  }
+
+  claim every item in items {
+    any each in surcharges { each.name == item.name }
+  }
+
+  last = surcharges.last() else return
+  before = surcharges[..surcharges.size - 1]
+  earlier = if applies(last, facts) { items[..items.size - 1] } else { items }
+  each_is_charged_once(earlier, before, facts)
+  prove earlier.count(item => item.name == last.name) == 0
 }
