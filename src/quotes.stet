@@ -40,7 +40,59 @@ spec fn facts_of(shipment: Shipment, made: Quote) -> Facts {
   Facts { shipment, weight: made.weights.chargeable, freight: made.freight.charge }
 }
 
+// Why a surcharge has no sensible amount, if it has none.
+spec fn objection(surcharge: Surcharge, facts: Facts) -> Refusal? {
+  if surcharge.condition is some(condition) and meaning.truth(condition, facts) is none {
+    return :division_by_zero(surcharge.name)
+  }
+
+  if not applies(surcharge, facts) { return none }
+  exact = meaning.amount(surcharge.amount, facts) else return :division_by_zero(surcharge.name)
+  if exact.top < 0 { return :negative_surcharge(surcharge.name) }
+  if exact.cents() > Int.max_value() { :too_large } else { none }
+}
+
+spec fn first_objection(surcharges: [Surcharge], facts: Facts) -> Refusal? {
+  at = try surcharges.find_where(each => objection(each, facts) is not none)
+  objection(surcharges[at], facts)
+}
+
+// All the reasons to refuse a shipment. Where several hold, the first is given.
+spec fn reason_to_refuse(rules: Tariff, shipment: Shipment) -> Refusal? {
+  route = rules.routes.get(shipment.lane) else return :no_route
+  if not rules.cargo_types.has(shipment.cargo) { return :unknown_cargo }
+
+  weight = rules.scale.weigh(shipment.weight, shipment.volume).chargeable catch _ {
+    return :too_large
+  }
+
+  if route.ladder.limit() is some(limit) and weight >= limit {
+    return :over_limit(OverLimit { weight, limit })
+  }
+
+  charge = freight.price(route.ladder, route.minimum, weight).charge catch _ { return :too_large }
+  facts = Facts { shipment, weight, freight: charge }
+  if (first_objection(rules.surcharges, facts) else first_objection(route.surcharges, facts))
+      is some(reason) {
+    return reason
+  }
+
+  due = (rules.surcharges + route.surcharges).filter(each => applies(each, facts))
+  if charge.units + due.sum(each => cents_due(each, facts)) > Int.max_value() {
+    :too_large
+  } else {
+    none
+  }
+}
+
 pub fn quote(rules: Tariff, shipment: Shipment) -> Quote fails Refusal {
+  // A shipment is priced unless there's a reason not to, and then that's the reason that it gets.
+  claim if reason_to_refuse(rules, shipment) is some(reason) {
+    fails given and given == reason
+  } else {
+    succeeds
+  }
+
   claim if succeeds { rules.cargo_types.has(shipment.cargo) }
 
   // The freight is for this shipment's chargeable weight, on its own route.
@@ -98,16 +150,24 @@ pub fn quote(rules: Tariff, shipment: Shipment) -> Quote fails Refusal {
   facts = Facts { shipment, weight: weights.chargeable, freight: carriage.charge }
   surcharges = itemize(rules.surcharges, facts) + itemize(route.surcharges, facts)
   proof each_is_charged_once(surcharges, rules.surcharges + route.surcharges, facts)
+  spec due = (rules.surcharges + route.surcharges).filter(each => applies(each, facts))
+  prove surcharges.sum(item => item.amount.units) == due.sum(each => cents_due(each, facts))
   total = add_up(carriage.charge, surcharges)
   Quote { weights, freight: carriage, surcharges, total }
 }
 
 fn itemize(surcharges: [Surcharge], facts: Facts) -> List<Item> {
   claim if succeeds { are_itemized(result, surcharges, facts) }
+  claim if first_objection(surcharges, facts) is some(reason) {
+    fails given and given == reason
+  } else {
+    succeeds
+  }
 
   var items = List<Item>()
   for at, surcharge in surcharges {
     invariant are_itemized(items, surcharges[..at], facts)
+    invariant every each in surcharges[..at] { objection(each, facts) is none }
 
     name = surcharge.name
     due = exact_amount(surcharge, facts) catch _ { fail Refusal.division_by_zero(name) }
@@ -126,6 +186,9 @@ fn exact_amount(surcharge: Surcharge, facts: Facts) -> Fraction? {
 }
 
 fn add_up(freight_charge: Charge, items: [Item]) -> Charge {
+  spec exact = freight_charge.units + items.sum(item => item.amount.units)
+  claim if exact > Int.max_value() { fails :too_large } else { succeeds and result.units == exact }
+
   var total: Money = freight_charge
   for item in items {
     total = total.checked_add(item.amount) else fail Refusal.too_large
