@@ -55,25 +55,43 @@ fn price(tariff_file: cli.File, shipments_file: cli.File) -> Outcome {
     return :file_unusable
   }
 
-  var unpriced = 0
-  for row in rows {
-    match answer(checked, row) {
-      :quote(text) => Console.print(text)
-      :refusal(reason) => {
-        complain("{name}:{row.line}: {reason}")
-        unpriced += 1
-      }
-    }
-  }
-
+  unpriced = answer_all(checked, name, rows)
   priced = (rows.size - unpriced).with_commas()
   Console.print("Priced {priced} of {rows.size.with_noun("shipment", "shipments")}")
   if unpriced == 0 { :done } else { :some_unpriced }
 }
 
+spec fn can_be_priced(checked: Tariff, row: Row) -> Bool {
+  row.content is :shipment(shipment) and quotes.reason_to_refuse(checked, shipment) is none
+}
+
+// Prints a quote or a reason for each row, and returns how many got a reason.
+fn answer_all(checked: Tariff, file_name: Str, rows: [Row]) -> Int {
+  claim result == rows.count(row => not can_be_priced(checked, row))
+  claim complain.calls.size == result and Console.print.calls.size == rows.size - result
+
+  var unpriced = 0
+  for at, row in rows {
+    invariant unpriced == rows[..at].count(each => not can_be_priced(checked, each))
+    invariant complain.calls.size == unpriced and Console.print.calls.size == at - unpriced
+
+    match answer(checked, row) {
+      :quote(text) => Console.print(text)
+      :refusal(reason) => {
+        complain("{file_name}:{row.line}: {reason}")
+        unpriced += 1
+      }
+    }
+  }
+
+  unpriced
+}
+
 type Answer = quote(Text) | refusal(Text)
 
 fn answer(checked: Tariff, row: Row) -> Answer {
+  claim (result is :quote(_)) == can_be_priced(checked, row)
+
   match row.content {
     :invalid(reason) => :refusal("not priced: {reason}")
     :shipment(shipment) => {
@@ -87,6 +105,9 @@ fn answer(checked: Tariff, row: Row) -> Answer {
 }
 
 fn run(command: Command) -> Outcome {
+  // Nothing is printed, and so nothing is quoted, unless the tariff was accepted.
+  claim before Console.print(_) { tariff.read returned _ }
+
   match command {
     :check(file) => check(file)
     :price(tariff_file, shipments_file) => price(tariff_file, shipments_file)

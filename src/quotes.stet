@@ -58,7 +58,7 @@ spec fn first_objection(surcharges: [Surcharge], facts: Facts) -> Refusal? {
 }
 
 // All the reasons to refuse a shipment. Where several hold, the first is given.
-spec fn reason_to_refuse(rules: Tariff, shipment: Shipment) -> Refusal? {
+pub spec fn reason_to_refuse(rules: Tariff, shipment: Shipment) -> Refusal? {
   route = rules.routes.get(shipment.lane) else return :no_route
   if not rules.cargo_types.has(shipment.cargo) { return :unknown_cargo }
 
