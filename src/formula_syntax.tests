@@ -1,4 +1,6 @@
+import big { Integer }
 import ./formula { Facts }
+import ./formula_model { Airport, Cargo, Formula, Question, Situation }
 import ./shipments { Shipment }
 import ./syntax { Lane }
 
@@ -76,4 +78,69 @@ test "a formula may be long, but not nested without end" {
   expect outcome("1" + " + 1".repeat(999)) == "1000.00"
   expect outcome("ceil(".repeat(499) + "1" + ")".repeat(499)) == "1.00"
   expect outcome("(".repeat(100_000)) == "0: this formula is nested too deeply"
+}
+
+// Checks a drawn formula against the model, for the same 40 kg of flowers.
+fn check_against_model(formula: Formula) {
+  text = formula.phrase().text
+  situation = Situation {
+    origin: :fra,
+    destination: :jfk,
+    cargo: :perishable,
+    actual_grams: 30_000,
+    chargeable_grams: 40_000,
+    cubic_centimeters: 240_000,
+    freight_cents: 18_450,
+  }
+
+  var input = Tokens.new(text), mentions = List<Mention>()
+  amount = parse_amount(edit input, edit mentions)
+  expect input.is_at_end()
+
+  // A name that the parser didn't pass on could be misspelled unnoticed.
+  expect mentions.map(each => "{each.subject.name} {each.name.value}") == names_in(text)
+  expect mentions.all(each => text[each.name.at..].starts_with(each.name.value))
+
+  lane = Lane { origin: "FRA", destination: "JFK" }
+  shipment = Shipment { id: "A", lane, cargo: "perishable", weight: 30, volume: 0.24 }
+  facts = Facts { shipment, weight: 40, freight: 184.50 }
+  model = formula.value(situation) catch _ {
+    expect amount.value(facts) fails _
+    return
+  }
+
+  expect amount.value(facts).compare(
+    fraction_of(model.top)
+      .times(fraction_of(model.bottom).reciprocal() else panic("the bottom isn't 0"))
+  ) == 0
+}
+
+fn fraction_of(number: Integer) -> Fraction {
+  var sum = Fraction.ratio(0, 1)
+  for digit in number.abs().decimal().bytes {
+    sum = sum.times(Fraction.ratio(10, 1)).plus(Fraction.ratio(Int(digit - '0'), 1))
+  }
+
+  sum.times(Fraction.ratio(number.sign(), 1))
+}
+
+// Lists each airport and type of cargo in a formula, after the subject that came last before it.
+fn names_in(text: Str) -> List<Text> {
+  var names = List<Text>(), subject = ""
+  for word in text.split_in(ascii_set(" (),%")) {
+    if Subject.from_name(word) is not none { subject = word }
+    if Cargo.from_name(word) is not none or Airport.all.any(each => each.code() == word) {
+      names.push("{subject} {word}")
+    }
+  }
+
+  names
+}
+
+test "a drawn amount has exactly the model's value" (formula: Formula) {
+  check_against_model(formula)
+}
+
+test "a drawn condition has the model's answer" (question: Question) {
+  check_against_model(:choice(question, :whole(1), :whole(0)))
 }
