@@ -5,27 +5,27 @@ import big { Integer }
 pub type Airport = fra | jfk | nbo
 pub type Cargo = general | perishable | dangerous
 
-type Small = Int where 0 <= it <= 12  // so that ties and zeros are common
-type Millionths = Int where 0 <= it <= 50_000_000
+pub type Small = Int where 0 <= it <= 12  // so that ties and zeros are common
+pub type Millionths = Int where 0 <= it <= 50_000_000
 
-type Fact = weight | actual_weight | volume | freight
+pub type Fact = weight | actual_weight | volume | freight
 
 // A higher rank binds tighter.
-table Operator | symbol: Str | rank: Int {
-  plus         | "+"         | 4
-  times        | "*"         | 5
-  minus        | "-"         | 4
-  over         | "/"         | 5
+pub table Operator | symbol: Str | rank: Int {
+  plus             | "+"         | 4
+  times            | "*"         | 5
+  minus            | "-"         | 4
+  over             | "/"         | 5
 }
 
 // `orders` has what comparing the two sides may give.
-table Comparison | symbol: Str | orders: Str {
-  less           | "<"         | "<"
-  at_most        | "<="        | "<="
-  more           | ">"         | ">"
-  at_least       | ">="        | ">="
-  same           | "="         | "="
-  different      | "!="        | "<>"
+pub table Comparison | symbol: Str | orders: Str {
+  less               | "<"         | "<"
+  at_most            | "<="        | "<="
+  more               | ">"         | ">"
+  at_least           | ">="        | ">="
+  same               | "="         | "="
+  different          | "!="        | "<>"
 }
 
 pub type Formula =

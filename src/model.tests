@@ -1,15 +1,21 @@
-// Compares the whole program with a slow, plain model, which works in whole grams and cents and
-// calls none of the program's code.
-import server/scenarios { run_command, write_file }
+// Compares all that the program prints with a slow, plain model, which works in whole grams and
+// cents and calls none of the program's code.
+import arrays
+import server/scenarios { CommandResult, run_command, write_file }
+import ./formula_model { Airport, Cargo, Formula, Names, Question, Situation, decimal }
 import ./main
 
 type Width = Int where 1 <= it <= 12  // in kilograms
-type Rate = Int where 0 <= it <= 30   // in tenths, so that ties are common
+type Tenths = Int where 0 <= it <= 30
+type TenThousandths = Int where 0 <= it <= 30_000
 type Cents = Int where 0 <= it <= 3000
 type Grams = Int where 1 <= it <= 30_000
-type Liters = Int where 0 <= it <= 200
+type CubicCentimeters = Int where 0 <= it <= 200_000
+
+type Rate = round(Tenths) | precise(TenThousandths)  // Round rates make ties common.
 
 table Rounding | grams: Int {
+  unwritten    | 500
   half         | 500
   whole        | 1000
   odd          | 330
@@ -20,126 +26,326 @@ table Divisor | number: Int {
   odd         | 4999
 }
 
-data Rates {
+// Every airport starts a route and ends one, so any drawn condition is valid.
+table Lane | origin: Airport | destination: Airport {
+  fra_jfk  | :fra            | :jfk
+  fra_nbo  | :fra            | :nbo
+  jfk_nbo  | :jfk            | :nbo
+  nbo_fra  | :nbo            | :fra
+}
+
+data Extra { amount: Formula, condition: Question? }
+type Extras = List<Extra> where it.size <= 3
+
+data Route {
   bounded: List<(Width, Rate)>,
   last_rate: Rate,
+  last_width: Width?,  // which gives the route a limit
   minimum: Cents,
-  rounding: Rounding,
-  divisor: Divisor,
+  extras: Extras,
   is_written_backward: Bool,
 }
 
-data Parcel { grams: Grams, liters: Liters, is_dangerous: Bool }
+data Rates { routes: [Route; 4], extras: Extras, rounding: Rounding, divisor: Divisor }
 
-data Band { start: Int, end: Int?, rate: Rate }
+data Parcel { lane: Lane, cargo: Cargo, grams: Grams, volume: CubicCentimeters }
 
-fn Rates.bands(self) -> List<Band> {
+type Slip = blank_row | wrong_way | misspelled_cargo | no_weight | weight_in_words | extra_cell
+type Entry = good(Parcel) | in_other_case(Parcel) | bad(Parcel, Slip)
+type Entries = List<Entry> where it.size <= 12
+
+// The weights are in kilograms, and the rate in ten-thousandths.
+data Band { start: Int, end: Int?, rate: Int }
+
+fn Rate.units(self) -> Int {
+  match self {
+    :round(tenths) => tenths * 1000
+    :precise(units) => units
+  }
+}
+
+fn Route.bands(self) -> List<Band> {
   var bands = List<Band>(), start = 0
   for (width, rate) in @bounded {
-    bands.push(Band { start, end: start + width, rate })
+    bands.push(Band { start, end: start + width, rate: rate.units() })
     start += width
   }
 
-  bands.push(Band { start, end: none, rate: @last_rate })
+  bands.push(Band { start, end: @last_width.map(width => start + width), rate: @last_rate.units() })
   bands
 }
 
-fn thousandths(number: Int) -> Text { "{number / 1000}.{(number % 1000).zero_pad(3)}" }
+fn money(cents: Int) -> Text { decimal(cents, 2) }
 
-fn money(cents: Int) -> Text { "{cents / 100}.{(cents % 100).zero_pad(2)}" }
+fn kilograms(grams: Int) -> Text {
+  places = [0, 1, 2].first_where(n => grams % 10.pow(3 - n) == 0) else 3
+  if places == 0 { "{grams / 1000} kg" } else { "{decimal(grams / 10.pow(3 - places), places)} kg" }
+}
 
-// The first break is on line 7.
-fn tariff_text(rates: Rates, bands: [Band]) -> Text {
-  var lines = bands.map(band => {
-    range = if band.end is some(end) { "to {end} kg" } else { "kg and over" }
-    "  break {band.start} {range} at {money(band.rate * 10)}"
+fn per_kilogram(rate: Int) -> Text {
+  places = [2, 3].first_where(n => rate % 10.pow(4 - n) == 0) else 4
+  decimal(rate / 10.pow(4 - places), places)
+}
+
+fn Lane.text(self) -> Text { "{@origin.code()} -> {@destination.code()}" }
+
+// Surcharges are named by their place, as in "Route 0".
+fn named(prefix: Str, extras: [Extra]) -> List<(Text, Extra)> {
+  List.filled_by(extras.size, at => ("{prefix} {at}", extras[at]))
+}
+
+fn surcharge_lines(prefix: Str, extras: [Extra]) -> List<Text> {
+  named(prefix, extras).map(((name, extra)) => {
+    condition = extra.condition.map(question => " when {question.phrase().text}") else ""
+    "surcharge \"{name}\": {extra.amount.phrase().text}{condition}"
   })
+}
 
-  if rates.is_written_backward { lines.reverse() }
-  """
-    currency USD
-    divisor {rates.divisor.number} cm3 per kg
-    round weight up to {thousandths(rates.rounding.grams)} kg
-    cargo general, dangerous
-    route FRA -> JFK \{
-      minimum {money(rates.minimum)}
-    {lines.join("\n")}
-      surcharge "Hazard": max(1, 12.5% of freight) when cargo is dangerous and weight >= 5
+// Returns the tariff's lines. `bands` has the breaks of each route.
+fn tariff_lines(rates: Rates, bands: [List<Band>]) -> List<Text> {
+  var lines: List<Text> = ["currency USD", "divisor {rates.divisor.number} cm3 per kg"]
+  if rates.rounding is not :unwritten {
+    lines.push("round weight up to {decimal(rates.rounding.grams, 3)} kg")
+  }
+
+  for at, route in rates.routes {
+    var breaks = bands[at].map(band => {
+      range = if band.end is some(end) { "to {end} kg" } else { "kg and over" }
+      "  break {band.start} {range} at {decimal(band.rate, 4)}"
+    })
+
+    if route.is_written_backward { breaks.reverse() }
+    lines += ["route {Lane.all[at].text()} \{", "  minimum {money(route.minimum)}"]
+    lines += breaks + surcharge_lines("Route", route.extras) + ["}"]
+  }
+
+  lines + surcharge_lines("Tariff", rates.extras) + ["cargo general, perishable, dangerous"]
+}
+
+fn Entry.row(self, id: Str) -> Text {
+  parcel = match self {
+    :good(parcel) | :in_other_case(parcel) | :bad(parcel, _) => parcel
+  }
+
+  var origin = parcel.lane.origin.code(), destination = parcel.lane.destination.code()
+  var cargo = Text(parcel.cargo.name), weight = decimal(parcel.grams, 3)
+  match self {
+    :good(_) => {}
+    :in_other_case(_) => {
+      origin = origin.lower_ascii()
+      destination = " {destination.lower_ascii()} "
+      cargo = cargo.upper_ascii()
     }
-    surcharge "Fuel": weight / 3
-    """
+    :bad(_, :blank_row) => return ",,,,,"
+    :bad(_, :wrong_way) => {
+      origin = "JFK"
+      destination = "FRA"
+    }
+    :bad(_, :misspelled_cargo) => cargo += "s"
+    :bad(_, :no_weight) => weight = "0"
+    :bad(_, :weight_in_words) => weight = "ten"
+    :bad(_, :extra_cell) => weight = weight.replace(".", ",")
+  }
+
+  "{id},{origin},{destination},{cargo},{weight},{decimal(parcel.volume, 6)}"
 }
 
-fn shipments_text(parcel: Parcel) -> Text {
-  cargo = if parcel.is_dangerous { "dangerous" } else { "general" }
+// Each shipment's id is its line's number after an S.
+fn shipments_text(entries: [Entry]) -> Text {
   "id,origin,destination,cargo,weight_kg,volume_m3\n"
-    + "A,FRA,JFK,{cargo},{thousandths(parcel.grams)},{thousandths(parcel.liters)}\n"
+    + List.filled_by(entries.size, at => entries[at].row("S{at + 2}")).join("\n")
 }
 
-fn nearest(numerator: Int, denominator: Int) -> Int {
-  numerator / denominator + Int(numerator % denominator * 2 >= denominator)
+// The line of standard error, after the file's name and the line's number.
+data NotPriced { reason: Text }
+
+fn refused(id: Str, reason: Str) -> NotPriced { NotPriced { reason: "{id} not priced: {reason}" } }
+
+data Way { grams: Int, rate: Int }
+
+fn Way.cents(self) -> Int {
+  parts = @grams * @rate
+  parts / 100_000 + Int(parts % 100_000 >= 50_000)
 }
 
-// `charges` ends with the total.
-data Expected { charges: List<Int>, is_heavier: Bool, is_minimum: Bool }
+fn Way.text(self) -> Text { "{kilograms(@grams)} at {per_kilogram(@rate)}" }
 
-fn expected(rates: Rates, parcel: Parcel) -> Expected {
+fn Way.working(self) -> Text { "{@text()} = {money(@cents())}" }
+
+const too_large = "its weight or its price is too large to work out"
+
+fn expected_quote(rates: Rates, parcel: Parcel, id: Str) -> List<Text> fails NotPriced {
+  route = rates.routes[Int(parcel.lane)]
   var grams = 0
-  while grams < parcel.grams or grams * rates.divisor.number < parcel.liters * 1_000_000 {
+  while grams < parcel.grams or grams * rates.divisor.number < parcel.volume * 1000 {
     grams += rates.rounding.grams
   }
 
-  var own = 0, others = List<Int>()
-  for band in rates.bands() {
-    if band.start * 1000 <= grams {
-      own = nearest(grams * band.rate, 100)
-    } else {
-      others.push(band.start * band.rate * 10)
+  bands = route.bands()
+  if bands[bands.size - 1].end is some(limit) and grams >= limit * 1000 {
+    fail refused(
+      id,
+      "its chargeable weight is {kilograms(grams)}, and the route takes only weights under {limit} kg",
+    )
+  }
+
+  var own = Way { grams, rate: 0 }, best = own
+  for band in bands {
+    heavier = Way { grams: band.start * 1000, rate: band.rate }
+    if heavier.grams <= grams {
+      own.rate = band.rate
+      best = own
+    } else if heavier.cents() < best.cents() {
+      best = heavier
     }
   }
 
-  cheapest = min(own, others.min() else own)
-  freight = max(cheapest, rates.minimum)
-  var charges: List<Int> = [freight, nearest(grams, 30)]
-  if parcel.is_dangerous and grams >= 5000 { charges.push(max(100, nearest(freight, 8))) }
-  charges.push(charges.sum())
-  Expected { charges, is_heavier: cheapest < own, is_minimum: cheapest < rates.minimum }
+  volumetric = kilograms((parcel.volume * 1000).ceil_div(rates.divisor.number))
+  var lines: List<Text> = [
+    "{id}: {parcel.lane.text()}, {parcel.cargo.name}",
+    "  Chargeable weight {kilograms(grams)} (actual {kilograms(parcel.grams)}, volumetric {volumetric})",
+  ]
+
+  if best != own {
+    lines.push("  Heavier break is cheaper: {best.working()}, not {own.working()}")
+  }
+
+  var freight = best.cents(), basis = best.text()
+  if freight < route.minimum {
+    lines.push("  Minimum applies: {best.working()} is below it")
+    freight = route.minimum
+    basis = "minimum charge"
+  }
+
+  situation = Situation {
+    origin: parcel.lane.origin,
+    destination: parcel.lane.destination,
+    cargo: parcel.cargo,
+    actual_grams: parcel.grams,
+    chargeable_grams: grams,
+    cubic_centimeters: parcel.volume,
+    freight_cents: freight,
+  }
+
+  var charges: List<(Text, Int)> = [("Freight, {basis}", freight)]
+  for (name, extra) in named("Tariff", rates.extras) + named("Route", route.extras) {
+    if expected_surcharge(extra, situation, name, id) is some(cents) { charges.push((name, cents)) }
+  }
+
+  total = Int.of(charges.sum(charge => i128(charge.1))) else fail refused(id, too_large)
+  charges.push(("Total USD", total))
+  width = max(12, money(total).size)
+  lines + charges.map(((label, cents)) => "  {label.pad_end(38)}  {money(cents).pad_start(width)}")
 }
 
-test "a printed quote matches the model" (rates: Rates, parcel: Parcel) with scenarios {
-  scenarios.run(main.main, autostart: false, () => {
-    write_file("rates", tariff_text(rates, rates.bands()))
-    write_file("in", shipments_text(parcel))
-    run = run_command("price rates in")
-    expect run.exit_code == 0 and run.stderr == ""
+fn expected_surcharge(extra: Extra, situation: Situation, name: Str, id: Str) -> Int?
+    fails NotPriced {
+  value = {
+    if extra.condition is some(question) and not question.answer(situation) { return none }
+    extra.amount.value(situation)
+  } catch _ {
+    fail refused(id, "surcharge \"{name}\" divides by zero")
+  }
 
-    model = expected(rates, parcel)
-    labels = ["  Freight", "  Fuel", "  Hazard", "  Total"]
-    charges = run.stdout.lines().filter(line => labels.any(label => line.starts_with(label)))
-    expect charges.map(line => Text(line.words().last() else ""))
-      == model.charges.map(cents => money(cents))
-    expect run.stdout.contains("Heavier break is cheaper") == model.is_heavier
-    expect run.stdout.contains("Minimum applies") == model.is_minimum
+  if value.sign() < 0 {
+    fail refused(id, "surcharge \"{name}\" comes to less than zero")
+  }
+
+  value.cents() else fail refused(id, too_large)
+}
+
+fn expected_answer(rates: Rates, entry: Entry, id: Str) -> List<Text> fails NotPriced {
+  match entry {
+    :good(parcel) | :in_other_case(parcel) => expected_quote(rates, parcel, id)
+    :bad(_, :blank_row) => panic("a blank row is skipped")
+    :bad(_, :wrong_way) => fail refused(id, "the tariff has no route JFK -> FRA")
+    :bad(parcel, :misspelled_cargo) =>
+      fail refused(id, "the tariff has no type of cargo named '{parcel.cargo.name}s'")
+    :bad(_, :no_weight) => fail NotPriced { reason: "not priced: weight_kg has to be more than 0" }
+    :bad(_, :weight_in_words) => fail NotPriced {
+      reason: "not priced: weight_kg 'ten' isn't a number",
+    }
+    :bad(_, :extra_cell) => fail NotPriced {
+      reason: "not priced: the row has 7 cells, but the header has 6",
+    }
+  }
+}
+
+fn expected_run(rates: Rates, entries: [Entry]) -> CommandResult {
+  var stdout = "", stderr = "", shipments = 0, priced = 0
+  for at, entry in entries {
+    if entry is :bad(_, :blank_row) { continue }
+    shipments += 1
+    lines = expected_answer(rates, entry, "S{at + 2}") catch e {
+      stderr += "in:{at + 2}: {e.reason}\n"
+      continue
+    }
+
+    stdout += "{lines.join("\n")}\n\n"
+    priced += 1
+  }
+
+  stdout += "Priced {priced} of {shipments} shipment{if shipments == 1 { "" } else { "s" }}\n"
+  CommandResult { exit_code: if priced == shipments { 0 } else { 3 }, stdout, stderr }
+}
+
+fn Rates.bands(self) -> List<List<Band>> { @routes.map(route => route.bands()) }
+
+fn check_run(rates: Rates, entries: [Entry]) {
+  scenarios.run(main.main, autostart: false, () => {
+    write_file("rates", tariff_lines(rates, rates.bands()).join("\n"))
+    write_file("in", shipments_text(entries))
+    expect run_command("price rates in") == expected_run(rates, entries)
   })
+}
+
+test "a mix of good and bad rows gets just the model's quotes and reasons" (
+  rates: Rates,
+  entries: Entries,
+) with scenarios {
+  check_run(rates, entries)
+}
+
+// Drawn surcharges and limits refuse many shipments, so this test has tariffs that price them all.
+test "a printed quote matches the model" (rates: Rates, parcels: [Parcel; 6]) with scenarios {
+  fuel = Extra { amount: :operation(:fact(:weight), :over, :whole(3)), condition: none }
+  is_dangerous = Question.cargo(Names { first: :dangerous, others: [], is_denied: false })
+  hazard = Extra {
+    amount: :greater(:whole(1), :percentage(:precise(12_500_000), :fact(:freight))),
+    condition: :both(is_dangerous, :comparing(:fact(:weight), :at_least, :whole(5))),
+  }
+
+  routes = arrays.map(rates.routes, route => Route { ..route, last_width: none, extras: [hazard] })
+  check_run(Rates { ..rates, routes, extras: [fuel] }, parcels.map(parcel => Entry.good(parcel)))
 }
 
 test "moving any break's end is reported at the next break, and nothing is priced" (
   rates: Rates,
-  parcel: Parcel,
+  entries: Entries,
+  lane: Lane,
   pick: u8,
   is_gap: Bool,
 ) with scenarios {
   // Doubling the weights leaves room to move an end by 1 kg without passing another.
-  var bands = rates.bands()
-    .map(band => Band { ..band, start: band.start * 2, end: band.end.map(end => end * 2) })
-  if bands.size == 1 { return }
-  next = 1 + Int(pick) % (bands.size - 1)
-  bands[next - 1].end = bands[next].start + if is_gap { -1 } else { 1 }
-  line = 7 + if rates.is_written_backward { bands.size - 1 - next } else { next }
+  var bands = rates.bands().map(each => each.map(band => Band {
+    ..band,
+    start: band.start * 2,
+    end: band.end.map(end => end * 2),
+  }))
+
+  count = bands[Int(lane)].size
+  if count == 1 { return }
+  next = 1 + Int(pick) % (count - 1)
+  bands[Int(lane)][next - 1].end = bands[Int(lane)][next].start + if is_gap { -1 } else { 1 }
+
+  lines = tariff_lines(rates, bands)
+  first_line = 3 + (lines.find("route {lane.text()} \{") else panic("every lane has a route"))
+  line = first_line
+    + if rates.routes[Int(lane)].is_written_backward { count - 1 - next } else { next }
 
   scenarios.run(main.main, autostart: false, () => {
-    write_file("rates", tariff_text(rates, bands))
-    write_file("in", shipments_text(parcel))
+    write_file("rates", lines.join("\n"))
+    write_file("in", shipments_text(entries))
     run = run_command("price rates in")
     expect run.exit_code == 1 and run.stdout == ""
     expect run.stderr.starts_with("rates:{line}:3: {if is_gap { "gap" } else { "overlap" }}")
