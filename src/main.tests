@@ -205,6 +205,18 @@ test "a surcharge that has no sensible amount refuses the shipment" with scenari
   })
 }
 
+test "freight that's too large to hold refuses the shipment" with scenarios {
+  with_tool(() => {
+    write_file("rates", good_tariff.replace("to 5000 kg at 3.40", "kg and over at 1000000000"))
+    write_file("in", header + "A,FRA,JFK,general,1000000000,0\n")
+    expect run_command("price rates in") == CommandResult {
+      exit_code: 3,
+      stdout: "Priced 0 of 1 shipment\n",
+      stderr: "in:2: A not priced: its weight or its price is too large to work out\n",
+    }
+  })
+}
+
 const example_tariff: [u8] = embed "../examples/winter.tariff"
 const example_shipments: [u8] = embed "../examples/shipments.csv"
 

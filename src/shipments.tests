@@ -21,6 +21,26 @@ test "a spreadsheet's export is read, whatever its order, case and spacing" {
   ]
 }
 
+test "columns are found in any order, and rows that share an id are each kept" (keys: [u8; 7]) {
+  columns = [
+    ("id", "A"),
+    ("origin", "FRA"),
+    ("destination", "JFK"),
+    ("cargo", "general"),
+    ("weight_kg", "12.5"),
+    ("volume_m3", "0.25"),
+    ("weight_lb", "27.6"),
+  ]
+
+  order = List.filled_by(7, at => at).sorted_by(at => keys[at])
+  headings = order.map(at => Text(columns[at].0)).join(",")
+  row = order.map(at => Text(columns[at].1)).join(",")
+  lane = Lane { origin: "FRA", destination: "JFK" }
+  content =
+    Content.shipment(Shipment { id: "A", lane, cargo: "general", weight: 12.5, volume: 0.25 })
+  expect read("{headings}\n{row}\n\n{row}") == [Row { line: 2, content }, Row { line: 4, content }]
+}
+
 test "a row that makes no sense has a reason" {
   expect reason_for("A,FRA,JFK,general,1,0") == "valid"
   expect reason_for("A,FRA,JFK,general,0,1") == "weight_kg has to be more than 0"

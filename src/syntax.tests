@@ -42,6 +42,20 @@ test "a mistake of syntax says what was expected and what was found" {
     == "28: expected 'to' or 'kg and over', but found 'at'"
 }
 
+// Skipping such a word would drop a charge.
+test "a misspelled keyword is a mistake, inside a route or outside" {
+  expect mistake_in(`surchage "Fuel": 5`)
+    == "0: expected 'currency', 'divisor', 'round', 'cargo', 'route' or 'surcharge', but found 'surchage'"
+  expect mistake_in(`route FRA -> JFK { surchage "Fuel": 5 }`)
+    == "19: expected 'minimum', 'break', 'surcharge' or '}', but found 'surchage'"
+  expect mistake_in(`route FRA -> JFK { surcharge "Fuel": 5 whem cargo is general }`)
+    == "39: expected 'minimum', 'break', 'surcharge' or '}', but found 'whem'"
+  expect mistake_in("route FRA -> JFK \{ break 45 kg or over at 4 }")
+    == "31: expected 'to' or 'and over', but found 'or'"
+  expect mistake_in("route FRA -> JFK \{ minimum 5")
+    == "28: expected 'minimum', 'break', 'surcharge' or '}', but found the end of the file"
+}
+
 test "a number is refused if it can't be used as it's written" {
   expect mistake_in("divisor 0 cm3 per kg") == "8: the divisor can't be 0"
   expect mistake_in("divisor 6.5 cm3 per kg") == "8: 6.5 isn't a whole number"

@@ -117,3 +117,65 @@ test "a condition can only name cargo and airports that the tariff has" {
     "6:78: the tariff has no route to FRA",
   ]
 }
+
+type Small = Int where 0 <= it <= 6
+
+// A break with a width of 0 has no end. It starts a line, or follows what was written before it.
+data Drawn { start: Small, width: Small, indent: Small, is_on_new_line: Bool }
+type DrawnRoute = List<Drawn> where 1 <= it.size <= 6
+
+// A break as the clerk sees it. Its end is `endless` if it has none.
+data Written { line: Int, column: Int, start: Int, end: Int }
+const endless = 99
+
+fn range(start: Int, end: Int) -> Text {
+  if end == endless { "{start} kg and over" } else { "{start} kg to {end} kg" }
+}
+
+// Says what's wrong at one break, from the breaks that are lighter, or as light and earlier.
+fn model_problem(route: [Written], at: Size) -> Text? {
+  this = route[at]
+  lighter = route.filter(
+    each => (each.start, each.line, each.column) < (this.start, this.line, this.column)
+  )
+  reach = lighter.map(each => each.end).max() else 0
+  place = "{this.line}:{this.column}"
+  if reach == this.start { return none }
+  if reach < this.start {
+    return "{place}: gap before this break: no rate covers {range(reach, this.start)}"
+  }
+
+  other = lighter.filter(each => each.end == reach).min_by(each => (each.start, each.line))
+    else panic("one break reaches that far")
+  "{place}: overlap with the break on line {other.line}: both cover {range(this.start, min(reach, this.end))}"
+}
+
+test "any breaks, on any routes, have just the model's problems" (routes: [DrawnRoute; 3]) {
+  var lines: List<Text> = [settings.trim()], expected = List<Text>()
+  for number, route in routes {
+    // The é is two bytes and one column.
+    lines.push("route FRA -> {["JFK", "NBO", "ORD"][number]} \{ minimum 0 surcharge \"Café\": 1 ")
+    var written = List<Written>()
+    for drawn in route {
+      if drawn.is_on_new_line { lines.push("") }
+      end = if drawn.width == 0 { endless } else { drawn.start + drawn.width }
+      line = lines.size
+      lines[line - 1] += " ".repeat(drawn.indent)
+      written.push(Written {
+        line,
+        column: lines[line - 1].char_count() + 1,
+        start: drawn.start,
+        end,
+      })
+
+      lines[line - 1] += "break {range(drawn.start, end)} at 1 "
+    }
+
+    lines.push("}")
+    for at in 0..written.size {
+      if model_problem(written, at) is some(problem) { expected.push(problem) }
+    }
+  }
+
+  expect problems_in(lines.join("\n")) == expected
+}
