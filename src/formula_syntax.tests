@@ -77,6 +77,8 @@ test "a mistake in a formula is found before anything is priced" {
 test "a formula may be long, but not nested without end" {
   expect outcome("1" + " + 1".repeat(999)) == "1000.00"
   expect outcome("ceil(".repeat(499) + "1" + ")".repeat(499)) == "1.00"
+  expect outcome("ceil(".repeat(500) + "1" + ")".repeat(500))
+    == "0: this formula is nested too deeply"
   expect outcome("(".repeat(100_000)) == "0: this formula is nested too deeply"
 }
 

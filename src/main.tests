@@ -148,6 +148,32 @@ test "an id can't forge a line of a quote" with scenarios {
   })
 }
 
+test "an id can't forge another shipment's reason" with scenarios {
+  with_tool(() => {
+    write_file("in", header + "\"A\nin:9: B\",JFK,FRA,general,10,0\n")
+    expect run_command("price good in").stderr
+      == "in:2: A\u{fffd}in:9: B not priced: the tariff has no route JFK -> FRA\n"
+  })
+}
+
+test "a quote prints large weights and amounts in full" with scenarios {
+  with_tool(() => {
+    write_file("rates", good_tariff.replace("to 5000 kg at 3.40", "kg and over at 98765.4321"))
+    write_file("in", header + "A,FRA,JFK,general,123456.789,600\n")
+    stdout = """
+      A: FRA -> JFK, general
+        Chargeable weight 123457 kg (actual 123456.789 kg, volumetric 100000 kg)
+        Freight, 123457 kg at 98765.4321        12193283950.77
+        Total EUR                               12193283950.77
+
+      Priced 1 of 1 shipment
+
+      """
+
+    expect run_command("price rates in") == CommandResult { stdout }
+  })
+}
+
 test "surcharges come after the minimum, and use the shipment's own weight" with scenarios {
   with_tool(() => {
     surcharges = """

@@ -43,6 +43,7 @@ test "columns are found in any order, and rows that share an id are each kept" (
 
 test "a row that makes no sense has a reason" {
   expect reason_for("A,FRA,JFK,general,1,0") == "valid"
+  expect reason_for("A,FRA,JFK,general,1\u{a0},0") == "valid"
   expect reason_for("A,FRA,JFK,general,0,1") == "weight_kg has to be more than 0"
   expect reason_for("A,FRA,JFK,general,-5,1") == "weight_kg '-5' is negative"
   expect reason_for("A,FRA,JFK,general,5 kg,1") == "weight_kg '5 kg' isn't a number"

@@ -68,6 +68,17 @@ test "a number is refused if it can't be used as it's written" {
     == "27: expected an amount, such as 75.00, but found '-'"
   expect mistake_in("route FRA -> JFK \{ break 45 to 45 kg at 1 }")
     == "19: a break has to end above its starting weight"
+  expect mistake_in("route FRA -> JFK \{ break 100 to 45 kg at 1 }")
+    == "19: a break has to end above its starting weight"
+  expect mistake_in("route FRA -> JFK \{ break 45 and over at 1 }")
+    == "28: expected 'to' or 'kg and over', but found 'and'"
+}
+
+test "a code is three letters, and a type of cargo starts with a letter" {
+  code = each("FR", "FR4", "FRAN")
+  expect mistake_in("route {code} -> JFK")
+    == "6: expected an airport's three-letter code, but found '{code}'"
+  expect mistake_in("cargo 9lives") == "6: expected a type of cargo, but found '9lives'"
 }
 
 test "a surcharge needs a name in quotes" {
@@ -76,4 +87,5 @@ test "a surcharge needs a name in quotes" {
   expect mistake_in("surcharge \"Fuel: 5\nsurcharge \"Tax\": 1")
     == "10: this quote isn't closed on its line"
   expect mistake_in("surcharge \" \": 5") == "10: a name can't be blank"
+  expect parse(`surcharge " Fuel ": 5`).surcharges[0].surcharge.name == "Fuel"
 }
