@@ -113,11 +113,8 @@ fn find_faults(breaks: [Break]) -> List<Fault> {
 
   var faults = List<Fault>(), reach: Weight? = 0, furthest: Size = 0
   for at, next in breaks {
-    // Until there's a fault, the breaks so far are seamless, and the last of them reaches furthest.
+    // Until there's a fault, the breaks so far are seamless.
     invariant faults.is_empty() == is_seamless(breaks[..at])
-    invariant if faults.is_empty() {
-      reach == if at == 0 { some(0) } else { breaks[at - 1].end }
-    }
 
     // `reach` is the end of the break at `furthest`, and none of the breaks so far goes past it.
     invariant if at == 0 { reach == 0 } else { furthest < at and reach == breaks[furthest].end }
@@ -179,8 +176,6 @@ pub proof fn every_gap_is_listed(faults: [Fault], breaks: [Break], weight: Weigh
   claim any fault in faults {
     fault is :gap(at, start, end) and at == above and start <= weight < end
   }
-
-  prove not fits(breaks, above)
 }
 
 // The harm of a false report: the clerk is sent to mend weights that have just one rate.

@@ -107,6 +107,7 @@ pub fn Fraction.compare(self, other: Fraction) -> Int {
       }
     }
   } by {
+    // Change one side's terms at a time.
     ratio.compare_alike(@terms(), a, b)
     ratio.compare_alike(other.terms(), b, @terms())
   }

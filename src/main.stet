@@ -72,7 +72,6 @@ fn answer_all(checked: Tariff, file_name: Str, rows: [Row]) -> Int {
 
   var unpriced = 0
   for at, row in rows {
-    invariant unpriced == rows[..at].count(each => not can_be_priced(checked, each))
     invariant complain.calls.size == unpriced and Console.print.calls.size == at - unpriced
 
     match answer(checked, row) {

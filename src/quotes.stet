@@ -166,6 +166,7 @@ fn itemize(surcharges: [Surcharge], facts: Facts) -> List<Item> {
 
   var items = List<Item>()
   for at, surcharge in surcharges {
+    // The surcharges so far are all itemized, since none of them was a reason to refuse.
     invariant are_itemized(items, surcharges[..at], facts)
     invariant every each in surcharges[..at] { objection(each, facts) is none }
 

@@ -43,9 +43,6 @@ pub spec fn Ratio.cents(self) -> Int {
 pub proof fn compare_alike(a: Ratio, b: Ratio, other: Ratio) {
   require a.equals(b)
   claim a.is_below(other) == b.is_below(other) and other.is_below(a) == other.is_below(b)
-
-  prove (a.top * other.bottom - other.top * a.bottom) * b.bottom
-    == (b.top * other.bottom - other.top * b.bottom) * a.bottom
 }
 
 pub proof fn round_alike(a: Ratio, b: Ratio) {

@@ -112,10 +112,15 @@ fn Checker.tariff(edit self, definitions: Definitions) -> Tariff? {
   @check_surcharge_names(definitions)
   @check_mentions(definitions, cargo_types)
 
+  // A setting is missing just when nothing was written for it.
+  prove cargo_types.is_empty() == (definitions.cargo_types.size == 0)
   if currency is none { @note_missing("currency", "currency EUR") }
   if divisor is none { @note_missing("divisor", "divisor 6000 cm3 per kg") }
   if cargo_types.is_empty() { @note_missing("types of cargo", "cargo general, perishable") }
   if definitions.routes.is_empty() { @note_missing("routes", "route FRA -> JFK \{ ... }") }
+
+  // Between them, the checks above leave out no part of being sound.
+  prove @mistakes.is_empty() == (old @mistakes.size == 0 and is_sound(definitions))
   if not @mistakes.is_empty() { return none }
 
   prove every route in definitions.routes { has_no_gap_or_overlap(route) } by {
@@ -154,9 +159,6 @@ fn Checker.cargo_types(edit self, names: [Placed<Text>]) -> Set<Text> {
 
   var offsets = Map<Text, Size>()
   for index, name in names {
-    invariant @mistakes.size >= old @mistakes.size
-    invariant (@mistakes.size == old @mistakes.size)
-      == has_no_repeat(names[..index].map(each => each.value))
     invariant every each in names[..index] { offsets.has(each.value) }
     invariant every known, _ in offsets {
       any each in names[..index] { each.value == known }
@@ -180,7 +182,6 @@ fn Checker.routes(edit self, definitions: [RouteDefinition]) -> Map<Lane, Route>
 
   var offsets = Map<Lane, Size>(), routes = Map<Lane, Route>()
   for index, definition in definitions {
-    invariant (old @mistakes).is_prefix_of(@mistakes)
     invariant (@mistakes.size == old @mistakes.size) == are_sound(definitions[..index])
     invariant every each in definitions[..index] { offsets.has(each.lane) }
     invariant every lane, _ in offsets {
@@ -296,7 +297,6 @@ fn Checker.distinct_names(
 
   var offsets = Map<Text, Size>()
   for index, next in surcharges {
-    invariant (old @mistakes).is_prefix_of(@mistakes)
     invariant (@mistakes.size == old @mistakes.size)
       == (are_named_apart(surcharges[..index])
         and every each in surcharges[..index] { not is_named_in(each, taken) })
