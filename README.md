@@ -85,12 +85,28 @@ The file is CSV with these columns, in any order. Other columns are ignored.
 
 ## What's proved, and what's tested
 
-Proved, for any tariff and shipment once they've been read:
+The proofs start from the definitions and the rows that the two parsers return, and stop before anything is put into words. They don't say that a run can't crash, as it would if memory ran out.
+
+Proved of checking a tariff:
+- It's accepted just when nothing is missing, nothing is defined twice, its conditions name only its own cargo and airports, and each route's breaks start at 0 kg and meet exactly. Collecting the names from a condition is only tested, and so is which spellings count as the same name.
+- An accepted tariff has just the settings, routes, minimums, breaks, rates and surcharges that were written, whatever order the breaks were in. Every weight under a route's limit has exactly one rate.
+- The search of a route's breaks finds each gap and overlap, with its weights and the break at fault, and finds none that isn't there.
+- On every route, each break at fault has a problem reported at its place in the file. Turning that place into a line and a column is only tested, as are the message and that no extra problem is reported beside it.
+- No quote is printed unless the tariff was accepted.
+
+Proved of pricing a shipment:
 - The chargeable weight is the fewest whole steps that cover both the actual and the volumetric weight.
-- A quote's freight is the cheapest of its own break and every heavier break's starting weight, or the minimum if that's more. A heavier break is chosen just when it's cheaper. More weight on a route never has a lower freight charge.
-- Breaks that are in order of weight are accepted just when they start at 0 kg and have no gap or overlap, and freight can't be priced from any others. Every weight under a route's limit has exactly one rate.
+- A quote's freight is the cheapest of its own break and every heavier break's starting weight, or the minimum if that's more. A heavier break is chosen just when it's cheaper, and a tie goes to the lighter. More weight on a route never has a lower freight charge.
+- A quote has each surcharge that applies, once and in order, and no other. Each is its formula's exact value, rounded once to the cent. src/meaning.stet says what a parsed formula means.
 - A quote's total is its freight plus its surcharges, and is never below the route's minimum.
+- A shipment is refused just when its route or its cargo isn't in the tariff, it's at or over the route's limit, a surcharge divides by zero or is negative, or a weight or a charge needs more than about 18 digits. It gets the reason that applies.
+- There's a quote printed for each row that can be priced, and a reason for each other row.
 
-Only tested: reading both files, which includes sorting the breaks; the checks on names and repeats; the line, column and wording of each problem; which surcharges apply and what they come to; that each row gets a quote or a reason; and the printed quote, with its note about a heavier break. Whole runs are compared with a separate, plain model on generated tariffs.
+Only tested:
+- Reading both files, which includes their numbers, the precedence in formulas, and that no row or definition is skipped.
+- The wording of quotes, reasons and problems, which includes the weights, rates and amounts as they're printed and the note about a heavier break.
+- The exit codes.
 
-Checked at run time: a shipment is refused if one of its surcharges divides by zero or is negative, or if a weight or a charge needs more than about 18 digits.
+For those, whole runs are compared with a separate, plain model, character for character, on generated tariffs with several routes and drawn formulas, and on a mix of good and bad rows. Drawn breaks have a model of their own for the problems reported.
+
+Checked at run time: that a weight, a volume, a rate or a charge isn't negative, and that a break ends above its start. The parsers refuse such input first, with a message.
