@@ -1,6 +1,5 @@
 // Compares all that the program prints with a slow, plain model, which works in whole grams and
 // cents and calls none of the program's code.
-import arrays
 import server/scenarios { CommandResult, run_command, write_file }
 import ./formula_model { Airport, Cargo, Formula, Names, Question, Situation, decimal }
 import ./main
@@ -315,7 +314,11 @@ test "a printed quote matches the model" (rates: Rates, parcels: [Parcel; 6]) wi
     condition: :both(is_dangerous, :comparing(:fact(:weight), :at_least, :whole(5))),
   }
 
-  routes = arrays.map(rates.routes, route => Route { ..route, last_width: none, extras: [hazard] })
+  var routes = copy rates.routes
+  for edit route in routes {
+    route = Route { ..route, last_width: none, extras: [hazard] }
+  }
+
   check_run(Rates { ..rates, routes, extras: [fuel] }, parcels.map(parcel => Entry.good(parcel)))
 }
 
