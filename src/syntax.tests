@@ -89,3 +89,10 @@ test "a surcharge needs a name in quotes" {
   expect mistake_in("surcharge \" \": 5") == "10: a name can't be blank"
   expect parse(`surcharge " Fuel ": 5`).surcharges[0].surcharge.name == "Fuel"
 }
+
+test "a point between thousands isn't taken for a decimal point" {
+  expect mistake_in("divisor 6.000 cm3 per kg")
+    == "8: 6.000 has too many decimal places: a point can't separate thousands"
+  expect mistake_in("route FRA -> JFK \{ minimum 1.200 }")
+    == "27: 1.200 has too many decimal places: a point can't separate thousands"
+}
