@@ -96,3 +96,42 @@ test "a point between thousands isn't taken for a decimal point" {
   expect mistake_in("route FRA -> JFK \{ minimum 1.200 }")
     == "27: 1.200 has too many decimal places: a point can't separate thousands"
 }
+
+// Each place for a number in a tariff, with the decimal places that NOTES.md allows there.
+table Slot | before: Str                              | after: Str          | places: Int {
+  divisor  | "divisor"                                | "cm3 per kg"        | 0
+  minimum  | "route FRA -> JFK \{ minimum"            | "}"                 | 2
+  step     | "round weight up to"                     | "kg"                | 3
+  start    | "route FRA -> JFK \{ break"              | "kg and over at 1}" | 3
+  end      | "route FRA -> JFK \{ break 0 to"         | "kg at 1 }"         | 3
+  rate     | "route FRA -> JFK \{ break 0 to 1 kg at" | "}"                 | 4
+  formula  | `surcharge "Fuel":`                      | "* weight"          | 6
+}
+
+fn Slot.accepts(self, number: Str) -> Bool {
+  mistake_in("{@before} {number} {@after}") == "no mistake"
+}
+
+type Leading = Int where 1 <= it <= 999
+type Digit = Int where 0 <= it <= 9
+type Digits = List<Digit> where 1 <= it.size <= 8
+
+test "a number is accepted just when it's written with no more places than it may have" (
+  whole: Leading,
+  digits: Digits,
+) {
+  slot = each(Slot.all)
+  decimals = each(digits.map(digit => "{digit}").join(""), "0".repeat(digits.size))
+  expect slot.accepts("{whole}")
+  expect slot.accepts("{whole}.{decimals}") == (digits.size <= slot.places)
+}
+
+// Elsewhere three places are allowed, so 1.200 can't be told from 1.2.
+test "a divisor or a minimum is never read as a thousandth of what was meant" (
+  thousands: Leading,
+  rest: [Digit; 3],
+) {
+  separator = each(".", ",", " ", "'", "_", "\u{a0}")
+  group = each("{rest[0]}{rest[1]}{rest[2]}", "{rest[0]}00", "000")
+  expect not each(Slot.divisor, Slot.minimum).accepts("{thousands}{separator}{group}")
+}
