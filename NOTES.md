@@ -4,6 +4,7 @@
 - **Is it a gap if the lightest break doesn't start at 0 kg?** It's taken as one, since the weights below it would have no rate of their own. The heaviest break may have an end, which is then the route's weight limit.
 - **Which weight do surcharges use when a heavier break is cheaper?** The shipment's own chargeable weight, and not the break's starting weight. Otherwise a per-kilogram surcharge could make the "cheaper" break cost more in all.
 - **Does one bad shipment stop the others?** No. It's reported and gets no quote, the others are priced, and the exit code says that some are missing.
+- **Do clerks write a point between thousands?** It's taken that they don't. That's refused in a divisor or a minimum, but in a weight, a volume, a rate or a formula, `1.200` is a valid 1.2, and is priced so with no warning. The alternative is to refuse every number of that shape, which would also refuse a weight given to the gram.
 
 ## Rules that must always hold
 1. A shipment is billed on the greater of its actual and volumetric weights, rounded up by less than one step.
@@ -14,7 +15,7 @@
 6. Every shipment gets either a quote or a reason. A misspelled airport or type of cargo never quietly drops a charge.
 
 ## Other rules that a user would notice
-- Money has two decimal places in every currency. A weight may have 3, a rate 4, and a volume or a number in a formula 6. The divisor is a whole number. A number with more places is refused, and never rounded.
+- Money has two decimal places in every currency. A weight may have 3, a rate 4, and a volume or a number in a formula 6. The divisor is a whole number. A number with more places is refused, and never rounded. In a tariff, zeros at the end count as places, so a divisor of `6.000` is refused. In a file of shipments they don't.
 - A number can't have a comma, so in a formula `max(1,2)` has to be written `max(1, 2)`. A percentage has to say what it's of.
 - Keywords are in lower case. Case doesn't matter in airports, currencies, types of cargo or column headings. Airports and currencies have three letters.
 - A tariff needs a currency, a divisor, a type of cargo and a route, and each route needs a minimum and a break. A missing setting is reported at line 1, column 1.

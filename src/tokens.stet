@@ -123,5 +123,13 @@ pub fn Tokens.number<D: Decimal>(edit self, what: Str) -> D {
     fail Mistake { at, message: "{written} {flaw.complaint(D.places)}" }
   }
 
+  // Zeros count too, or a divisor of 6.000 would be read as 6.
+  if written.cut('.').1 is some(decimals) and decimals.size > D.places {
+    fail Mistake {
+      at,
+      message: "{written} has too many decimal places: a point can't separate thousands",
+    }
+  }
+
   number
 }
