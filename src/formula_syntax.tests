@@ -146,3 +146,10 @@ test "a drawn amount has exactly the model's value" (formula: Formula) {
 test "a drawn condition has the model's answer" (question: Question) {
   check_against_model(:choice(question, :whole(1), :whole(0)))
 }
+
+test "3/4% of freight isn't read as 3 divided by 4% of freight" {
+  expect outcome("3/4% of freight")
+    == "2: dividing by a percentage needs parentheses: write (3/4)% of freight or 3 / (4% of freight)"
+  expect outcome("(3/4)% of freight") == "1.38"
+  expect outcome("3 / (4% of freight)") == "0.41"
+}
