@@ -1,6 +1,6 @@
 import big { Integer }
 import ./formula { Facts }
-import ./formula_model { Airport, Cargo, Formula, Question, Situation }
+import ./formula_model { Airport, Cargo, Formula, Operator, Question, Situation }
 import ./shipments { Shipment }
 import ./syntax { Lane }
 
@@ -152,4 +152,43 @@ test "3/4% of freight isn't read as 3 divided by 4% of freight" {
     == "2: dividing by a percentage needs parentheses: write (3/4)% of freight or 3 / (4% of freight)"
   expect outcome("(3/4)% of freight") == "1.38"
   expect outcome("3 / (4% of freight)") == "0.41"
+}
+
+type Positive = Int where 1 <= it <= 99
+
+// An operator, and then a number or a percentage of it.
+data Link { operator: Operator, percent: Positive?, number: Positive }
+type Chain = List<Link> where it.size <= 4
+
+// Writes a chain, with `percentage` wording each percentage from its two numbers.
+fn chain_text(first: Int, chain: [Link], percentage: fn(Int, Int) -> Text) -> Text {
+  var text = "{first}"
+  for link in chain {
+    right = if link.percent is some(percent) {
+      percentage(percent, link.number)
+    } else {
+      "{link.number}"
+    }
+
+    text += " {link.operator.symbol} {right}"
+  }
+
+  text
+}
+
+// One clerk takes a percentage as a single amount, and another reads "of" as "times", from the
+// left.
+test "a formula with percentages is refused, or comes to the same for either reader" (
+  first: Positive,
+  chain: Chain,
+) {
+  written = outcome(chain_text(first, chain, (percent, whole) => "{percent}% of {whole}"))
+  if written.contains("needs parentheses") {
+    expect chain.any(link => link.operator is :over and link.percent is not none)
+    return
+  }
+
+  expect written == outcome(chain_text(first, chain, (percent, whole) => "({percent}% of {whole})"))
+  expect written
+    == outcome(chain_text(first, chain, (percent, whole) => "{percent} / 100 * {whole}"))
 }
