@@ -55,7 +55,8 @@ A surcharge is an amount, and then perhaps `when` and a condition.
 | `weight` | the chargeable weight in kg, even if a heavier break priced the freight |
 | `actual_weight`, `volume` | as in the file of shipments, in kg and m³ |
 | `freight` | the freight charge, after the minimum |
-| `+ - * /`, `( )`, `15% of freight` | arithmetic |
+| `+ - * /`, `( )` | arithmetic |
+| `15% of freight` | a percentage, which is worked out first. After `/` it needs parentheses, so three quarters of a percent is `0.75% of freight` or `(3/4)% of freight` |
 | `min(a, b)`, `max(a, b)` | the lesser and the greater |
 | `ceil(a)` | the next whole number up, so `8 * ceil(weight / 50 kg)` is 8 for each 50 kg or part of it |
 | `if weight < 100 kg then 20 else 35` | a choice, which needs parentheses inside other arithmetic |

@@ -75,6 +75,7 @@ pub fn Formula.phrase(self) -> Phrase {
     :kilograms(number) => Phrase { text: "{number} kg" }
     :precise(number) => Phrase { text: decimal(number, 6) }
     :fact(fact) => Phrase { text: fact.name }
+    :operation(a, :over, b) => Phrase { text: "{a.phrase().at(5)} / {b.phrase().at(7)}", rank: 5 }
     :operation(a, operator, b) => joined(a.phrase(), operator.symbol, b.phrase(), operator.rank)
     :percentage(a, b) => Phrase { text: "{a.phrase().at(7)}% of {b.phrase().at(7)}", rank: 6 }
     :lesser(a, b) => Phrase { text: "min({a.phrase().text}, {b.phrase().text})" }

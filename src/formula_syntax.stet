@@ -6,7 +6,7 @@
 //   test       = subject "is" [ "not" ] name | subject [ "not" ] "in" "(" name { "," name } ")"
 //              | sum [ relation sum ]
 //   sum        = product { ( "+" | "-" ) product }
-//   product    = factor { ( "*" | "/" ) factor }
+//   product    = factor { "*" factor | "/" operand }
 //   factor     = operand [ "%" "of" operand ]
 //   operand    = number [ "kg" ] | quantity | "(" expression ")" | "ceil" "(" expression ")"
 //              | ( "min" | "max" ) "(" expression "," expression ")"
@@ -159,7 +159,7 @@ fn product(edit input: Tokens, edit mentions: List<Mention>) -> Term {
     if input.eat("*") {
       factors.push(factor(edit input, edit mentions).amount())
     } else if input.eat("/") {
-      factors.push(:reciprocal(factor(edit input, edit mentions).amount()))
+      factors.push(:reciprocal(divisor(edit input, edit mentions)))
     } else {
       return Term { at, kind: :amount(:product(factors)) }
     }
@@ -176,6 +176,20 @@ fn factor(edit input: Tokens, edit mentions: List<Mention>) -> Term {
   percent = first.amount()
   whole = operand(edit input, edit mentions).amount()
   Term { at, kind: :amount(:product([percent, :constant(Fraction.ratio(1, 100)), whole])) }
+}
+
+// A clerk means 3/4% as three quarters of a percent, which isn't 3 divided by a percentage.
+fn divisor(edit input: Tokens, edit mentions: List<Mention>) -> Amount {
+  term = operand(edit input, edit mentions)
+  if input.is_next("%") {
+    fail Mistake {
+      at: term.at,
+      message: "dividing by a percentage needs parentheses: "
+        + "write (3/4)% of freight or 3 / (4% of freight)",
+    }
+  }
+
+  term.amount()
 }
 
 type Literal = Decimal(6)
