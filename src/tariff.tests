@@ -179,3 +179,9 @@ test "any breaks, on any routes, have just the model's problems" (routes: [Drawn
 
   expect problems_in(lines.join("\n")) == expected
 }
+
+test "a comment that ends with a Unicode line separator doesn't hide the surcharge after it" {
+  text = with_route(["break 0 kg and over at 5"]) + "\n# winter\u{2028}" + `surcharge "Fuel": 1`
+  expect problems_in(text)
+    == ["5:9: only some editors end a line at the character U+2028: use an ordinary line break"]
+}
