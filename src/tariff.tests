@@ -185,3 +185,46 @@ test "a comment that ends with a Unicode line separator doesn't hide the surchar
   expect problems_in(text)
     == ["5:9: only some editors end a line at the character U+2028: use an ordinary line break"]
 }
+
+// All that Unicode counts as the end of a line. Every editor agrees on the ordinary ones.
+table Ending          | text: Str  | is_ordinary: Bool {
+  lf                  | "\n"       | true
+  cr_lf               | "\r\n"     | true
+  cr                  | "\r"       | true
+  vertical_tab        | "\u{b}"    | false
+  form_feed           | "\u{c}"    | false
+  next_line           | "\u{85}"   | false
+  line_separator      | "\u{2028}" | false
+  paragraph_separator | "\u{2029}" | false
+}
+
+data SurchargeLine { comment: Text?, ending: Ending }
+type SurchargeLines = List<SurchargeLine> where it.size <= 4
+
+test "however lines end, a tariff has each surcharge that can be seen, or says where it's unclear" (
+  lines: SurchargeLines,
+) {
+  var text = with_route(["break 0 kg and over at 5"]) + "\n", unclear: Text? = none
+  for at, line in lines {
+    var shown = "surcharge \"Fee {at}\": 1"
+    if line.comment is some(drawn) {
+      var comment = copy drawn
+      for ending in Ending.all { comment = comment.replace(ending.text, "") }
+      shown += " #{comment}"
+    }
+
+    text += shown + line.ending.text
+    if not line.ending.is_ordinary and unclear is none {
+      unclear = "{at + 5}:{shown.char_count() + 1}"
+    }
+  }
+
+  tariff = read(text) catch rejected {
+    expect unclear is some(place)
+      and rejected.problems.map(each => "{each.line}:{each.column}") == [place]
+    return
+  }
+
+  expect tariff.surcharges.map(each => each.name) == List.filled_by(lines.size, at => "Fee {at}")
+  expect unclear is none
+}
