@@ -25,4 +25,4 @@
 - A quote lists the tariff-wide surcharges and then the route's, each in the order written. One that applies and comes to 0.00 is listed.
 - A formula can be nested 500 levels deep.
 - A shipment needs an id, a weight above 0 and a volume, which may be 0. Ids are only labels, so rows that share one are each priced.
-- Both files are UTF-8. A tariff's lines may end with LF, CR LF or CR. Blank rows of shipments are skipped. A missing column or a broken quote makes the whole file unreadable.
+- Both files are UTF-8. A tariff's lines may end with LF, CR LF or CR. A character that only some editors show as a line break (vertical tab, form feed, U+0085, U+2028 or U+2029) is a mistake anywhere in a tariff, and is looked for before any other. Blank rows of shipments are skipped. A missing column or a broken quote makes the whole file unreadable.

@@ -3,7 +3,7 @@
 import ./breaks { Break }
 import ./formula { Surcharge }
 import ./formula_syntax { Mention, parse_amount, parse_condition }
-import ./tokens { Mistake, Placed, Tokens }
+import ./tokens { Mistake, Placed, Tokens, check_line_breaks }
 import ./units { Charge, Kilograms, Money, PerKilogram, Weight }
 import ./weighing { Divisor, Step }
 
@@ -32,6 +32,8 @@ pub data RouteDefinition {
 pub data SurchargeDefinition { at: Size, surcharge: Surcharge, mentions: List<Mention> }
 
 pub fn parse(text: Str) -> Definitions fails Mistake {
+  check_line_breaks(text)
+
   var input = Tokens.new(text), definitions = Definitions {}
   while not input.is_at_end() {
     at = input.here()

@@ -1,6 +1,7 @@
 // Reads the words, numbers and symbols of a tariff file. Line breaks count as spaces, and a comment
 // runs from # to the end of its line.
 import scan
+import unicode
 import ./units
 
 // Something wrong in a tariff file. Here and in Placed, `at` is a byte offset in that file.
@@ -16,6 +17,23 @@ const word_chars = ascii_set_where(c => c is 'a'..='z' | 'A'..='Z' | '0'..='9' |
 
 pub fn Tokens.new(text: Str) -> Tokens {
   Tokens { scanner: scan.new(text, scan.Comments { line: "#" }) }
+}
+
+// Only some editors end a line at these characters, so there's no telling whether the clerk sees
+// what follows one as a definition or as the rest of a comment.
+pub fn check_line_breaks(text: Str) fails Mistake {
+  for (at, char) in unicode.char_indices(text) {
+    if char is '\u{b}' | '\u{c}' | '\u{85}' | '\u{2028}' | '\u{2029}' {
+      fail Mistake {
+        at,
+        message: "only some editors end a line at {char_text(char)}: use an ordinary line break",
+      }
+    }
+  }
+}
+
+fn char_text(char: Char) -> Text {
+  if char is '!'..='~' { "'{char}'" } else { "the character U+{Int(char).hex(4).upper_ascii()}" }
 }
 
 // Returns the offset at which the next token starts.
@@ -59,8 +77,7 @@ pub fn Tokens.expected(edit self, what: Str) -> Mistake {
   word = ahead.eat_while(word_chars)
   found = match ahead.peek() {
     _ if not word.is_empty() => "'{word}'"
-    some(char) if char is '!'..='~' => "'{char}'"
-    some(char) => "the character U+{Int(char).hex(4).upper_ascii()}"
+    some(char) => char_text(char)
     none => "the end of the file"
   }
 
