@@ -228,3 +228,13 @@ test "however lines end, a tariff has each surcharge that can be seen, or says w
   expect tariff.surcharges.map(each => each.name) == List.filled_by(lines.size, at => "Fee {at}")
   expect unclear is none
 }
+
+test "a surcharge that's pasted in again with a no-break space isn't charged twice" {
+  text = with_route([
+    "break 0 kg and over at 5",
+    "surcharge \"War risk\": 1",
+    "surcharge \"War\u{a0}risk\": 1",
+  ])
+
+  expect problems_in(text) == ["5:1: surcharge \"War\u{a0}risk\" is already defined on line 4"]
+}
