@@ -238,3 +238,56 @@ test "a surcharge that's pasted in again with a no-break space isn't charged twi
 
   expect problems_in(text) == ["5:1: surcharge \"War\u{a0}risk\" is already defined on line 4"]
 }
+
+type Word = war | risk | warrisk
+
+table Space | text: Str {
+  plain     | " "
+  double    | "  "
+  tab       | "\t"
+  no_break  | "\u{a0}"
+  narrow    | "\u{202f}"
+}
+
+table Hidden       | text: Str {
+  nothing          | ""
+  soft_hyphen      | "\u{ad}"
+  zero_width_space | "\u{200b}"
+  direction_mark   | "\u{200e}"
+  byte_order_mark  | "\u{feff}"
+}
+
+// How a name was typed or pasted, which makes no difference to what a customer reads.
+data Typing { space: Space, hidden: Hidden, is_padded: Bool, is_in_capitals: Bool }
+type Words = List<Word> where it.size <= 3
+
+fn Typing.surcharge(self, words: [Word]) -> Text {
+  padding = if @is_padded { "{@space.text}{@hidden.text}" } else { "" }
+  name = words
+    .map(word => "{word.name[..2]}{@hidden.text}{word.name[2..]}")
+    .join("{@space.text}{@hidden.text}")
+  "surcharge \"{padding}{if @is_in_capitals { name.upper_ascii() } else { name }}{padding}\": 1"
+}
+
+test "surcharges are accepted just when their names have words, and the words differ" (
+  first: Words,
+  other: Words,
+  typings: [Typing; 2],
+) {
+  second = each(first, other)
+  problems = problems_in(with_route([
+    "break 0 kg and over at 5",
+    typings[0].surcharge(first),
+    typings[1].surcharge(second),
+  ]))
+
+  if first.is_empty() or second.is_empty() {
+    expect problems == ["{if first.is_empty() { 4 } else { 5 }}:11: a name can't be blank"]
+  } else if first == second {
+    expect problems is [problem]
+      and problem.starts_with("5:1: ")
+      and problem.ends_with("is already defined on line 4")
+  } else {
+    expect problems == []
+  }
+}
