@@ -21,7 +21,7 @@
 - A tariff needs a currency, a divisor, a type of cargo and a route, and each route needs a minimum and a break. A missing setting is reported at line 1, column 1.
 - Checking stops at the first mistake of syntax. Once there's none, all other problems are reported together.
 - A gap or an overlap is blamed on the break with the heavier start, or on the later one in the file if they start together. Columns count characters, and a tab is one.
-- Nothing may be defined twice. Two surcharges that could meet on a route can't share a name, whatever their conditions.
+- Nothing may be defined twice. Two surcharges that could meet on a route can't share a name, whatever their conditions. Case, the kind and number of spaces, and invisible characters don't tell names apart, and a name needs something to see.
 - A quote lists the tariff-wide surcharges and then the route's, each in the order written. One that applies and comes to 0.00 is listed.
 - A formula can be nested 500 levels deep.
 - A shipment needs an id, a weight above 0 and a volume, which may be 0. Ids are only labels, so rows that share one are each priced.

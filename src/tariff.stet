@@ -1,9 +1,9 @@
 // Checks a tariff's definitions, and makes a Tariff of them only if nothing is wrong.
 import scan
-import unicode
 import ./breaks { Break, Fault, Ladder, fits, is_seamless }
 import ./formula { Surcharge }
 import ./formula_syntax { Mention }
+import ./names { name_key }
 import ./syntax { Definitions, Lane, RouteDefinition, SurchargeDefinition }
 import ./tokens { Mistake, Placed }
 import ./units { Charge, Weight, weight_text }
@@ -125,6 +125,14 @@ fn Checker.tariff(edit self, definitions: Definitions) -> Tariff? {
 
   prove every route in definitions.routes { has_no_gap_or_overlap(route) } by {
     route_has_no_gap_or_overlap(routes[route.lane], route)
+  }
+
+  prove every route in definitions.routes {
+    are_each_once(
+      definitions.surcharges.map(each => each.surcharge) + routes[route.lane].surcharges
+    )
+  } by {
+    named_apart_are_each_once(definitions.surcharges, route.surcharges)
   }
 
   Tariff {
@@ -308,7 +316,7 @@ fn Checker.distinct_names(
       any each in surcharges[..index] { key_of(each) == key }
     }
 
-    key = unicode.name_key(next.surcharge.name)
+    key = name_key(next.surcharge.name)
     prove key_of(next) == key
     if (taken.get(key) else offsets.get(key)) is some(first_at) {
       @note_repeat("surcharge \"{next.surcharge.name}\"", next.at, first_at)

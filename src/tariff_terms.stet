@@ -124,7 +124,7 @@ spec fn has_no_surcharge_twice(written: Definitions) -> Bool {
 
 // What a name is compared by. To a proof, this is none if `name_key` doesn't return, as when memory
 // runs out. In a spec function, nothing would be known of such a call.
-fn key_of(written: SurchargeDefinition) -> Text? { unicode.name_key(written.surcharge.name) }
+fn key_of(written: SurchargeDefinition) -> Text? { name_key(written.surcharge.name) }
 
 spec fn is_named_in(written: SurchargeDefinition, offsets: Map<Text, Size>) -> Bool {
   key_of(written) is some(key) and offsets.has(key)
@@ -141,6 +141,12 @@ spec fn share_no_name(these: [SurchargeDefinition], those: [SurchargeDefinition]
   every one in these {
     every other in those { key_of(one) != key_of(other) }
   }
+}
+
+// Names whose keys differ are different names.
+proof fn named_apart_are_each_once(tariff_wide: [SurchargeDefinition], own: [SurchargeDefinition]) {
+  require are_named_apart(tariff_wide), are_named_apart(own), share_no_name(own, tariff_wide)
+  claim are_each_once(tariff_wide.map(each => each.surcharge) + own.map(each => each.surcharge))
 }
 
 spec fn has_no_misspelling(written: Definitions) -> Bool {

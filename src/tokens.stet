@@ -2,6 +2,7 @@
 // runs from # to the end of its line.
 import scan
 import unicode
+import ./names { name_key }
 import ./units
 
 // Something wrong in a tariff file. Here and in Placed, `at` is a byte offset in that file.
@@ -118,7 +119,7 @@ pub fn Tokens.quoted(edit self, what: Str) -> Placed<Text> {
     fail Mistake { at, message: "this quote isn't closed on its line" }
   }
 
-  if text.is_blank() { fail Mistake { at, message: "a name can't be blank" } }
+  if name_key(text).is_empty() { fail Mistake { at, message: "a name can't be blank" } }
 
   Placed { at, value: text.trim() }
 }
