@@ -107,8 +107,10 @@ pub fn Fraction.compare(self, other: Fraction) -> Int {
       }
     }
   } by {
-    // Change one side's terms at a time.
+    // Change this side's terms first.
     ratio.compare_alike(@terms(), a, b)
+
+    // Then change the other side's.
     ratio.compare_alike(other.terms(), b, @terms())
   }
 
