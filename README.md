@@ -27,6 +27,8 @@ A tariff with a problem prices nothing. If the example's second break started at
 | 1 | The tariff has problems, and nothing was priced. |
 | 2 | The command line is wrong or a file can't be read, and nothing was priced. |
 | 3 | Some shipments weren't priced. Standard error has the line and the reason for each. |
+| 101 | The output couldn't be written, as on a full disk, or the program crashed. Don't use what was printed. |
+| 141 | Whatever was reading the output stopped early, as `head` does. |
 
 ## Writing a tariff
 

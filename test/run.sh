@@ -39,5 +39,10 @@ expect_text err 'gap.tariff:7:3: gap'
 expect_exit 2 "$PROGRAM" check missing
 expect_text err 'no such file or folder'
 
+# Quotes that are lost mustn't look like a run that went well.
+printf 'id,origin,destination,cargo,weight_kg,volume_m3\nA,FRA,JFK,general,20,0\n' > one.csv
+expect_exit 101 sh -c '"$0" price good.tariff one.csv >&-' "$PROGRAM"
+expect_text err "couldn't write"
+
 expect_exit 0 "$PROGRAM" --help
 expect_text out usage
