@@ -5,6 +5,10 @@
 - **Which weight do surcharges use when a heavier break is cheaper?** The shipment's own chargeable weight, and not the break's starting weight. Otherwise a per-kilogram surcharge could make the "cheaper" break cost more in all.
 - **Does one bad shipment stop the others?** No. It's reported and gets no quote, the others are priced, and the exit code says that some are missing.
 - **Do clerks write a point between thousands?** It's taken that they don't. That's refused in a divisor or a minimum, but in a weight, a volume, a rate or a formula, `1.200` is a valid 1.2, and is priced so with no warning. The alternative is to refuse every number of that shape, which would also refuse a weight given to the gram.
+- **May a cell of a shipment run over several lines?** It may, as in any CSV. So two stray quotes that pair up, such as ditto marks typed by hand in a column of notes, make the rows between them one cell, and those shipments get no quote and no reason. The alternative is to refuse a line break in a cell, which would also refuse a spreadsheet's addresses.
+- **May a surcharge be named like another line of a quote?** It may, so one named "Total EUR" prints a second line that looks like the total. The real one is always last. The alternative is to reserve such names.
+- **Is a condition that its route can never meet a mistake?** No. In `route FRA -> NBO`, a surcharge `when destination is JFK` is accepted if any route goes to JFK, and is never charged. The alternative is to report it, which would also refuse a list of airports that's copied from route to route.
+- **May a shipment's number have an exponent?** It may, since spreadsheets write a small volume as `5E-05`. But they also write a large weight as `1.23E+05` after rounding it, and that's priced as it stands.
 
 ## Rules that must always hold
 1. A shipment is billed on the greater of its actual and volumetric weights, rounded up by less than one step.
@@ -12,7 +16,7 @@
 3. The freight charge is never below the route's minimum, and no surcharge takes the total below it.
 4. A tariff with a gap or an overlap prices nothing, and each one is reported at the line and column of the break at fault.
 5. The charges on a quote add up to its total, to the cent, and each surcharge that applies is there once.
-6. Every shipment gets either a quote or a reason. A misspelled airport or type of cargo never quietly drops a charge.
+6. Every shipment gets either a quote or a reason. An airport or a type of cargo that the tariff doesn't have never quietly drops a charge.
 
 ## Other rules that a user would notice
 - Money has two decimal places in every currency. A weight may have 3, a rate 4, and a volume or a number in a formula 6. The divisor is a whole number. A number with more places is refused, and never rounded. In a tariff, zeros at the end count as places, so a divisor of `6.000` is refused. In a file of shipments they don't.
@@ -20,7 +24,7 @@
 - Keywords are in lower case. Case doesn't matter in airports, currencies, types of cargo or column headings. Airports and currencies have three letters.
 - A tariff needs a currency, a divisor, a type of cargo and a route, and each route needs a minimum and a break. A missing setting is reported at line 1, column 1.
 - Checking stops at the first mistake of syntax. Once there's none, all other problems are reported together.
-- A gap or an overlap is blamed on the break with the heavier start, or on the later one in the file if they start together. Columns count characters, and a tab is one.
+- A gap or an overlap is blamed on the break with the heavier start, or on the later one in the file if they start together. A break that overlaps several lighter ones is reported once, against the one that reaches furthest. Columns count characters, and a tab is one.
 - Nothing may be defined twice. Two surcharges that could meet on a route can't share a name, whatever their conditions. Case, the kind and number of spaces, and invisible characters don't tell names apart, and a name needs something to see.
 - A quote lists the tariff-wide surcharges and then the route's, each in the order written. One that applies and comes to 0.00 is listed.
 - A formula can be nested 500 levels deep.

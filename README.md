@@ -93,7 +93,7 @@ The proofs start from the definitions and the rows that the two parsers return, 
 Proved of checking a tariff:
 - It's accepted just when nothing is missing, nothing is defined twice, its conditions name only its own cargo and airports, and each route's breaks start at 0 kg and meet exactly. Collecting the names from a condition is only tested, and so is which spellings count as the same name.
 - An accepted tariff has just the settings, routes, minimums, breaks, rates and surcharges that were written, whatever order the breaks were in. Every weight under a route's limit has exactly one rate.
-- The search of a route's breaks finds each gap and overlap, with its weights and the break at fault, and finds none that isn't there.
+- The search of a route's breaks finds each break that follows a gap or overlaps a lighter one, with the weights concerned, and finds nothing that isn't there.
 - On every route, each break at fault has a problem reported at its place in the file. Turning that place into a line and a column is only tested, as are the message and that no extra problem is reported beside it.
 - No quote is printed unless the tariff was accepted.
 
@@ -103,7 +103,7 @@ Proved of pricing a shipment:
 - A quote has each surcharge that applies, once and in order, and no other. Each is its formula's exact value, rounded once to the cent. src/meaning.stet says what a parsed formula means.
 - A quote's total is its freight plus its surcharges, and is never below the route's minimum.
 - A shipment is refused just when its route or its cargo isn't in the tariff, it's at or over the route's limit, a surcharge divides by zero or is negative, or a weight or a charge needs more than about 18 digits. It gets the reason that applies.
-- There's a quote printed for each row that can be priced, and a reason for each other row.
+- As many quotes are printed as there are rows that can be priced, and as many reasons as there are other rows. That each one shows its own row's answer is only tested.
 
 Only tested:
 - Reading both files, which includes their numbers, the precedence in formulas, and that no row or definition is skipped.
