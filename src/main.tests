@@ -141,6 +141,48 @@ test "a file that isn't valid CSV prices nothing" with scenarios {
   })
 }
 
+const header_with_notes = "id,origin,destination,cargo,weight_kg,volume_m3,notes\n"
+
+fn refused_for_stray_quote(line: Int) -> CommandResult {
+  CommandResult {
+    exit_code: 2,
+    stderr: "in:{line}: this row runs over several lines and may hide shipments "
+      + "(look for a stray quote), so nothing was priced\n",
+  }
+}
+
+test "two ditto marks don't hide the shipments between them" with scenarios {
+  rows = """
+    A1,FRA,JFK,general,10,0,fragile
+    A2,FRA,JFK,general,20,0,"
+    A3,FRA,JFK,general,30,0,ok
+    A4,FRA,JFK,general,40,0,"
+    A5,FRA,JFK,general,50,0,
+
+    """
+
+  with_tool(() => {
+    write_file("in", header_with_notes + rows)
+    expect run_command("price good in") == refused_for_stray_quote(line: 3)
+  })
+}
+
+test "ditto marks in different columns don't join two shipments" with scenarios {
+  rows = "x,A1,FRA,JFK,general,20,0,\"\n\",A2,FRA,JFK,general,30,0,\n"
+  with_tool(() => {
+    write_file("in", "ref,{header_with_notes}{rows}")
+    expect run_command("price good in") == refused_for_stray_quote(line: 2)
+  })
+}
+
+test "a stray quote in the header doesn't hide a shipment" with scenarios {
+  rows = "A1,FRA,JFK,general,20,0,\"\nA2,FRA,JFK,general,30,0,\n"
+  with_tool(() => {
+    write_file("in", header_with_notes.replace("notes", "\"") + rows)
+    expect run_command("price good in") == refused_for_stray_quote(line: 1)
+  })
+}
+
 test "an id can't forge a line of a quote" with scenarios {
   with_tool(() => {
     write_file("in", header + "\"A\n  Total EUR 0.00\",FRA,JFK,general,10,0\n")
