@@ -74,3 +74,84 @@ test "a file with a wrong header or broken quotes is refused whole" {
 }
 
 expect read(header) == []
+
+const stray_quote =
+  "this row runs over several lines and may hide shipments (look for a stray quote)"
+
+table LineBreak | text: Str {
+  lf            | "\n"
+  cr_lf         | "\r\n"
+  cr            | "\r"
+}
+
+const wide_header = "ref,id,origin,notes,destination,cargo,weight_kg,volume_m3,remarks"
+const wide_row = "x,A,FRA,,JFK,general,10,0,ok"
+
+fn with_dittos(line: Str, columns: [Int]) -> Text {
+  var cells = line.split(',').map(cell => Text(cell))
+  for column in columns { cells[column] = "\"" }
+  cells.join(",")
+}
+
+type WideColumn = Int where 0 <= it <= 8
+type Dittos = List<WideColumn> where it.size <= 2
+data TypedRow { dittos: Dittos, ending: LineBreak }
+type TypedRows = List<TypedRow> where it.size <= 5
+
+test "wherever ditto marks are typed, each complete row is answered or the file is refused" (
+  typed: TypedRows,
+) {
+  lines = typed.map(row => with_dittos(wide_row, row.dittos) + row.ending.text)
+  rows = read("{wide_header}\n{lines.join("")}") catch _ {
+    expect typed.any(row => not row.dittos.is_empty() or row.ending is :cr)
+    return
+  }
+
+  expect rows.map(row => row.line) == List.filled_by(typed.size, at => at + 2)
+}
+
+test "a ditto mark in the header that's closed in a row never lets the other rows be priced" {
+  opened = each(0, 3, 8)
+  closed = each(0..9)
+  lines = [with_dittos(wide_header, [opened]), with_dittos(wide_row, [closed]), Text(wide_row)]
+  rows = read(lines.join("\n")) catch e {
+    expect e == Unreadable { line: 1, reason: stray_quote } or closed < opened
+    return
+  }
+
+  // A quote that closes in an earlier column widens the header, and with it the limit (NOTES.md).
+  expect closed < opened and rows is [Row { content: :invalid(_), .. }]
+}
+
+type Commas = Int where 0 <= it <= 7
+data Cell { commas: Commas, line_break: LineBreak?, is_lettered: Bool }
+type Cells = List<Cell> where 1 <= it.size <= 9
+type OtherHeadings = List<Cell> where it.size <= 3
+type CellRows = List<Cells> where it.size <= 4
+
+fn Cell.written(self) -> Text {
+  line_break = @line_break.map(each => each.text) else ""
+  "\"{if @is_lettered { "x" } else { "" }}{line_break}{",".repeat(@commas)}\""
+}
+
+test "a file is refused just at its first row that has several lines and commas for two" (
+  others: OtherHeadings,
+  cell_rows: CellRows,
+) {
+  headings = others.map(cell => cell.written()) + [Text(header.trim())]
+  written = [headings.join(",")] + cell_rows.map(row => row.map(cell => cell.written()).join(","))
+  limit = 2 * (5 + others.size)
+  expected = written
+    .find_where(row => (row.has('\n') or row.has('\r')) and row.count(",") >= limit)
+    .map(at => Unreadable {
+      line: 1 + written[..at].sum(row => 1 + row.count("\n")),
+      reason: stray_quote,
+    })
+
+  _ = read(written.join("\n")) catch e {
+    expect expected == e
+    return
+  }
+
+  expect expected is none
+}
