@@ -1,11 +1,13 @@
 # Notes
 
 ## Open questions about the spec
+- **Should more be refused than a row with commas enough for two?** That limit catches any stray quotes that join two complete rows. It misses the cases below, which are read as plain CSV, since the owner asked for one simple rule and for every other file to keep its answers. The alternative is a tighter limit, which would refuse more addresses and wrapped headings.
+  - A quote is on a line that's short of cells. With `"` alone on the lines above and below a shipment, the three lines get one reason, at the first, and the exit code is 3. With only two lines, the row can come out at the header's width, and is then priced as one shipment with exit code 0.
+  - A quote opens in the header and closes in an earlier column of a row. That widens the header, and the limit with it, so the row can be lost in the header. The rows below are then too short and get reasons, but if there are none, it's "Priced 0 of 0 shipments" with exit code 0.
 - **Is it a gap if the lightest break doesn't start at 0 kg?** It's taken as one, since the weights below it would have no rate of their own. The heaviest break may have an end, which is then the route's weight limit.
 - **Which weight do surcharges use when a heavier break is cheaper?** The shipment's own chargeable weight, and not the break's starting weight. Otherwise a per-kilogram surcharge could make the "cheaper" break cost more in all.
 - **Does one bad shipment stop the others?** No. It's reported and gets no quote, the others are priced, and the exit code says that some are missing.
 - **Do clerks write a point between thousands?** It's taken that they don't. That's refused in a divisor or a minimum, but in a weight, a volume, a rate or a formula, `1.200` is a valid 1.2, and is priced so with no warning. The alternative is to refuse every number of that shape, which would also refuse a weight given to the gram.
-- **May a cell of a shipment run over several lines?** It may, as in any CSV. So two stray quotes that pair up, such as ditto marks typed by hand in a column of notes, make the rows between them one cell, and those shipments get no quote and no reason. The alternative is to refuse a line break in a cell, which would also refuse a spreadsheet's addresses.
 - **May a surcharge be named like another line of a quote?** It may, so one named "Total EUR" prints a second line that looks like the total. The real one is always last. The alternative is to reserve such names.
 - **Is a condition that its route can never meet a mistake?** No. In `route FRA -> NBO`, a surcharge `when destination is JFK` is accepted if any route goes to JFK, and is never charged. The alternative is to report it, which would also refuse a list of airports that's copied from route to route.
 - **May a shipment's number have an exponent?** It may, since spreadsheets write a small volume as `5E-05`. But they also write a large weight as `1.23E+05` after rounding it, and that's priced as it stands.
@@ -16,7 +18,7 @@
 3. The freight charge is never below the route's minimum, and no surcharge takes the total below it.
 4. A tariff with a gap or an overlap prices nothing, and each one is reported at the line and column of the break at fault.
 5. The charges on a quote add up to its total, to the cent, and each surcharge that applies is there once.
-6. Every shipment gets either a quote or a reason. An airport or a type of cargo that the tariff doesn't have never quietly drops a charge.
+6. Every shipment in a file gets a quote or a reason, or else the whole file is refused. Stray quotes never hide a complete row (the open question has the cases that the limit on commas misses). An airport or a type of cargo that the tariff doesn't have never quietly drops a charge.
 
 ## Other rules that a user would notice
 - Money has two decimal places in every currency. A weight may have 3, a rate 4, and a volume or a number in a formula 6. The divisor is a whole number. A number with more places is refused, and never rounded. In a tariff, zeros at the end count as places, so a divisor of `6.000` is refused. In a file of shipments they don't.
@@ -30,3 +32,4 @@
 - A formula can be nested 500 levels deep.
 - A shipment needs an id, a weight above 0 and a volume, which may be 0. Ids are only labels, so rows that share one are each priced.
 - Both files are UTF-8. A tariff's lines may end with LF, CR LF or CR. A character that only some editors show as a line break (vertical tab, form feed, U+0085, U+2028 or U+2029) is a mistake anywhere in a tariff, and is looked for before any other. Blank rows of shipments are skipped. A missing column or a broken quote makes the whole file unreadable.
+- For the limit on a row that runs over several lines, a lone CR in quotes ends a line too, though line numbers count only LFs. A blank row is held to the limit like any other. Reading stops at the first fault that makes a file unreadable, so only that one is reported.

@@ -79,6 +79,12 @@ The file is CSV with these columns, in any order. Other columns are ignored.
     id,origin,destination,cargo,weight_kg,volume_m3
     AWB-1001,FRA,JFK,dangerous,37.6,0.1
 
+A cell in quotes may run over several lines, as an address does. But two stray quotes, such as ditto marks, would make one cell of the shipments between them. So a row that runs over several lines makes the file unreadable if it has commas enough for two rows. That's at least twice as many as separate the header's cells, counting every comma in the row, in quotes or not. With seven columns, eleven commas pass and twelve don't. The header is held to this too, and a row on one line never is. Nothing is then priced, the exit code is 2, and you're told where the first such row starts:
+
+    s.csv:3: this row runs over several lines and may hide shipments (look for a stray quote), so nothing was priced
+
+If that row is a real address, put it on one line or take out some commas.
+
 ## How a price is worked out
 
 1. The greater of the actual and volumetric weights is rounded up to the tariff's step. That's the chargeable weight.
@@ -106,7 +112,7 @@ Proved of pricing a shipment:
 - As many quotes are printed as there are rows that can be priced, and as many reasons as there are other rows. That each one shows its own row's answer is only tested.
 
 Only tested:
-- Reading both files, which includes their numbers, the precedence in formulas, and that no row or definition is skipped.
+- Reading both files, which includes their numbers, the precedence in formulas, that no row or definition is skipped, and the limit on a row that runs over several lines.
 - The wording of quotes, reasons and problems, which includes the weights, rates and amounts as they're printed and the note about a heavier break.
 - The exit codes.
 

@@ -183,6 +183,39 @@ test "a stray quote in the header doesn't hide a shipment" with scenarios {
   })
 }
 
+test "with seven columns, an address over two lines may bring its row to eleven commas, not twelve"
+    with scenarios {
+  rows = """
+    A1,FRA,JFK,general,20,0,"Dock 4, Gate B, Unit 7,
+    Queens, NY, USA"
+    A2,FRA,JFK,general,30,0,"bolts, nuts, pins, rods, clips, caps, hooks, rings"
+
+    """
+
+  stdout = """
+    A1: FRA -> JFK, general
+      Chargeable weight 20 kg (actual 20 kg, volumetric 0 kg)
+      Freight, 20 kg at 5.20                        104.00
+      Total EUR                                     104.00
+
+    A2: FRA -> JFK, general
+      Chargeable weight 30 kg (actual 30 kg, volumetric 0 kg)
+      Freight, 30 kg at 5.20                        156.00
+      Total EUR                                     156.00
+
+    Priced 2 of 2 shipments
+
+    """
+
+  with_tool(() => {
+    write_file("in", header_with_notes + rows)
+    expect run_command("price good in") == CommandResult { stdout }
+
+    write_file("in", header_with_notes + rows.replace("NY,", "NY, 11430,"))
+    expect run_command("price good in") == refused_for_stray_quote(line: 2)
+  })
+}
+
 test "an id can't forge a line of a quote" with scenarios {
   with_tool(() => {
     write_file("in", header + "\"A\n  Total EUR 0.00\",FRA,JFK,general,10,0\n")

@@ -21,12 +21,13 @@ type Header { width: Size, positions: List<Size> }
 type InvalidRow { reason: Text }
 
 pub fn read(text: Str) -> List<Row> fails Unreadable {
+  width = header_width(text)
   var reader = csv.reader(text, ',')
-  if not next_row(edit reader) { fail Unreadable { line: 1, reason: "the file is empty" } }
+  _ = next_row(edit reader, width)
   header = read_header(reader.row, reader.line)
 
   var rows = List<Row>()
-  while next_row(edit reader) {
+  while next_row(edit reader, width) {
     content = Content.shipment(header.shipment(reader.row)) catch e { :invalid(e.reason) }
     rows.push(Row { line: reader.line, content })
   }
@@ -34,16 +35,43 @@ pub fn read(text: Str) -> List<Row> fails Unreadable {
   rows
 }
 
-// Skips rows whose cells are all blank, which spreadsheets often leave.
-fn next_row(edit reader: csv.Reader) -> Bool {
+// Looks ahead, since the header itself and any blank rows above it are checked against its width.
+fn header_width(text: Str) -> Size {
+  var reader = csv.reader(text, ',')
+  if not next_row(edit reader, width: none) {
+    fail Unreadable { line: 1, reason: "the file is empty" }
+  }
+
+  reader.row.size
+}
+
+// Skips rows whose cells are all blank, which spreadsheets often leave. Given the header's width,
+// it refuses any row that may hide shipments.
+fn next_row(edit reader: csv.Reader, width: Size?) -> Bool {
   loop {
     has_row = reader.next() catch e {
       fail Unreadable { line: e.line, reason: "{e.kind.message()}" }
     }
 
     if not has_row { return false }
+    if width is some(columns) and may_hide_shipments(reader.row, columns) {
+      fail Unreadable {
+        line: reader.line,
+        reason: "this row runs over several lines and may hide shipments (look for a stray quote)",
+      }
+    }
+
     if not reader.row.all(cell => cell.is_blank()) { return true }
   }
+}
+
+// Two stray quotes make one cell of all that's between them. An address may run over several lines
+// too, so such a row is only suspect if it has commas enough for two rows.
+fn may_hide_shipments(cells: [Text], width: Size) -> Bool {
+  if not cells.any(cell => cell.has('\n') or cell.has('\r')) { return false }
+
+  commas = cells.size - 1 + cells.sum(cell => cell.count(","))
+  commas >= 2 * (width - 1)
 }
 
 fn read_header(cells: [Text], line: Size) -> Header {

@@ -123,6 +123,21 @@ test "a ditto mark in the header that's closed in a row never lets the other row
   expect closed < opened and rows is [Row { content: :invalid(_), .. }]
 }
 
+test "of three ditto marks, the pair is reported before the one that isn't closed" {
+  row = with_dittos(wide_row, [8])
+  expect read("{wide_header}\n{row}\n{row}\n{row}\n") fails Unreadable {
+    line: 2,
+    reason: stray_quote,
+  }
+}
+
+test "a blank row is held to the limit too, even above the header" {
+  blank = ",,,,,\"\n\",,,,"
+  expect read("{blank}\n{header}{blank}") == []
+  expect read("{blank},\n{header}") fails Unreadable { line: 1, reason: stray_quote }
+  expect read("{header}{blank},") fails Unreadable { line: 2, reason: stray_quote }
+}
+
 type Commas = Int where 0 <= it <= 7
 data Cell { commas: Commas, line_break: LineBreak?, is_lettered: Bool }
 type Cells = List<Cell> where 1 <= it.size <= 9
