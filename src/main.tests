@@ -131,6 +131,24 @@ test "a shipment that can't be priced gets a reason, and doesn't stop the others
   })
 }
 
+test "a row whose first cell is blank isn't skipped" with scenarios {
+  stdout = """
+    A1: FRA -> JFK, general
+      Chargeable weight 20 kg (actual 20 kg, volumetric 0 kg)
+      Freight, 20 kg at 5.20                        104.00
+      Total EUR                                     104.00
+
+    Priced 1 of 2 shipments
+
+    """
+
+  with_tool(() => {
+    write_file("in", "notes,{header},A1,FRA,JFK,general,20,0\n,,FRA,JFK,general,30,0\n,,,,,,\n")
+    expect run_command("price good in")
+      == CommandResult { exit_code: 3, stdout, stderr: "in:3: not priced: id is blank\n" }
+  })
+}
+
 test "a file that isn't valid CSV prices nothing" with scenarios {
   with_tool(() => {
     write_file("in", header + "A,FRA,JFK,general,10,0\n\"B\n")

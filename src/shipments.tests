@@ -55,6 +55,17 @@ test "a row that makes no sense has a reason" {
   expect reason_for("A") == "the row has 1 cell, but the header has 6"
 }
 
+test "a row is skipped just when all of its cells are blank, even those of other columns" {
+  blank = each("", " \u{a0}")
+  for size in 1..=9 {
+    for filled in 0..2.pow(size) {
+      row = List.filled_by(size, at => Text(if (filled >> at) % 2 == 1 { "1" } else { blank }))
+      lines = read("notes,{header}{row.join(",")}\n").map(each => each.line)
+      expect lines == if filled == 0 { [] } else { [2] }
+    }
+  }
+}
+
 test "a file with a wrong header or broken quotes is refused whole" {
   expect read("") fails Unreadable { line: 1, reason: "the file is empty" }
   expect read("id,origin\n") fails Unreadable {
