@@ -161,6 +161,17 @@ test "a file that isn't valid CSV prices nothing" with scenarios {
 
 const header_with_notes = "id,origin,destination,cargo,weight_kg,volume_m3,notes\n"
 
+test "a weight with a comma isn't priced, even if the row's last cell is blank" with scenarios {
+  with_tool(() => {
+    write_file("in", header_with_notes + "A1,FRA,JFK,general,1,200,0.5,\n")
+    expect run_command("price good in") == CommandResult {
+      exit_code: 3,
+      stdout: "Priced 0 of 1 shipment\n",
+      stderr: "in:2: not priced: the row has 8 cells, but the header has 7\n",
+    }
+  })
+}
+
 fn refused_for_stray_quote(line: Int) -> CommandResult {
   CommandResult {
     exit_code: 2,

@@ -92,6 +92,8 @@ fn read_header(cells: [Text], line: Size) -> Header {
 }
 
 fn Header.shipment(self, cells: [Text]) -> Shipment {
+  claim if succeeds { cells.size == @width }
+
   // A comma in a number would move every cell after it, so extra cells can't be ignored.
   if cells.size != @width {
     fail InvalidRow {

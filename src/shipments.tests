@@ -55,6 +55,21 @@ test "a row that makes no sense has a reason" {
   expect reason_for("A") == "the row has 1 cell, but the header has 6"
 }
 
+test "a row is read just when it has as many cells as the header, whatever its last cells hold" {
+  width = each(6..=9)
+  size = each(6..=11)
+  last_cells = each("", " ", "1")
+  text = "{header.trim()}{",notes".repeat(width - 6)}\n"
+    + "A,FRA,JFK,general,1,200{",{last_cells}".repeat(size - 6)}\n"
+
+  content = read(text)[0].content
+  if size == width {
+    expect content is :shipment(_)
+  } else {
+    expect content == :invalid("the row has {size} cells, but the header has {width}")
+  }
+}
+
 test "a row is skipped just when all of its cells are blank, even those of other columns" {
   blank = each("", " \u{a0}")
   for size in 1..=9 {
