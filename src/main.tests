@@ -43,6 +43,19 @@ test "check accepts a good tariff, and points at a gap or an overlap" with scena
   })
 }
 
+test "check refuses two surcharges whose names differ only in the case of an umlaut"
+    with scenarios {
+  with_tool(() => {
+    surcharges = "surcharge \"Zollgebühr\": 12\nsurcharge \"ZOLLGEBÜHR\": 12\n"
+    write_file("rates", "{good_tariff}\n{surcharges}")
+    expect run_command("check rates") == CommandResult {
+      exit_code: 1,
+      stderr: "rates:11:1: surcharge \"ZOLLGEBÜHR\" is already defined on line 10\n"
+        + "rates has 1 problem, and can't price anything\n",
+    }
+  })
+}
+
 test "a missing file or a wrong command line exits with 2" with scenarios {
   with_tool(() => {
     expect run_command("check x")

@@ -291,3 +291,24 @@ test "surcharges are accepted just when their names have words, and the words di
     expect problems == []
   }
 }
+
+test "case doesn't tell names apart outside ASCII, and nor does the way an accent was typed" {
+  (first, second) = each(
+    ("Zollgebühr", "ZOLLGEBÜHR"),
+    ("Sûreté", "SÛRETÉ"),
+    ("Opłata", "OPŁATA"),
+    ("Сбор", "СБОР"),
+    ("Τέλος", "ΤΈΛΟΣ"),
+    ("Zollgebühr", "ZOLLGEBU\u{308}HR"),
+  )
+
+  route = with_route(["break 0 kg and over at 5"])
+  expect problems_in("{route}\nsurcharge \"{first}\": 12\nsurcharge \"{second}\": 12")
+    == ["6:1: surcharge \"{second}\" is already defined on line 5"]
+}
+
+test "names that differ in an accent or in a letter outside ASCII are both accepted" {
+  (first, second) = each(("Zollgebühr", "Zollgebuhr"), ("Сбор", "Сыр"))
+  route = with_route(["break 0 kg and over at 5"])
+  expect problems_in("{route}\nsurcharge \"{first}\": 12\nsurcharge \"{second}\": 12") == []
+}
