@@ -4,13 +4,6 @@
 - **Should more be refused than a row with commas enough for two?** That limit catches any stray quotes that join two complete rows. It misses the cases below, which are read as plain CSV, since the owner asked for one simple rule and for every other file to keep its answers. The alternative is a tighter limit, which would refuse more addresses and wrapped headings.
   - A quote is on a line that's short of cells. With `"` alone on the lines above and below a shipment, the three lines get one reason, at the first, and the exit code is 3. With only two lines, the row can come out at the header's width, and is then priced as one shipment with exit code 0.
   - A quote opens in the header and closes in an earlier column of a row. That widens the header, and the limit with it, so the row can be lost in the header. The rows below are then too short and get reasons, but if there are none, it's "Priced 0 of 0 shipments" with exit code 0.
-- **Is it a gap if the lightest break doesn't start at 0 kg?** It's taken as one, since the weights below it would have no rate of their own. The heaviest break may have an end, which is then the route's weight limit.
-- **Which weight do surcharges use when a heavier break is cheaper?** The shipment's own chargeable weight, and not the break's starting weight. Otherwise a per-kilogram surcharge could make the "cheaper" break cost more in all.
-- **Does one bad shipment stop the others?** No. It's reported and gets no quote, the others are priced, and the exit code says that some are missing.
-- **Do clerks write a point between thousands?** It's taken that they don't. That's refused in a divisor or a minimum, but in a weight, a volume, a rate or a formula, `1.200` is a valid 1.2, and is priced so with no warning. The alternative is to refuse every number of that shape, which would also refuse a weight given to the gram.
-- **May a surcharge be named like another line of a quote?** It may, so one named "Total EUR" prints a second line that looks like the total. The real one is always last. The alternative is to reserve such names.
-- **Is a condition that its route can never meet a mistake?** No. In `route FRA -> NBO`, a surcharge `when destination is JFK` is accepted if any route goes to JFK, and is never charged. The alternative is to report it, which would also refuse a list of airports that's copied from route to route.
-- **May a shipment's number have an exponent?** It may, since spreadsheets write a small volume as `5E-05`. But they also write a large weight as `1.23E+05` after rounding it, and that's priced as it stands.
 
 ## Rules that must always hold
 1. A shipment is billed on the greater of its actual and volumetric weights, rounded up by less than one step.
@@ -21,13 +14,20 @@
 6. Every shipment in a file gets a quote or a reason, or else the whole file is refused. Stray quotes never hide a complete row (the open question has the cases that the limit on commas misses). An airport or a type of cargo that the tariff doesn't have never quietly drops a charge.
 
 ## Other rules that a user would notice
+- It's a gap if the lightest break doesn't start at 0 kg. The heaviest break may have an end, which is then the route's weight limit.
+- When a heavier break is cheaper, surcharges use the shipment's own chargeable weight, and not the break's starting weight.
+- One bad shipment doesn't stop the others. It's reported and gets no quote, the others are priced, and the exit code says that some are missing.
+- A point is always the decimal mark. In a weight, a volume, a rate or a formula, `1.200` is 1.2, and is priced so with no warning. In a divisor or a minimum it's refused.
+- A shipment's number may have an exponent, as in `5E-05`. It's priced as it stands, even if a spreadsheet rounded it to `1.23E+05`.
+- A surcharge may be named like another line of a quote, so one named "Total EUR" prints a second line that looks like the total. The real one is always last.
+- A condition that its route can never meet isn't a mistake. In `route FRA -> NBO`, a surcharge `when destination is JFK` is accepted if any route goes to JFK, and is never charged.
 - Money has two decimal places in every currency. A weight may have 3, a rate 4, and a volume or a number in a formula 6. The divisor is a whole number. A number with more places is refused, and never rounded. In a tariff, zeros at the end count as places, so a divisor of `6.000` is refused. In a file of shipments they don't.
 - A number can't have a comma, so in a formula `max(1,2)` has to be written `max(1, 2)`. A percentage has to say what it's of.
 - Keywords are in lower case. Case doesn't matter in airports, currencies, types of cargo or column headings. Airports and currencies have three letters.
 - A tariff needs a currency, a divisor, a type of cargo and a route, and each route needs a minimum and a break. A missing setting is reported at line 1, column 1.
 - Checking stops at the first mistake of syntax. Once there's none, all other problems are reported together.
 - A gap or an overlap is blamed on the break with the heavier start, or on the later one in the file if they start together. A break that overlaps several lighter ones is reported once, against the one that reaches furthest. Columns count characters, and a tab is one.
-- Nothing may be defined twice. Two surcharges that could meet on a route can't share a name, whatever their conditions. Case, the kind and number of spaces, and invisible characters don't tell names apart, and a name needs something to see.
+- Nothing may be defined twice. Two surcharges that could meet on a route can't share a name, whatever their conditions. Case, the kind and number of spaces, and invisible characters don't tell names apart, and a name needs something to see. The capital of i is always I, so Turkish "Işık" and "IŞIK" are different names.
 - A quote lists the tariff-wide surcharges and then the route's, each in the order written. One that applies and comes to 0.00 is listed.
 - A formula can be nested 500 levels deep.
 - A shipment needs an id, a weight above 0 and a volume, which may be 0. Ids are only labels, so rows that share one are each priced.

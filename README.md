@@ -30,6 +30,10 @@ A tariff with a problem prices nothing. If the example's second break started at
 | 101 | The output couldn't be written, as on a full disk, or the program crashed. Don't use what was printed. |
 | 141 | Whatever was reading the output stopped early, as `head` does. |
 
+## Numbers
+
+In a tariff and in a file of shipments, a point is always the decimal mark, so `1.200` is never 1200. As a weight, a volume, a rate or a number in a formula it's 1.2, with no warning. Write thousands with no point or comma, as in `1200`.
+
 ## Writing a tariff
 
     currency EUR
@@ -94,7 +98,7 @@ If that row is a real address, put it on one line or take out some commas.
 
 ## What's proved, and what's tested
 
-The proofs start from the definitions and the rows that the two parsers return, and stop before anything is put into words. They don't say that a run can't crash, as it would if memory ran out.
+Nearly all of the proofs start from the definitions and the rows that the two parsers return, and stop before anything is put into words. They don't say that a run can't crash, as it would if memory ran out.
 
 Proved of checking a tariff:
 - It's accepted just when nothing is missing, nothing is defined twice, its conditions name only its own cargo and airports, and each route's breaks start at 0 kg and meet exactly. Collecting the names from a condition is only tested, and so is which spellings count as the same name.
@@ -110,6 +114,9 @@ Proved of pricing a shipment:
 - A quote's total is its freight plus its surcharges, and is never below the route's minimum.
 - A shipment is refused just when its route or its cargo isn't in the tariff, it's at or over the route's limit, a surcharge divides by zero or is negative, or a weight or a charge needs more than about 18 digits. It gets the reason that applies.
 - As many quotes are printed as there are rows that can be priced, and as many reasons as there are other rows. That each one shows its own row's answer is only tested.
+
+Proved of reading a row of shipments:
+- It's taken as a shipment only if it has as many cells as the header. Splitting rows into cells and counting the header's are only tested, and so is that every sensible row is taken.
 
 Only tested:
 - Reading both files, which includes their numbers, the precedence in formulas, that no row or definition is skipped, and the limit on a row that runs over several lines.
