@@ -23,6 +23,14 @@ awk 'BEGIN {
 test "$(tail -n 1 out)" = 'Priced 200,000 of 200,000 shipments'
 test "$(grep -c '^  Total EUR' out)" = 200000
 
+# Ditto marks in the first and last rows would hide all of those between them.
+sed -e '2s/^S0/"/' -e '$s/^S[0-9]*/"/' large.csv > dittos.csv
+code=0
+"$PROGRAM" price large.tariff dittos.csv > out 2> err || code=$?
+test "$code" = 2
+test ! -s out
+grep -q '^dittos.csv:2: this row runs over several lines' err
+
 # A gap in every route, and each is reported.
 sed 's/break 100 to/break 101 to/' large.tariff > gaps.tariff
 code=0
