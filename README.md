@@ -89,6 +89,10 @@ A cell in quotes may run over several lines, as an address does. But two stray q
 
 If that row is a real address, put it on one line or take out some commas.
 
+The limit catches any stray quotes that join two complete rows. It misses two cases, which are read as plain CSV, so compare the count on the last line with the number of shipments that you expect:
+- A quote is on a line that's short of cells. With `"` alone on the lines above and below a shipment, the three lines get one reason, at the first, and the exit code is 3. With only two lines, the row can come out at the header's width, and is then priced as one shipment with exit code 0.
+- A quote opens in the header and closes in an earlier column of a row. That widens the header, and the limit with it, so the row can be lost in the header. The rows below are then too short and get reasons, but if there are none, it's "Priced 0 of 0 shipments" with exit code 0.
+
 ## How a price is worked out
 
 1. The greater of the actual and volumetric weights is rounded up to the tariff's step. That's the chargeable weight.

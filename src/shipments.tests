@@ -145,7 +145,7 @@ test "a ditto mark in the header that's closed in a row never lets the other row
     return
   }
 
-  // A quote that closes in an earlier column widens the header, and with it the limit (NOTES.md).
+  // A quote that closes in an earlier column widens the header, and with it the limit (README.md).
   expect closed < opened and rows is [Row { content: :invalid(_), .. }]
 }
 
