@@ -14,7 +14,7 @@ import ./formula { Amount, Condition, Quantity, Relation, Subject }
 import ./fraction { Fraction }
 import ./tokens { Mistake, Placed, Tokens }
 
-// An airport or a type of cargo that a condition names, which the tariff has to have.
+// An airport or a type of cargo that a condition or a `for` names, which the tariff has to have.
 pub data Mention { subject: Subject, name: Placed<Text> }
 
 pub fn parse_amount(edit input: Tokens, edit mentions: List<Mention>) -> Amount fails Mistake {

@@ -5,6 +5,7 @@ import ./freight { Offer }
 import ./quotes { Quote, Refusal }
 import ./shipments { Shipment }
 import ./units { Charge, rate_text, weight_text }
+import ./versions { Scope }
 
 // Amounts line up from one quote to the next, unless one needs more room than this.
 const label_width = 38
@@ -14,6 +15,7 @@ const amount_width = 12
 pub fn quote_text(shipment: Shipment, quote: Quote, currency: Str) -> Text {
   var text = printf.replace_control_chars(shipment.id)
   text.add(": {shipment.lane.text()}, {shipment.cargo}\n")
+  if quote.scope != Scope {} { text.add("  Rates{scope_text(quote.scope)}\n") }
   text.add("  Chargeable weight {weight_text(quote.weights.chargeable)} ")
   text.add("(actual {weight_text(shipment.weight)}, ")
   text.add("volumetric {weight_text(quote.weights.volumetric)})\n")
@@ -34,6 +36,8 @@ pub fn quote_text(shipment: Shipment, quote: Quote, currency: Str) -> Text {
   text + unicode.format_table(rows, [:left, :right])
 }
 
+fn scope_text(scope: Scope) -> Text { " for {scope.cargo_types.join(", ")}" }
+
 fn offer_text(offer: Offer) -> Text { "{weight_text(offer.weight)} at {rate_text(offer.rate)}" }
 
 fn working(offer: Offer) -> Text { "{offer_text(offer)} = {offer.price}" }
@@ -46,6 +50,7 @@ pub fn refusal_text(shipment: Shipment, refusal: Refusal) -> Text {
   match refusal {
     :no_route => "the tariff has no route {shipment.lane.text()}"
     :unknown_cargo => "the tariff has no type of cargo named '{shipment.cargo}'"
+    :no_rates => "route {shipment.lane.text()} has no rates for {shipment.cargo}"
     :over_limit(over) => {
       "its chargeable weight is {weight_text(over.weight)}, "
         + "and the route takes only weights under {weight_text(over.limit)}"

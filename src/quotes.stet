@@ -6,15 +6,24 @@ import ./meaning
 import ./shipments { Shipment }
 import ./tariff { Tariff, are_each_once }
 import ./units { Charge, Money, TooLarge }
+import ./versions { Scope, Version }
 import ./weighing { Weights }
 
 pub data Item { name: Text, amount: Charge }
 
-pub data Quote { weights: Weights, freight: Freight, surcharges: List<Item>, total: Charge }
+// `scope` is that of the version which priced it.
+pub data Quote {
+  scope: Scope,
+  weights: Weights,
+  freight: Freight,
+  surcharges: List<Item>,
+  total: Charge,
+}
 
 pub type Refusal =
   | no_route
   | unknown_cargo
+  | no_rates
   | over_limit(OverLimit)
   | division_by_zero(surcharge: Text)
   | negative_surcharge(surcharge: Text)
@@ -57,27 +66,35 @@ spec fn first_objection(surcharges: [Surcharge], facts: Facts) -> Refusal? {
   objection(surcharges[at], facts)
 }
 
+spec fn version_for(rules: Tariff, shipment: Shipment) -> Version? {
+  versions.choose(try rules.routes.get(shipment.lane), shipment.cargo)
+}
+
 // All the reasons to refuse a shipment. Where several hold, the first is given.
 pub spec fn reason_to_refuse(rules: Tariff, shipment: Shipment) -> Refusal? {
-  route = rules.routes.get(shipment.lane) else return :no_route
+  if not rules.routes.has(shipment.lane) { return :no_route }
   if not rules.cargo_types.has(shipment.cargo) { return :unknown_cargo }
+  version = version_for(rules, shipment) else return :no_rates
 
   weight = rules.scale.weigh(shipment.weight, shipment.volume).chargeable catch _ {
     return :too_large
   }
 
-  if route.ladder.limit() is some(limit) and weight >= limit {
+  if version.ladder.limit() is some(limit) and weight >= limit {
     return :over_limit(OverLimit { weight, limit })
   }
 
-  charge = freight.price(route.ladder, route.minimum, weight).charge catch _ { return :too_large }
+  charge = freight.price(version.ladder, version.minimum, weight).charge catch _ {
+    return :too_large
+  }
+
   facts = Facts { shipment, weight, freight: charge }
-  if (first_objection(rules.surcharges, facts) else first_objection(route.surcharges, facts))
+  if (first_objection(rules.surcharges, facts) else first_objection(version.surcharges, facts))
       is some(reason) {
     return reason
   }
 
-  due = (rules.surcharges + route.surcharges).filter(each => applies(each, facts))
+  due = (rules.surcharges + version.surcharges).filter(each => applies(each, facts))
   if charge.units + due.sum(each => cents_due(each, facts)) > Int.max_value() {
     :too_large
   } else {
@@ -95,15 +112,15 @@ pub fn quote(rules: Tariff, shipment: Shipment) -> Quote fails Refusal {
 
   claim if succeeds { rules.cargo_types.has(shipment.cargo) }
 
-  // The freight is for this shipment's chargeable weight, on its own route.
+  // The freight is for this shipment's chargeable weight, by its own route and version.
   claim if succeeds {
     (result.weights == rules.scale.weigh(shipment.weight, shipment.volume)) catch _ { false }
   }
 
   claim if succeeds {
-    (rules.routes.get(shipment.lane) is some(route)
+    (version_for(rules, shipment) is some(version)
         and result.freight
-          == freight.price(route.ladder, route.minimum, result.weights.chargeable)) catch _ {
+          == freight.price(version.ladder, version.minimum, result.weights.chargeable)) catch _ {
       false
     }
   }
@@ -115,22 +132,22 @@ pub fn quote(rules: Tariff, shipment: Shipment) -> Quote fails Refusal {
 
   // Whatever the surcharges say, nobody pays less than the minimum.
   claim if succeeds {
-    rules.routes.get(shipment.lane) is some(route) and result.total >= route.minimum
+    version_for(rules, shipment) is some(version) and result.total >= version.minimum
   }
 
   claim if succeeds {
-    rules.routes.get(shipment.lane) is some(route)
+    version_for(rules, shipment) is some(version)
       and are_itemized(
         result.surcharges,
-        rules.surcharges + route.surcharges,
+        rules.surcharges + version.surcharges,
         facts_of(shipment, result),
       )
   }
 
   // The harm: a customer is charged for something twice, or for something that doesn't apply, or
   // isn't charged for something that does.
-  claim if succeeds and rules.routes.get(shipment.lane) is some(route) {
-    every surcharge in rules.surcharges + route.surcharges {
+  claim if succeeds and version_for(rules, shipment) is some(version) {
+    every surcharge in rules.surcharges + version.surcharges {
       result.surcharges.count(item => item.name == surcharge.name)
         == Int(applies(surcharge, facts_of(shipment, result)))
     }
@@ -138,9 +155,10 @@ pub fn quote(rules: Tariff, shipment: Shipment) -> Quote fails Refusal {
 
   route = rules.routes.get(shipment.lane) else fail Refusal.no_route
   if not rules.cargo_types.has(shipment.cargo) { fail Refusal.unknown_cargo }
+  version = versions.choose(route, shipment.cargo) else fail Refusal.no_rates
 
   weights = rules.scale.weigh(shipment.weight, shipment.volume) catch _ { fail Refusal.too_large }
-  carriage = freight.price(route.ladder, route.minimum, weights.chargeable) catch e {
+  carriage = freight.price(version.ladder, version.minimum, weights.chargeable) catch e {
     fail match e {
       OverLimit(over) => Refusal.over_limit(over)
       TooLarge(_) => Refusal.too_large
@@ -148,12 +166,12 @@ pub fn quote(rules: Tariff, shipment: Shipment) -> Quote fails Refusal {
   }
 
   facts = Facts { shipment, weight: weights.chargeable, freight: carriage.charge }
-  surcharges = itemize(rules.surcharges, facts) + itemize(route.surcharges, facts)
-  proof each_is_charged_once(surcharges, rules.surcharges + route.surcharges, facts)
-  spec due = (rules.surcharges + route.surcharges).filter(each => applies(each, facts))
+  surcharges = itemize(rules.surcharges, facts) + itemize(version.surcharges, facts)
+  proof each_is_charged_once(surcharges, rules.surcharges + version.surcharges, facts)
+  spec due = (rules.surcharges + version.surcharges).filter(each => applies(each, facts))
   prove surcharges.sum(item => item.amount.units) == due.sum(each => cents_due(each, facts))
   total = add_up(carriage.charge, surcharges)
-  Quote { weights, freight: carriage, surcharges, total }
+  Quote { scope: version.scope, weights, freight: carriage, surcharges, total }
 }
 
 fn itemize(surcharges: [Surcharge], facts: Facts) -> List<Item> {

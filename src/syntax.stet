@@ -5,6 +5,7 @@ import ./formula { Surcharge }
 import ./formula_syntax { Mention, parse_amount, parse_condition }
 import ./tokens { Mistake, Placed, Tokens, check_line_breaks }
 import ./units { Charge, Kilograms, Money, PerKilogram, Weight }
+import ./versions { Scope }
 import ./weighing { Divisor, Step }
 
 // A setting that belongs once is still a list here, so that the checker can point at a repeat.
@@ -21,9 +22,12 @@ pub data Lane { origin: Text, destination: Text }
 
 pub fn Lane.text(self) -> Text { "{@origin} -> {@destination}" }
 
+// One version of a route. `mentions` has the types of cargo after its `for`.
 pub data RouteDefinition {
   at: Size,
   lane: Lane,
+  scope: Scope,
+  mentions: List<Mention>,
   minimums: List<Placed<Charge>> = [],
   breaks: List<Placed<Break>> = [],
   surcharges: List<SurchargeDefinition> = [],
@@ -45,8 +49,7 @@ pub fn parse(text: Str) -> Definitions fails Mistake {
     } else if input.eat("round") {
       definitions.steps.push(Placed { at, value: parse_step(edit input) })
     } else if input.eat("cargo") {
-      definitions.cargo_types.push(input.cargo_type())
-      while input.eat(",") { definitions.cargo_types.push(input.cargo_type()) }
+      definitions.cargo_types.append(parse_cargo_types(edit input))
     } else if input.eat("route") {
       definitions.routes.push(parse_route(edit input, at))
     } else if input.eat("surcharge") {
@@ -78,14 +81,33 @@ fn parse_step(edit input: Tokens) -> Step {
   Step.of(step) else fail Mistake { at, message: "weights can't be rounded to steps of 0 kg" }
 }
 
-// route FRA -> JFK { … }
+// general, perishable
+fn parse_cargo_types(edit input: Tokens) -> List<Placed<Text>> {
+  var names: List<Placed<Text>> = [input.cargo_type()]
+  while input.eat(",") { names.push(input.cargo_type()) }
+  names
+}
+
+// route FRA -> JFK for perishable, flowers { … }
 fn parse_route(edit input: Tokens, route_at: Size) -> RouteDefinition {
   origin = input.airport().value
   input.demand("->")
   destination = input.airport().value
+  cargo_types: List<Placed<Text>> = if input.eat("for") {
+    parse_cargo_types(edit input)
+  } else {
+    []
+  }
+
   input.demand("\{")
 
-  var route = RouteDefinition { at: route_at, lane: Lane { origin, destination } }
+  var route = RouteDefinition {
+    at: route_at,
+    lane: Lane { origin, destination },
+    scope: Scope { cargo_types: cargo_types.map(name => name.value) },
+    mentions: cargo_types.map(name => Mention { subject: :cargo, name }),
+  }
+
   while not input.eat("}") {
     at = input.here()
     if input.eat("minimum") {

@@ -6,7 +6,8 @@ import ./formula_syntax { Mention }
 import ./names { name_key }
 import ./syntax { Definitions, Lane, RouteDefinition, SurchargeDefinition }
 import ./tokens { Mistake, Placed }
-import ./units { Charge, Weight, weight_text }
+import ./units { Weight, weight_text }
+import ./versions { Scope, Version }
 import ./weighing { Scale, Step }
 
 part tariff_terms
@@ -15,19 +16,19 @@ pub type Tariff {
   pub readonly currency: Text,
   pub readonly scale: Scale,
   pub readonly cargo_types: Set<Text>,
-  pub readonly routes: Map<Lane, Route>,
+  pub readonly routes: Map<Lane, List<Version>>,
   pub readonly surcharges: List<Surcharge>,  // for every route
 }
-  // No route can charge under the same name twice.
-  claim every _, route in @routes { are_each_once(@surcharges + route.surcharges) }
+  // No version of a route can charge under the same name twice.
+  claim every _, route in @routes {
+    every version in route { are_each_once(@surcharges + version.surcharges) }
+  }
 
 pub spec fn are_each_once(surcharges: [Surcharge]) -> Bool {
   every j in 0..surcharges.size {
     every i in 0..j { surcharges[i].name != surcharges[j].name }
   }
 }
-
-pub data Route { minimum: Charge, ladder: Ladder, surcharges: List<Surcharge> }
 
 pub data Problem { line: Int, column: Int, message: Text }
 
@@ -129,7 +130,8 @@ fn Checker.tariff(edit self, definitions: Definitions) -> Tariff? {
 
   prove every route in definitions.routes {
     are_each_once(
-      definitions.surcharges.map(each => each.surcharge) + routes[route.lane].surcharges
+      definitions.surcharges.map(each => each.surcharge)
+        + route.surcharges.map(each => each.surcharge)
     )
   } by {
     named_apart_are_each_once(definitions.surcharges, route.surcharges)
@@ -182,18 +184,23 @@ fn Checker.cargo_types(edit self, names: [Placed<Text>]) -> Set<Text> {
   Set.of(offsets.keys())
 }
 
-fn Checker.routes(edit self, definitions: [RouteDefinition]) -> Map<Lane, Route> {
+fn Checker.routes(edit self, definitions: [RouteDefinition]) -> Map<Lane, List<Version>> {
   claim (@mistakes.size == old @mistakes.size) == are_sound(definitions)
   claim (old @mistakes).is_prefix_of(@mistakes)
   claim if @mistakes.size == old @mistakes.size { are_as_written(result, definitions) }
   claim every each in definitions { @has_noted_faults(each) }
 
-  var offsets = Map<Lane, Size>(), routes = Map<Lane, Route>()
+  var scopes = Map<Lane, List<Placed<Scope>>>(), routes = Map<Lane, List<Version>>()
   for index, definition in definitions {
     invariant (@mistakes.size == old @mistakes.size) == are_sound(definitions[..index])
-    invariant every each in definitions[..index] { offsets.has(each.lane) }
-    invariant every lane, _ in offsets {
-      any each in definitions[..index] { each.lane == lane }
+    invariant every each in definitions[..index] {
+      scopes.get(each.lane) is some(seen) and any scope in seen { scope.value == each.scope }
+    }
+
+    invariant every lane, seen in scopes {
+      every scope in seen {
+        any each in definitions[..index] { each.lane == lane and each.scope == scope.value }
+      }
     }
 
     invariant every each in definitions[..index] { @has_noted_faults(each) }
@@ -201,23 +208,25 @@ fn Checker.routes(edit self, definitions: [RouteDefinition]) -> Map<Lane, Route>
       are_as_written(routes, definitions[..index])
     }
 
-    if offsets.get(definition.lane) is some(first_at) {
-      @note_repeat("route {definition.lane.text()}", definition.at, first_at)
-    } else {
-      offsets[definition.lane] = definition.at
+    edit earlier = scopes.get_or_insert(definition.lane, [])
+    if earlier.first_where(each => each.value.clashes_with(definition.scope)) is some(first) {
+      @note_repeat("route {definition.lane.text()}", definition.at, first.at)
     }
 
-    if @route(definition) is some(route) { routes[definition.lane] = route }
+    earlier.push(Placed { at: definition.at, value: definition.scope })
+    if @version(definition) is some(version) {
+      routes.get_or_insert(definition.lane, []).push(version)
+    }
   }
 
   routes
 }
 
-fn Checker.route(edit self, definition: RouteDefinition) -> Route? {
+fn Checker.version(edit self, definition: RouteDefinition) -> Version? {
   claim (@mistakes.size == old @mistakes.size) == is_complete(definition)
   claim (old @mistakes).is_prefix_of(@mistakes)
   claim if @mistakes.size == old @mistakes.size {
-    result is some(route) and route.is_as_written(definition)
+    result is some(version) and is_made_from(version, definition)
   }
 
   claim @has_noted_faults(definition)
@@ -248,7 +257,8 @@ fn Checker.route(edit self, definition: RouteDefinition) -> Route? {
     return none
   }
 
-  Route {
+  Version {
+    scope: definition.scope,
     minimum: try minimum,
     ladder,
     surcharges: definition.surcharges.map(each => each.surcharge),
@@ -328,7 +338,8 @@ fn Checker.distinct_names(
   offsets
 }
 
-// A condition with a misspelled name would never match, and its surcharge would go uncharged.
+// A condition with a misspelled name would never match, and its surcharge would go uncharged. So
+// would a `for`, and its cargo would get another version's rates.
 fn Checker.check_mentions(edit self, definitions: Definitions, cargo_types: Set<Text>) {
   proved require every name in cargo_types {
     any each in definitions.cargo_types { each.value == name }
@@ -342,6 +353,7 @@ fn Checker.check_mentions(edit self, definitions: Definitions, cargo_types: Set<
   destinations = Set.of(definitions.routes.map(route => route.lane.destination))
   surcharges = definitions.surcharges + definitions.routes.flat_map(route => route.surcharges)
   mentions = surcharges.flat_map(surcharge => surcharge.mentions)
+    + definitions.routes.flat_map(route => route.mentions)
   for index, mention in mentions {
     invariant (old @mistakes).is_prefix_of(@mistakes)
     invariant (@mistakes.size == old @mistakes.size)

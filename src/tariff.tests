@@ -15,8 +15,8 @@ fn with_route(lines: [Str]) -> Text {
 
 test "breaks may be written in any order" {
   tariff = read(with_route(["break 45 kg and over at 4", "break 0 to 45 kg at 5"]))
-  route = tariff.routes[Lane { origin: "FRA", destination: "JFK" }]
-  expect route.ladder.breaks.map(each => each.rate) == [5, 4]
+  version = tariff.routes[Lane { origin: "FRA", destination: "JFK" }][0]
+  expect version.ladder.breaks.map(each => each.rate) == [5, 4]
   expect tariff.scale == Scale { divisor: 6000, step: 0.5 }
 }
 

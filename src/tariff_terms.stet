@@ -1,22 +1,25 @@
 // The terms that the checker's claims are stated in. None of this runs.
 part of tariff
 
-// A route has the minimum and the surcharges that were written for it, and the same breaks, each
-// with its weights and its rate.
-spec fn Route.is_as_written(self, written: RouteDefinition) -> Bool {
-  written.minimums.size == 1
-    and @minimum == written.minimums[0].value
-    and is_permutation(@ladder.breaks, written.breaks.map(each => each.value))
-    and @surcharges == written.surcharges.map(each => each.surcharge)
+// A version has the scope, the minimum and the surcharges that were written for it, and the same
+// breaks, each with its weights and its rate.
+spec fn is_made_from(version: Version, written: RouteDefinition) -> Bool {
+  version.scope == written.scope
+    and written.minimums.size == 1
+    and version.minimum == written.minimums[0].value
+    and is_permutation(version.ladder.breaks, written.breaks.map(each => each.value))
+    and version.surcharges == written.surcharges.map(each => each.surcharge)
 }
 
-// There's a route for each that was written, and no other.
-spec fn are_as_written(routes: Map<Lane, Route>, written: [RouteDefinition]) -> Bool {
+// There's a route and a version for each that was written, and no other.
+spec fn are_as_written(routes: Map<Lane, List<Version>>, written: [RouteDefinition]) -> Bool {
   (every each in written {
-    routes.get(each.lane) is some(route) and route.is_as_written(each)
+    routes.get(each.lane) is some(route) and any version in route { is_made_from(version, each) }
   })
-    and every lane, _ in routes {
-      any each in written { each.lane == lane }
+    and every lane, route in routes {
+      route.size > 0 and every version in route {
+        any each in written { each.lane == lane and is_made_from(version, each) }
+      }
     }
 }
 
@@ -41,16 +44,17 @@ spec fn has_no_gap_or_overlap(route: RouteDefinition) -> Bool {
   }
 }
 
-proof fn route_has_no_gap_or_overlap(route: Route, written: RouteDefinition) {
-  require route.is_as_written(written)
+proof fn route_has_no_gap_or_overlap(route: [Version], written: RouteDefinition) {
+  require any each in route { is_made_from(each, written) }
   claim has_no_gap_or_overlap(written)
 
+  version = route.first_where(each => is_made_from(each, written)) else return
   prove every weight: Weight {
     rates = written.breaks.count(each => each.value.covers(weight))
     rates == 1 or (rates == 0 and every each in written.breaks { each.value.start <= weight })
   } by {
-    breaks.count_rates(route.ladder.breaks, weight)
-    prove route.ladder.breaks.count(each => each.covers(weight))
+    breaks.count_rates(version.ladder.breaks, weight)
+    prove version.ladder.breaks.count(each => each.covers(weight))
       == written.breaks.map(each => each.value).count(each => each.covers(weight))
   }
 }
@@ -106,7 +110,9 @@ spec fn has_no_repeat(names: [Text]) -> Bool {
 
 spec fn are_sound(routes: [RouteDefinition]) -> Bool {
   every j in 0..routes.size {
-    is_complete(routes[j]) and every i in 0..j { routes[i].lane != routes[j].lane }
+    is_complete(routes[j]) and every i in 0..j {
+      routes[i].lane != routes[j].lane or not routes[i].scope.clashes_with(routes[j].scope)
+    }
   }
 }
 
@@ -150,9 +156,12 @@ proof fn named_apart_are_each_once(tariff_wide: [SurchargeDefinition], own: [Sur
 }
 
 spec fn has_no_misspelling(written: Definitions) -> Bool {
-  every surcharge in written.surcharges + written.routes.flat_map(route => route.surcharges) {
+  (every surcharge in written.surcharges + written.routes.flat_map(route => route.surcharges) {
     every mention in surcharge.mentions { is_defined(mention, written) }
-  }
+  })
+    and every route in written.routes {
+      every mention in route.mentions { is_defined(mention, written) }
+    }
 }
 
 spec fn is_defined(mention: Mention, written: Definitions) -> Bool {

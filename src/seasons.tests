@@ -1,0 +1,86 @@
+// Runs the real main on tariffs whose rates depend on the date and the type of cargo.
+import server/scenarios { CommandResult, run_command, write_file }
+import ./main
+
+const settings = "currency EUR\ndivisor 6000 cm3 per kg\ncargo general, perishable, flowers\n"
+const flat = "\{ minimum 75.00 break 0 kg and over at 5.00 }"
+const header = "id,origin,destination,cargo,weight_kg,volume_m3,date"
+
+// The first of these lines is line 4 of the tariff.
+fn expect_check(lines: [Str], expected: CommandResult) {
+  scenarios.run(main.main, autostart: false, () => {
+    write_file("t", settings + lines.join("\n"))
+    expect run_command("check t") == expected
+  })
+}
+
+fn expect_price(lines: [Str], rows: [Str], expected: CommandResult) {
+  scenarios.run(main.main, autostart: false, () => {
+    write_file("t", settings + lines.join("\n"))
+    write_file("s.csv", rows.join("\n"))
+    expect run_command("price t s.csv") == expected
+  })
+}
+
+fn rejected(problems: [Str]) -> CommandResult {
+  count = problems.size.with_noun("problem", "problems")
+  CommandResult {
+    exit_code: 1,
+    stderr: "{problems.join("\n")}\nt has {count}, and can't price anything\n",
+  }
+}
+
+test "cargo gets the version that names it, or else the one with no for, and dates are ignored"
+    with scenarios {
+  lines = [
+    "route FRA -> JFK {flat}",
+    "route FRA -> JFK for flowers \{ minimum 60.00 break 0 kg and over at 3.00 }",
+    "route FRA -> NBO for flowers {flat}",
+  ]
+
+  rows = [
+    header,
+    "A1,FRA,JFK,general,50,0,next week",
+    "A2,FRA,JFK,flowers,50,0,",
+    "A3,FRA,NBO,general,50,0,2027-04-01",
+  ]
+
+  stdout = """
+    A1: FRA -> JFK, general
+      Chargeable weight 50 kg (actual 50 kg, volumetric 0 kg)
+      Freight, 50 kg at 5.00                        250.00
+      Total EUR                                     250.00
+
+    A2: FRA -> JFK, flowers
+      Rates for flowers
+      Chargeable weight 50 kg (actual 50 kg, volumetric 0 kg)
+      Freight, 50 kg at 3.00                        150.00
+      Total EUR                                     150.00
+
+    Priced 2 of 3 shipments
+
+    """
+
+  stderr = "s.csv:4: A3 not priced: route FRA -> NBO has no rates for general\n"
+  expect_price(lines, rows, CommandResult { exit_code: 3, stdout, stderr })
+}
+
+test "a version is repeated at the first that it clashes with, and its cargo has to be known"
+    with scenarios {
+  lines = [
+    "route FRA -> JFK for flowers, Flowers {flat}",
+    "route FRA -> JFK {flat}",
+    "route FRA -> JFK for perishable, FLOWERS {flat}",
+    "route FRA -> JFK for perishable {flat}",
+    "route FRA -> JFK for general, flowrs {flat}",
+    "route FRA -> JFK {flat}",
+  ]
+
+  expect_check(lines[..2], CommandResult { stdout: "t has 1 route and no problems\n" })
+  expect_check(lines, rejected([
+    "t:6:1: route FRA -> JFK is already defined on line 4",
+    "t:7:1: route FRA -> JFK is already defined on line 6",
+    "t:8:31: the tariff has no type of cargo named 'flowrs'",
+    "t:9:1: route FRA -> JFK is already defined on line 5",
+  ]))
+}
