@@ -50,7 +50,8 @@ fn check(file: cli.File) -> Outcome {
 fn price(tariff_file: cli.File, shipments_file: cli.File) -> Outcome {
   checked = load_tariff(tariff_file) else return :tariff_rejected
   name = shipments_file.text()
-  rows = shipments.read(io.read_text(shipments_file.path())) catch Unreadable { line, reason } {
+  text = io.read_text(shipments_file.path())
+  rows = shipments.read(text, needs_dates: checked.has_dates) catch Unreadable { line, reason } {
     complain("{name}:{line}: {reason}, so nothing was priced")
     return :file_unusable
   }

@@ -2,6 +2,7 @@
 import printf
 import unicode
 import ./freight { Offer }
+import ./periods { Day, day_text }
 import ./quotes { Quote, Refusal }
 import ./shipments { Shipment }
 import ./units { Charge, rate_text, weight_text }
@@ -14,7 +15,7 @@ const amount_width = 12
 // The lines that explain the price come first, and then the charges, which add up to the total.
 pub fn quote_text(shipment: Shipment, quote: Quote, currency: Str) -> Text {
   var text = printf.replace_control_chars(shipment.id)
-  text.add(": {shipment.lane.text()}, {shipment.cargo}\n")
+  text.add(": {shipment.lane.text()}, {shipment.cargo}{dated(", ", shipment.date)}\n")
   if quote.scope != Scope {} { text.add("  Rates{scope_text(quote.scope)}\n") }
   text.add("  Chargeable weight {weight_text(quote.weights.chargeable)} ")
   text.add("(actual {weight_text(shipment.weight)}, ")
@@ -36,7 +37,15 @@ pub fn quote_text(shipment: Shipment, quote: Quote, currency: Str) -> Text {
   text + unicode.format_table(rows, [:left, :right])
 }
 
-fn scope_text(scope: Scope) -> Text { " for {scope.cargo_types.join(", ")}" }
+fn scope_text(scope: Scope) -> Text {
+  cargo = if scope.cargo_types.is_empty() { "" } else { " for {scope.cargo_types.join(", ")}" }
+  cargo + dated(" from ", scope.period.first) + dated(" until ", scope.period.last)
+}
+
+// Returns the day after its lead-in, or nothing if there's no day.
+fn dated(lead_in: Str, date: Day?) -> Text {
+  if date is some(day) { "{lead_in}{day_text(day)}" } else { "" }
+}
 
 fn offer_text(offer: Offer) -> Text { "{weight_text(offer.weight)} at {rate_text(offer.rate)}" }
 
@@ -50,7 +59,8 @@ pub fn refusal_text(shipment: Shipment, refusal: Refusal) -> Text {
   match refusal {
     :no_route => "the tariff has no route {shipment.lane.text()}"
     :unknown_cargo => "the tariff has no type of cargo named '{shipment.cargo}'"
-    :no_rates => "route {shipment.lane.text()} has no rates for {shipment.cargo}"
+    :no_rates =>
+      "route {shipment.lane.text()} has no rates for {shipment.cargo}{dated(" on ", shipment.date)}"
     :over_limit(over) => {
       "its chargeable weight is {weight_text(over.weight)}, "
         + "and the route takes only weights under {weight_text(over.limit)}"

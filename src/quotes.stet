@@ -67,7 +67,7 @@ spec fn first_objection(surcharges: [Surcharge], facts: Facts) -> Refusal? {
 }
 
 spec fn version_for(rules: Tariff, shipment: Shipment) -> Version? {
-  versions.choose(try rules.routes.get(shipment.lane), shipment.cargo)
+  versions.choose(try rules.routes.get(shipment.lane), shipment.cargo, shipment.date)
 }
 
 // All the reasons to refuse a shipment. Where several hold, the first is given.
@@ -155,7 +155,7 @@ pub fn quote(rules: Tariff, shipment: Shipment) -> Quote fails Refusal {
 
   route = rules.routes.get(shipment.lane) else fail Refusal.no_route
   if not rules.cargo_types.has(shipment.cargo) { fail Refusal.unknown_cargo }
-  version = versions.choose(route, shipment.cargo) else fail Refusal.no_rates
+  version = versions.choose(route, shipment.cargo, shipment.date) else fail Refusal.no_rates
 
   weights = rules.scale.weigh(shipment.weight, shipment.volume) catch _ { fail Refusal.too_large }
   carriage = freight.price(version.ladder, version.minimum, weights.chargeable) catch e {

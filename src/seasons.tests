@@ -84,3 +84,46 @@ test "a version is repeated at the first that it clashes with, and its cargo has
     "t:9:1: route FRA -> JFK is already defined on line 5",
   ]))
 }
+
+test "versions clash if they share one day and one type of cargo" with scenarios {
+  lines = [
+    "route FRA -> JFK {flat}",
+    "route FRA -> JFK for flowers from 2027-04-01 {flat}",
+    "route FRA -> JFK for perishable, flowers until 2027-04-01 {flat}",
+  ]
+
+  expect_check(lines, rejected(["t:6:1: route FRA -> JFK is already defined on line 5"]))
+}
+
+test "a version prices its own days, and a day with no version gets a reason" with scenarios {
+  lines = [
+    "route FRA -> JFK from 2027-04-02 {flat}",
+    "route FRA -> JFK until 2027-03-31 {flat.replace("5.00 }", "4.00 }")}",
+  ]
+
+  rows = [
+    header,
+    "A1,FRA,JFK,general,50,0,2027-03-31",
+    "A2,FRA,JFK,general,50,0,2027-04-01",
+    "A3,FRA,JFK,flowrs,50,0,2027-04-01",
+  ]
+
+  stdout = """
+    A1: FRA -> JFK, general, 2027-03-31
+      Rates until 2027-03-31
+      Chargeable weight 50 kg (actual 50 kg, volumetric 0 kg)
+      Freight, 50 kg at 4.00                        200.00
+      Total EUR                                     200.00
+
+    Priced 1 of 3 shipments
+
+    """
+
+  stderr = """
+    s.csv:3: A2 not priced: route FRA -> JFK has no rates for general on 2027-04-01
+    s.csv:4: A3 not priced: the tariff has no type of cargo named 'flowrs'
+
+    """
+
+  expect_price(lines, rows, CommandResult { exit_code: 3, stdout, stderr })
+}

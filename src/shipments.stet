@@ -1,10 +1,18 @@
 // Reads a CSV file of shipments. Columns are found by their headings, and any others are ignored.
 import csv
 import unicode
+import ./periods { Day, bad_day, read_day }
 import ./syntax { Lane }
 import ./units { CubicMeters, Kilograms, Volume, Weight }
 
-pub data Shipment { id: Text, lane: Lane, cargo: Text, weight: Weight, volume: Volume }
+pub data Shipment {
+  id: Text,
+  lane: Lane,
+  cargo: Text,
+  weight: Weight,
+  volume: Volume,
+  date: Day? = none,  // which is read only if the tariff has dates
+}
 
 // A row that makes no sense is kept with its reason, so that the other rows can still be priced.
 pub data Row { line: Size, content: Content }
@@ -13,18 +21,18 @@ pub type Content = shipment(Shipment) | invalid(reason: Text)
 // The file as a whole can't be used.
 pub data Unreadable { line: Size, reason: Text }
 
-type Column = id | origin | destination | cargo | weight_kg | volume_m3
+type Column = id | origin | destination | cargo | weight_kg | volume_m3 | date
 
-// `positions` has an entry for each Column.
-type Header { width: Size, positions: List<Size> }
+// `positions` has an entry for each Column that's read, so `date` has to be the last of them.
+type Header { width: Size, positions: List<Size>, has_dates: Bool }
 
 type InvalidRow { reason: Text }
 
-pub fn read(text: Str) -> List<Row> fails Unreadable {
+pub fn read(text: Str, needs_dates: Bool = false) -> List<Row> fails Unreadable {
   width = header_width(text)
   var reader = csv.reader(text, ',')
   _ = next_row(edit reader, width)
-  header = read_header(reader.row, reader.line)
+  header = read_header(reader.row, reader.line, needs_dates)
 
   var rows = List<Row>()
   while next_row(edit reader, width) {
@@ -74,10 +82,12 @@ fn may_hide_shipments(cells: [Text], width: Size) -> Bool {
   commas >= 2 * (width - 1)
 }
 
-fn read_header(cells: [Text], line: Size) -> Header {
+fn read_header(cells: [Text], line: Size, needs_dates: Bool) -> Header {
   headings = cells.map(cell => unicode.trim(cell).lower_ascii())
   var positions = List<Size>()
   for column in Column.all {
+    if column is :date and not needs_dates { continue }
+
     position = headings.find_where(heading => heading == column.name)
       else fail Unreadable { line, reason: "there's no column named {column.name}" }
 
@@ -88,7 +98,7 @@ fn read_header(cells: [Text], line: Size) -> Header {
     positions.push(position)
   }
 
-  Header { width: cells.size, positions }
+  Header { width: cells.size, positions, has_dates: needs_dates }
 }
 
 fn Header.shipment(self, cells: [Text]) -> Shipment {
@@ -110,6 +120,7 @@ fn Header.shipment(self, cells: [Text]) -> Shipment {
     cargo: @text(cells, :cargo).lower_ascii(),
     weight: @number<Kilograms>(cells, :weight_kg),
     volume: @number<CubicMeters>(cells, :volume_m3),
+    date: if @has_dates { @day(cells, :date) } else { none },
   }
 
   if shipment.weight == 0 {
@@ -133,4 +144,9 @@ fn Header.number<D: Decimal>(self, cells: [Text], column: Column) -> D {
   units.read<D>(cell) catch flaw {
     fail InvalidRow { reason: "{column.name} '{cell}' {flaw.complaint(D.places)}" }
   }
+}
+
+fn Header.day(self, cells: [Text], column: Column) -> Day {
+  cell = @text(cells, column)
+  read_day(cell) else fail InvalidRow { reason: "{column.name} '{cell}' {bad_day}" }
 }

@@ -196,3 +196,17 @@ test "a file is refused just at its first row that has several lines and commas 
 
   expect expected is none
 }
+
+test "the date column is read only if it's needed, and then there has to be just one" {
+  row = "A,FRA,JFK,general,1,0"
+  [Row { content: :shipment(shipment), .. }] =
+    read(" Date ,{header} 1970-01-03 ,{row}", true) else panic("the row is a shipment")
+  expect shipment.date == 2
+
+  twice = "date,date,{header}soon,,{row}"
+  expect read(twice, needs_dates: false) == read(header + row)
+  expect read(twice, needs_dates: true) fails Unreadable {
+    line: 1,
+    reason: "there's more than one column named date",
+  }
+}

@@ -3,6 +3,7 @@
 import ./breaks { Break }
 import ./formula { Surcharge }
 import ./formula_syntax { Mention, parse_amount, parse_condition }
+import ./periods { Day, Period }
 import ./tokens { Mistake, Placed, Tokens, check_line_breaks }
 import ./units { Charge, Kilograms, Money, PerKilogram, Weight }
 import ./versions { Scope }
@@ -88,7 +89,19 @@ fn parse_cargo_types(edit input: Tokens) -> List<Placed<Text>> {
   names
 }
 
-// route FRA -> JFK for perishable, flowers { … }
+// from 2027-02-01 until 2027-04-30, of which either or both may be left out
+fn parse_period(edit input: Tokens) -> Period {
+  at = input.here()
+  first: Day? = if input.eat("from") { input.day() } else { none }
+  last: Day? = if input.eat("until") { input.day() } else { none }
+  if first is some(start) and last is some(end) and end < start {
+    fail Mistake { at, message: "this period ends before it starts" }
+  }
+
+  Period { first, last }
+}
+
+// route FRA -> JFK for perishable, flowers from 2027-02-01 until 2027-04-30 { … }
 fn parse_route(edit input: Tokens, route_at: Size) -> RouteDefinition {
   origin = input.airport().value
   input.demand("->")
@@ -99,12 +112,13 @@ fn parse_route(edit input: Tokens, route_at: Size) -> RouteDefinition {
     []
   }
 
+  period = parse_period(edit input)
   input.demand("\{")
 
   var route = RouteDefinition {
     at: route_at,
     lane: Lane { origin, destination },
-    scope: Scope { cargo_types: cargo_types.map(name => name.value) },
+    scope: Scope { cargo_types: cargo_types.map(name => name.value), period },
     mentions: cargo_types.map(name => Mention { subject: :cargo, name }),
   }
 

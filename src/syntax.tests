@@ -135,3 +135,24 @@ test "a divisor or a minimum is never read as a thousandth of what was meant" (
   group = each("{rest[0]}{rest[1]}{rest[2]}", "{rest[0]}00", "000")
   expect not each(Slot.divisor, Slot.minimum).accepts("{thousands}{separator}{group}")
 }
+
+test "a date has to be a real day, and a period can't end before it starts" {
+  route = "route FRA -> JFK"
+  date = each("2027-02-29", "2027-4-1", "01/04/2027", "1.4.2027", "2027-04-011", "2027-04-01x")
+  expect mistake_in("{route} from {date} \{}") == "22: {date} isn't a real day written YYYY-MM-DD"
+  expect mistake_in("{route} until \{}")
+    == "23: expected a date, such as 2027-03-31, but found '\{'"
+  expect mistake_in("{route} from 2027-04-01 until 2027-04-01\{}") == "no mistake"
+  expect mistake_in("{route} from 2027-04-01 until 2027-03-31 \{}")
+    == "17: this period ends before it starts"
+}
+
+test "for, from and until come in that order, and are still names for types of cargo" {
+  route = "route FRA -> JFK"
+  expect mistake_in("{route} until 2027-04-01 from 2027-03-01 \{}")
+    == "34: expected '\{', but found 'from'"
+  expect mistake_in("{route} from 2027-04-01 for flowers \{}")
+    == "33: expected '\{', but found 'for'"
+  expect parse("{route} for for, from, until until 2027-04-01 \{}").routes[0].scope.cargo_types
+    == ["for", "from", "until"]
+}

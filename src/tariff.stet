@@ -18,6 +18,7 @@ pub type Tariff {
   pub readonly cargo_types: Set<Text>,
   pub readonly routes: Map<Lane, List<Version>>,
   pub readonly surcharges: List<Surcharge>,  // for every route
+  pub readonly has_dates: Bool,              // and so each shipment needs one
 }
   // No version of a route can charge under the same name twice.
   claim every _, route in @routes {
@@ -143,7 +144,12 @@ fn Checker.tariff(edit self, definitions: Definitions) -> Tariff? {
     cargo_types,
     routes,
     surcharges: definitions.surcharges.map(each => each.surcharge),
+    has_dates: has_dates(definitions),
   }
+}
+
+fn has_dates(definitions: Definitions) -> Bool {
+  definitions.routes.any(route => route.scope.period.has_date())
 }
 
 fn Checker.note_missing(edit self, what: Str, example: Str) {

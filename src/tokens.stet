@@ -3,6 +3,7 @@
 import scan
 import unicode
 import ./names { name_key }
+import ./periods { Day, bad_day, read_day }
 import ./units
 
 // Something wrong in a tariff file. Here and in Placed, `at` is a byte offset in that file.
@@ -15,6 +16,7 @@ const digits = ascii_set("0123456789")
 const number_chars = ascii_set("0123456789.")
 const quote_or_line_break = ascii_set("\"\n")
 const word_chars = ascii_set_where(c => c is 'a'..='z' | 'A'..='Z' | '0'..='9' | '_')
+const date_chars = ascii_set_where(c => word_chars.has(c) or c is '-' | '/' | '.')
 
 pub fn Tokens.new(text: Str) -> Tokens {
   Tokens { scanner: scan.new(text, scan.Comments { line: "#" }) }
@@ -122,6 +124,15 @@ pub fn Tokens.quoted(edit self, what: Str) -> Placed<Text> {
   if name_key(text).is_empty() { fail Mistake { at, message: "a name can't be blank" } }
 
   Placed { at, value: text.trim() }
+}
+
+// Takes in all that looks like part of a date, so that one in another form is quoted whole.
+pub fn Tokens.day(edit self) -> Day {
+  at = @here()
+  if not @is_number_next() { fail @expected("a date, such as 2027-03-31") }
+
+  written = @scanner.eat_while(date_chars)
+  read_day(written) else fail Mistake { at, message: "{written} {bad_day}" }
 }
 
 // Reads a number that has no sign and that D holds exactly.
