@@ -2,6 +2,7 @@
 // separate types, so a formula that has been parsed can't mix them up.
 import ./fraction { Fraction }
 import ./meaning
+import ./periods { Period }
 import ./shipments { Shipment }
 import ./units { Charge, Weight }
 
@@ -39,8 +40,8 @@ pub table Relation | symbol: Str {
   unequal          | "!="
 }
 
-// A surcharge with no condition always applies.
-pub data Surcharge { name: Text, amount: Amount, condition: Condition? }
+// A surcharge with no condition applies all through its period.
+pub data Surcharge { name: Text, period: Period, amount: Amount, condition: Condition? }
 
 // `weight` is the shipment's own chargeable weight, even if a heavier break priced its freight.
 pub data Facts { shipment: read Shipment, weight: Weight, freight: Charge }

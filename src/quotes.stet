@@ -30,7 +30,8 @@ pub type Refusal =
   | too_large
 
 spec fn applies(surcharge: Surcharge, facts: Facts) -> Bool {
-  surcharge.condition is not some(condition) or meaning.truth(condition, facts) == true
+  surcharge.period.covers(facts.shipment.date)
+    and (surcharge.condition is not some(condition) or meaning.truth(condition, facts) == true)
 }
 
 spec fn cents_due(surcharge: Surcharge, facts: Facts) -> Int {
@@ -51,6 +52,7 @@ spec fn facts_of(shipment: Shipment, made: Quote) -> Facts {
 
 // Why a surcharge has no sensible amount, if it has none.
 spec fn objection(surcharge: Surcharge, facts: Facts) -> Refusal? {
+  if not surcharge.period.covers(facts.shipment.date) { return none }
   if surcharge.condition is some(condition) and meaning.truth(condition, facts) is none {
     return :division_by_zero(surcharge.name)
   }
@@ -200,6 +202,7 @@ fn itemize(surcharges: [Surcharge], facts: Facts) -> List<Item> {
 
 // Returns none if the surcharge doesn't apply.
 fn exact_amount(surcharge: Surcharge, facts: Facts) -> Fraction? {
+  if not surcharge.period.covers(facts.shipment.date) { return none }
   if surcharge.condition is some(condition) and not condition.holds(facts) { return none }
   surcharge.amount.value(facts)
 }

@@ -127,3 +127,34 @@ test "a version prices its own days, and a day with no version gets a reason" wi
 
   expect_price(lines, rows, CommandResult { exit_code: 3, stdout, stderr })
 }
+
+test "a date on any surcharge makes the date column required" with scenarios {
+  peak = `surcharge "Peak" from 2027-10-01: 25`
+  route = each("{flat}\n{peak}", flat.replace("}", "{peak} }"))
+  rows = [header.trim_suffix(",date"), "A1,FRA,JFK,general,50,0"]
+  stderr = "s.csv:1: there's no column named date, so nothing was priced\n"
+  expect_price(["route FRA -> JFK {route}"], rows, CommandResult { exit_code: 2, stderr })
+}
+
+test "outside its period a surcharge isn't charged, or even worked out" with scenarios {
+  lines = [
+    "route FRA -> JFK {flat}",
+    `surcharge "Peak" from 2027-10-01: 25`,
+    `surcharge "Bulk" until 2027-09-30: 1 when 1 / volume > 1`,
+  ]
+
+  rows = [header, "A1,FRA,JFK,general,50,0,2027-10-01", "A2,FRA,JFK,general,50,0,2027-09-30"]
+  stdout = """
+    A1: FRA -> JFK, general, 2027-10-01
+      Chargeable weight 50 kg (actual 50 kg, volumetric 0 kg)
+      Freight, 50 kg at 5.00                        250.00
+      Peak                                           25.00
+      Total EUR                                     275.00
+
+    Priced 1 of 2 shipments
+
+    """
+
+  stderr = "s.csv:3: A2 not priced: surcharge \"Bulk\" divides by zero\n"
+  expect_price(lines, rows, CommandResult { exit_code: 3, stdout, stderr })
+}

@@ -162,9 +162,10 @@ fn parse_break(edit input: Tokens, at: Size) -> Break {
   Break { start, end, rate: input.number<PerKilogram>("a rate, such as 4.10") }
 }
 
-// surcharge "Cool chain": 0.25 * weight when cargo is perishable
+// surcharge "Cool chain" from 2027-04-01: 0.25 * weight when cargo is perishable
 fn parse_surcharge(edit input: Tokens, at: Size) -> SurchargeDefinition {
   name = input.quoted("the surcharge's name in double quotes").value
+  period = parse_period(edit input)
   input.demand(":")
 
   var mentions = List<Mention>()
@@ -175,5 +176,5 @@ fn parse_surcharge(edit input: Tokens, at: Size) -> SurchargeDefinition {
     none
   }
 
-  SurchargeDefinition { at, surcharge: Surcharge { name, amount, condition }, mentions }
+  SurchargeDefinition { at, surcharge: Surcharge { name, period, amount, condition }, mentions }
 }

@@ -150,6 +150,11 @@ fn Checker.tariff(edit self, definitions: Definitions) -> Tariff? {
 
 fn has_dates(definitions: Definitions) -> Bool {
   definitions.routes.any(route => route.scope.period.has_date())
+    or all_surcharges(definitions).any(each => each.surcharge.period.has_date())
+}
+
+fn all_surcharges(definitions: Definitions) -> List<SurchargeDefinition> {
+  definitions.surcharges + definitions.routes.flat_map(route => route.surcharges)
 }
 
 fn Checker.note_missing(edit self, what: Str, example: Str) {
@@ -357,8 +362,7 @@ fn Checker.check_mentions(edit self, definitions: Definitions, cargo_types: Set<
 
   origins = Set.of(definitions.routes.map(route => route.lane.origin))
   destinations = Set.of(definitions.routes.map(route => route.lane.destination))
-  surcharges = definitions.surcharges + definitions.routes.flat_map(route => route.surcharges)
-  mentions = surcharges.flat_map(surcharge => surcharge.mentions)
+  mentions = all_surcharges(definitions).flat_map(surcharge => surcharge.mentions)
     + definitions.routes.flat_map(route => route.mentions)
   for index, mention in mentions {
     invariant (old @mistakes).is_prefix_of(@mistakes)
