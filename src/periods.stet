@@ -1,5 +1,6 @@
 // Days, and the periods that versions of a route and surcharges hold for.
 import time
+import ./tokens { Placed }
 
 pub type Day = time.DayNumber  // Consecutive days have consecutive numbers.
 
@@ -28,4 +29,23 @@ pub fn Period.shares_a_day_with(self, other: Period) -> Bool {
 
 fn Period.is_before(self, other: Period) -> Bool {
   @last is some(end) and other.first is some(start) and end < start
+}
+
+// The days from `first` to `last` are left out before the period that's written at `at`.
+pub data Gap { at: Size, first: Day, last: Day }
+
+// Periods may be written in any order. Of two that start together, the first follows the gap.
+pub fn find_gaps(periods: [Placed<Period>]) -> List<Gap> {
+  sorted = periods.sorted_by(each => each.value.first else Int.min_value())
+  var gaps = List<Gap>(), reach: Day? = none
+  for next in sorted {
+    if reach is some(covered) and next.value.first is some(start) and covered + 1 < start {
+      gaps.push(Gap { at: next.at, first: covered + 1, last: start - 1 })
+    }
+
+    end = next.value.last else break
+    reach = max(reach else end, end)
+  }
+
+  gaps
 }

@@ -34,6 +34,11 @@ spec fn applies(surcharge: Surcharge, facts: Facts) -> Bool {
     and (surcharge.condition is not some(condition) or meaning.truth(condition, facts) == true)
 }
 
+// A name may be written once for each of several periods.
+spec fn is_due(name: Text, surcharges: [Surcharge], facts: Facts) -> Bool {
+  any each in surcharges { each.name == name and applies(each, facts) }
+}
+
 spec fn cents_due(surcharge: Surcharge, facts: Facts) -> Int {
   if meaning.amount(surcharge.amount, facts) is some(exact) { exact.cents() } else { 0 }
 }
@@ -150,8 +155,9 @@ pub fn quote(rules: Tariff, shipment: Shipment) -> Quote fails Refusal {
   // isn't charged for something that does.
   claim if succeeds and version_for(rules, shipment) is some(version) {
     every surcharge in rules.surcharges + version.surcharges {
-      result.surcharges.count(item => item.name == surcharge.name)
-        == Int(applies(surcharge, facts_of(shipment, result)))
+      result.surcharges.count(item => item.name == surcharge.name) == Int(
+        is_due(surcharge.name, rules.surcharges + version.surcharges, facts_of(shipment, result))
+      )
     }
   }
 
@@ -222,7 +228,7 @@ fn add_up(freight_charge: Charge, items: [Item]) -> Charge {
 proof fn each_is_charged_once(items: [Item], surcharges: [Surcharge], facts: Facts) {
   require are_each_once(surcharges), are_itemized(items, surcharges, facts)
   claim every each in surcharges {
-    items.count(item => item.name == each.name) == Int(applies(each, facts))
+    items.count(item => item.name == each.name) == Int(is_due(each.name, surcharges, facts))
   }
 
   claim every item in items {

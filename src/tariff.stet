@@ -4,6 +4,7 @@ import ./breaks { Break, Fault, Ladder, fits, is_seamless }
 import ./formula { Surcharge }
 import ./formula_syntax { Mention }
 import ./names { name_key }
+import ./periods { Period, day_text, find_gaps }
 import ./syntax { Definitions, Lane, RouteDefinition, SurchargeDefinition }
 import ./tokens { Mistake, Placed }
 import ./units { Weight, weight_text }
@@ -20,14 +21,17 @@ pub type Tariff {
   pub readonly surcharges: List<Surcharge>,  // for every route
   pub readonly has_dates: Bool,              // and so each shipment needs one
 }
-  // No version of a route can charge under the same name twice.
+  // No version of a route can charge under the same name twice on one day.
   claim every _, route in @routes {
     every version in route { are_each_once(@surcharges + version.surcharges) }
   }
 
 pub spec fn are_each_once(surcharges: [Surcharge]) -> Bool {
   every j in 0..surcharges.size {
-    every i in 0..j { surcharges[i].name != surcharges[j].name }
+    every i in 0..j {
+      surcharges[i].name != surcharges[j].name
+        or not surcharges[i].period.shares_a_day_with(surcharges[j].period)
+    }
   }
 }
 
@@ -300,53 +304,67 @@ fn range_text(start: Weight, end: Weight?) -> Text {
   }
 }
 
-// A route that repeats a surcharge's name, or a tariff-wide one's, would charge for it twice.
+// The periods of each surcharge's name, in the order of the file.
+type Namesakes = Map<Text, List<Placed<Period>>>
+
+// A name that's there twice on one day would be charged twice, and on a day that's missed between
+// its periods it would go unbilled.
 fn Checker.check_surcharge_names(edit self, definitions: Definitions) {
   claim (@mistakes.size == old @mistakes.size) == has_no_surcharge_twice(definitions)
   claim (old @mistakes).is_prefix_of(@mistakes)
 
-  tariff_wide = @distinct_names(definitions.surcharges, Map())
-  for route in definitions.routes { _ = @distinct_names(route.surcharges, tariff_wide) }
+  tariff_wide = @check_repeats(definitions.surcharges, Map())
+  @check_gaps(tariff_wide)
+  for route in definitions.routes { @check_gaps(@check_repeats(route.surcharges, tariff_wide)) }
 }
 
-// Returns the offset of each name's first definition.
-fn Checker.distinct_names(
+// A name in `taken` can't be used at all, whatever the periods.
+fn Checker.check_repeats(
   edit self,
   surcharges: [SurchargeDefinition],
-  taken: Map<Text, Size>,
-) -> Map<Text, Size> {
+  taken: Namesakes,
+) -> Namesakes {
   claim (@mistakes.size == old @mistakes.size)
     == (are_named_apart(surcharges) and every each in surcharges { not is_named_in(each, taken) })
-  claim every each in surcharges { is_named_in(each, taken) or is_named_in(each, result) }
-  claim every key, _ in result {
-    any each in surcharges { key_of(each) == key }
-  }
-
+  claim are_periods_of(result, surcharges)
   claim (old @mistakes).is_prefix_of(@mistakes)
 
-  var offsets = Map<Text, Size>()
+  var namesakes: Namesakes = Map()
   for index, next in surcharges {
     invariant (@mistakes.size == old @mistakes.size)
       == (are_named_apart(surcharges[..index])
         and every each in surcharges[..index] { not is_named_in(each, taken) })
-    invariant every each in surcharges[..index] {
-      is_named_in(each, taken) or is_named_in(each, offsets)
-    }
-
-    invariant every key, _ in offsets {
-      any each in surcharges[..index] { key_of(each) == key }
-    }
+    invariant are_periods_of(namesakes, surcharges[..index])
 
     key = name_key(next.surcharge.name)
     prove key_of(next) == key
-    if (taken.get(key) else offsets.get(key)) is some(first_at) {
-      @note_repeat("surcharge \"{next.surcharge.name}\"", next.at, first_at)
+    period = next.surcharge.period
+    edit earlier = namesakes.get_or_insert(key, [])
+    repeated = if taken.get(key) is some(tariff_wide) {
+      tariff_wide.first()
     } else {
-      offsets[key] = next.at
+      earlier.first_where(each => each.value.shares_a_day_with(period))
     }
+
+    if repeated is some(first) {
+      @note_repeat("surcharge \"{next.surcharge.name}\"", next.at, first.at)
+    }
+
+    earlier.push(Placed { at: next.at, value: period })
   }
 
-  offsets
+  namesakes
+}
+
+fn Checker.check_gaps(edit self, namesakes: Namesakes) {
+  claim (old @mistakes).is_prefix_of(@mistakes)
+
+  for _, periods in namesakes {
+    for gap in find_gaps(periods) {
+      days = "{day_text(gap.first)} to {day_text(gap.last)}"
+      @note(gap.at, "gap before this surcharge: nothing covers {days}")
+    }
+  }
 }
 
 // A condition with a misspelled name would never match, and its surcharge would go uncharged. So

@@ -132,14 +132,33 @@ spec fn has_no_surcharge_twice(written: Definitions) -> Bool {
 // runs out. In a spec function, nothing would be known of such a call.
 fn key_of(written: SurchargeDefinition) -> Text? { name_key(written.surcharge.name) }
 
-spec fn is_named_in(written: SurchargeDefinition, offsets: Map<Text, Size>) -> Bool {
-  key_of(written) is some(key) and offsets.has(key)
+spec fn is_named_in(written: SurchargeDefinition, namesakes: Namesakes) -> Bool {
+  key_of(written) is some(key) and namesakes.has(key)
 }
 
+// Each name has the periods that were written for it, and no others.
+spec fn are_periods_of(namesakes: Namesakes, surcharges: [SurchargeDefinition]) -> Bool {
+  (every each in surcharges {
+    key_of(each) is some(key)
+      and namesakes.get(key) is some(periods)
+      and any period in periods { period.value == each.surcharge.period }
+  })
+    and every key, periods in namesakes {
+      periods.size > 0 and every period in periods {
+        any each in surcharges {
+          key_of(each) == key and each.surcharge.period == period.value
+        }
+      }
+    }
+}
+
+// No two with the same name share a day.
 spec fn are_named_apart(surcharges: [SurchargeDefinition]) -> Bool {
   every j in 0..surcharges.size {
-    key_of(surcharges[j]) is not none
-      and every i in 0..j { key_of(surcharges[i]) != key_of(surcharges[j]) }
+    key_of(surcharges[j]) is not none and every i in 0..j {
+      key_of(surcharges[i]) != key_of(surcharges[j])
+        or not surcharges[i].surcharge.period.shares_a_day_with(surcharges[j].surcharge.period)
+    }
   }
 }
 
