@@ -1,3 +1,5 @@
+import ./calendar_model { Span, Terms, dates }
+
 const settings = "currency EUR  divisor 6000 cm3 per kg  cargo general\n"
 
 fn problems_in(text: Str) -> List<Text> {
@@ -311,4 +313,101 @@ test "names that differ in an accent or in a letter outside ASCII are both accep
   (first, second) = each(("Zollgebühr", "Zollgebuhr"), ("Сбор", "Сыр"))
   route = with_route(["break 0 kg and over at 5"])
   expect problems_in("{route}\nsurcharge \"{first}\": 12\nsurcharge \"{second}\": 12") == []
+}
+
+data DrawnVersion { is_return: Bool, terms: Terms }
+type DrawnVersions = List<DrawnVersion> where 1 <= it.size <= 6
+
+test "any versions have just the model's clashes" (drawn: DrawnVersions) {
+  var lines: List<Text> = ["{settings.trim()}, perishable, dangerous"], expected = List<Text>()
+  for at, this in drawn {
+    route = "route {if this.is_return { "JFK -> FRA" } else { "FRA -> JFK" }}"
+    lines.push("{route}{this.terms.text()} \{ minimum 0 break 0 kg and over at 1 }")
+    first = drawn[..at].find_where(
+      each => each.is_return == this.is_return and each.terms.clash(this.terms)
+    )
+    if first is some(other) {
+      expected.push("{at + 2}:1: {route} is already defined on line {other + 2}")
+    }
+  }
+
+  expect problems_in(lines.join("\n")) == expected
+}
+
+table Spelling | text: Str | is_fuel: Bool {
+  fuel         | "Fuel"    | true
+  capitals     | "FUEL"    | true
+  tax          | "Tax"     | false
+}
+
+data DrawnFee { name: Spelling, span: Span }
+type DrawnFees = List<DrawnFee> where it.size <= 5
+data WrittenFee { line: Int, name: Spelling, span: Span }
+
+// Says what's wrong at one of the surcharges that are written together.
+fn model_fee_problems(
+  this: WrittenFee,
+  together: [WrittenFee],
+  tariff_wide: [WrittenFee],
+) -> List<Text> {
+  var problems = List<Text>()
+  namesakes = together.filter(each => each.name.is_fuel == this.name.is_fuel)
+  repeated = tariff_wide.filter(each => each.name.is_fuel == this.name.is_fuel)
+    + namesakes.filter(each => each.line < this.line and each.span.meets(this.span))
+  if repeated is [first, ..] {
+    problems.push("surcharge \"{this.name.text}\" is already defined on line {first.line}")
+  }
+
+  start = this.span.days()[0]
+  if namesakes.flat_map(each => each.span.days()).filter(day => day < start).max() is some(latest)
+      and latest < start - 1
+      and not namesakes.any(each => each.line < this.line and each.span.first == start) {
+    problems.push(
+      "gap before this surcharge: nothing covers {dates[latest + 1]} to {dates[start - 1]}"
+    )
+  }
+
+  problems.map(problem => "{this.line}:1: {problem}")
+}
+
+// The tariff-wide surcharges come first, and then those of two versions of one route.
+fn check_fees(groups: [DrawnFees; 3]) {
+  var lines: List<Text> = [settings.trim()]
+  var tariff_wide = List<WrittenFee>()
+  var expected = List<Text>()
+  for number, group in groups {
+    if number > 0 {
+      lines.push(
+        "route FRA -> JFK{["", " for general"][number - 1]} \{ minimum 0 break 0 kg and over at 1"
+      )
+    }
+
+    var written = List<WrittenFee>()
+    for fee in group {
+      lines.push("surcharge \"{fee.name.text}\"{fee.span.text()}: 1")
+      written.push(WrittenFee { line: lines.size, name: fee.name, span: fee.span })
+    }
+
+    for fee in written { expected += model_fee_problems(fee, written, tariff_wide) }
+    if number == 0 { tariff_wide = written } else { lines.push("}") }
+  }
+
+  expect problems_in(lines.join("\n")) == expected
+}
+
+test "any surcharges have just the model's repeats and gaps" (groups: [DrawnFees; 3]) {
+  check_fees(groups)
+  check_fees([[], groups[1], groups[2]])
+}
+
+// Drawn periods seldom leave a gap, so this tries every order of short ones, under a longer one.
+test "a gap is reported once, and only if no period of that name covers it" {
+  wide = each(Span { last: 0 }, Span { first: 1, last: 4 }, Span { first: 3 }, Span {})
+  for code in 0..6 * 6 * 6 {
+    days = [code % 6, code / 6 % 6, code / 36]
+    spans = days.map(day => Span { first: day, last: day }) + [wide]
+    fees = spans.map(span => DrawnFee { name: :fuel, span })
+    check_fees([fees, [], []])
+    check_fees([[], [], fees])
+  }
 }
