@@ -1,6 +1,7 @@
 // Compares all that the program prints with a slow, plain model, which works in whole grams and
 // cents and calls none of the program's code.
 import server/scenarios { CommandResult, run_command, write_file }
+import ./calendar_model { Day, Span, Terms, dates }
 import ./formula_model { Airport, Cargo, Formula, Names, Question, Situation, decimal }
 import ./main
 
@@ -33,10 +34,18 @@ table Lane | origin: Airport | destination: Airport {
   nbo_fra  | :nbo            | :fra
 }
 
-data Extra { amount: Formula, condition: Question? }
+// `change` is a day from which the surcharge has another amount.
+data Extra {
+  amount: Formula,
+  condition: Question?,
+  span: Span = Span {},
+  change: (Day, Formula)? = none,
+}
+
 type Extras = List<Extra> where it.size <= 3
 
 data Route {
+  terms: Terms,
   bounded: List<(Width, Rate)>,
   last_rate: Rate,
   last_width: Width?,  // which gives the route a limit
@@ -45,9 +54,18 @@ data Route {
   is_written_backward: Bool,
 }
 
-data Rates { routes: [Route; 4], extras: Extras, rounding: Rounding, divisor: Divisor }
+type Others = List<(Lane, Route)> where it.size <= 6
 
-data Parcel { lane: Lane, cargo: Cargo, grams: Grams, volume: CubicCentimeters }
+// Each lane has a version in `routes`, and may have more in `others`.
+data Rates {
+  routes: [Route; 4],
+  others: Others,
+  extras: Extras,
+  rounding: Rounding,
+  divisor: Divisor,
+}
+
+data Parcel { lane: Lane, cargo: Cargo, grams: Grams, volume: CubicCentimeters, day: Day }
 
 type Slip = blank_row | wrong_way | misspelled_cargo | no_weight | weight_in_words | extra_cell
 type Entry = good(Parcel) | in_other_case(Parcel) | bad(Parcel, Slip)
@@ -88,40 +106,87 @@ fn per_kilogram(rate: Int) -> Text {
 
 fn Lane.text(self) -> Text { "{@origin.code()} -> {@destination.code()}" }
 
+// Leaves out any of the others that would clash.
+fn Rates.versions(self) -> List<(Lane, Route)> {
+  var versions = Lane.all.map(lane => (lane, @routes[Int(lane)]))
+  for (lane, route) in @others {
+    if not versions.any(each => each.0 == lane and each.1.terms.clash(route.terms)) {
+      versions.push((lane, route))
+    }
+  }
+
+  versions
+}
+
+fn Rates.has_dates(self) -> Bool {
+  routes = @versions().map(each => each.1)
+  extras = @extras + routes.flat_map(route => route.extras)
+  routes.any(route => route.terms.span != Span {})
+    or named("", extras).any(each => each.1.span != Span {})
+}
+
+// The same tariff with no `for`, `from` or `until`.
+fn Rates.plain(self) -> Rates {
+  var routes = copy @routes
+  for edit route in routes {
+    route = Route { ..route, terms: Terms {}, extras: undated(route.extras) }
+  }
+
+  Rates { ..self, routes, others: [], extras: undated(@extras) }
+}
+
+fn undated(extras: [Extra]) -> List<Extra> {
+  extras.map(extra => Extra { amount: extra.amount, condition: extra.condition })
+}
+
+// A surcharge that changes within its period is written twice, with the later period first.
+fn Extra.parts(self) -> List<Extra> {
+  if @change is some((day, amount)) and @span.days().has(day) and @span.days().has(day - 1) {
+    return [
+      Extra { amount, condition: @condition, span: Span { ..@span, first: day } },
+      Extra { amount: @amount, condition: @condition, span: Span { ..@span, last: day - 1 } },
+    ]
+  }
+
+  [self]
+}
+
 // Surcharges are named by their place, as in "Route 0".
 fn named(prefix: Str, extras: [Extra]) -> List<(Text, Extra)> {
-  List.filled_by(extras.size, at => ("{prefix} {at}", extras[at]))
+  List
+    .filled_by(extras.size, at => at)
+    .flat_map(at => extras[at].parts().map(part => ("{prefix} {at}", part)))
 }
 
 fn surcharge_lines(prefix: Str, extras: [Extra]) -> List<Text> {
   named(prefix, extras).map(((name, extra)) => {
     condition = extra.condition.map(question => " when {question.phrase().text}") else ""
-    "surcharge \"{name}\": {extra.amount.phrase().text}{condition}"
+    "surcharge \"{name}\"{extra.span.text()}: {extra.amount.phrase().text}{condition}"
   })
 }
 
-// Returns the tariff's lines. `bands` has the breaks of each route.
+// Returns the tariff's lines. `bands` has the breaks of each version.
 fn tariff_lines(rates: Rates, bands: [List<Band>]) -> List<Text> {
   var lines: List<Text> = ["currency USD", "divisor {rates.divisor.number} cm3 per kg"]
   if rates.rounding is not :unwritten {
     lines.push("round weight up to {decimal(rates.rounding.grams, 3)} kg")
   }
 
-  for at, route in rates.routes {
+  for at, (lane, route) in rates.versions() {
     var breaks = bands[at].map(band => {
       range = if band.end is some(end) { "to {end} kg" } else { "kg and over" }
       "  break {band.start} {range} at {decimal(band.rate, 4)}"
     })
 
     if route.is_written_backward { breaks.reverse() }
-    lines += ["route {Lane.all[at].text()} \{", "  minimum {money(route.minimum)}"]
+    lines += ["route {lane.text()}{route.terms.text()} \{", "  minimum {money(route.minimum)}"]
     lines += breaks + surcharge_lines("Route", route.extras) + ["}"]
   }
 
   lines + surcharge_lines("Tariff", rates.extras) + ["cargo general, perishable, dangerous"]
 }
 
-fn Entry.row(self, id: Str) -> Text {
+fn Entry.row(self, id: Str, has_dates: Bool) -> Text {
   parcel = match self {
     :good(parcel) | :in_other_case(parcel) | :bad(parcel, _) => parcel
   }
@@ -146,13 +211,14 @@ fn Entry.row(self, id: Str) -> Text {
     :bad(_, :extra_cell) => weight = weight.replace(".", ",")
   }
 
-  "{id},{origin},{destination},{cargo},{weight},{decimal(parcel.volume, 6)}"
+  date = if has_dates { ",{dates[parcel.day]}" } else { "" }
+  "{id},{origin},{destination},{cargo},{weight},{decimal(parcel.volume, 6)}{date}"
 }
 
 // Each shipment's id is its line's number after an S.
-fn shipments_text(entries: [Entry]) -> Text {
-  "id,origin,destination,cargo,weight_kg,volume_m3\n"
-    + List.filled_by(entries.size, at => entries[at].row("S{at + 2}")).join("\n")
+fn shipments_text(entries: [Entry], has_dates: Bool) -> Text {
+  "id,origin,destination,cargo,weight_kg,volume_m3{if has_dates { ",date" } else { "" }}\n"
+    + List.filled_by(entries.size, at => entries[at].row("S{at + 2}", has_dates)).join("\n")
 }
 
 // The line of standard error, after the file's name and the line's number.
@@ -173,8 +239,19 @@ fn Way.working(self) -> Text { "{@text()} = {money(@cents())}" }
 
 const too_large = "its weight or its price is too large to work out"
 
+fn expected_version(rates: Rates, parcel: Parcel, id: Str) -> Route fails NotPriced {
+  current = rates.versions()
+    .filter(each => each.0 == parcel.lane and each.1.terms.span.days().has(parcel.day))
+    .map(each => each.1)
+  if current.filter(each => each.terms.cargoes.has(parcel.cargo)) is [route] { return route }
+  if current.filter(each => each.terms.cargoes.is_empty()) is [route] { return route }
+
+  date = if rates.has_dates() { " on {dates[parcel.day]}" } else { "" }
+  fail refused(id, "route {parcel.lane.text()} has no rates for {parcel.cargo.name}{date}")
+}
+
 fn expected_quote(rates: Rates, parcel: Parcel, id: Str) -> List<Text> fails NotPriced {
-  route = rates.routes[Int(parcel.lane)]
+  route = expected_version(rates, parcel, id)
   var grams = 0
   while grams < parcel.grams or grams * rates.divisor.number < parcel.volume * 1000 {
     grams += rates.rounding.grams
@@ -200,11 +277,13 @@ fn expected_quote(rates: Rates, parcel: Parcel, id: Str) -> List<Text> fails Not
   }
 
   volumetric = kilograms((parcel.volume * 1000).ceil_div(rates.divisor.number))
+  date = if rates.has_dates() { ", {dates[parcel.day]}" } else { "" }
   var lines: List<Text> = [
-    "{id}: {parcel.lane.text()}, {parcel.cargo.name}",
+    "{id}: {parcel.lane.text()}, {parcel.cargo.name}{date}",
     "  Chargeable weight {kilograms(grams)} (actual {kilograms(parcel.grams)}, volumetric {volumetric})",
   ]
 
+  if route.terms != Terms {} { lines.insert(1, "  Rates{route.terms.text()}") }
   if best != own {
     lines.push("  Heavier break is cheaper: {best.working()}, not {own.working()}")
   }
@@ -228,6 +307,7 @@ fn expected_quote(rates: Rates, parcel: Parcel, id: Str) -> List<Text> fails Not
 
   var charges: List<(Text, Int)> = [("Freight, {basis}", freight)]
   for (name, extra) in named("Tariff", rates.extras) + named("Route", route.extras) {
+    if not extra.span.days().has(parcel.day) { continue }
     if expected_surcharge(extra, situation, name, id) is some(cents) { charges.push((name, cents)) }
   }
 
@@ -264,8 +344,11 @@ fn expected_answer(rates: Rates, entry: Entry, id: Str) -> List<Text> fails NotP
     :bad(_, :weight_in_words) => fail NotPriced {
       reason: "not priced: weight_kg 'ten' isn't a number",
     }
-    :bad(_, :extra_cell) => fail NotPriced {
-      reason: "not priced: the row has 7 cells, but the header has 6",
+    :bad(_, :extra_cell) => {
+      width = if rates.has_dates() { 7 } else { 6 }
+      fail NotPriced {
+        reason: "not priced: the row has {width + 1} cells, but the header has {width}",
+      }
     }
   }
 }
@@ -288,12 +371,12 @@ fn expected_run(rates: Rates, entries: [Entry]) -> CommandResult {
   CommandResult { exit_code: if priced == shipments { 0 } else { 3 }, stdout, stderr }
 }
 
-fn Rates.bands(self) -> List<List<Band>> { @routes.map(route => route.bands()) }
+fn Rates.bands(self) -> List<List<Band>> { @versions().map(each => each.1.bands()) }
 
 fn check_run(rates: Rates, entries: [Entry]) {
   scenarios.run(main.main, autostart: false, () => {
     write_file("rates", tariff_lines(rates, rates.bands()).join("\n"))
-    write_file("in", shipments_text(entries))
+    write_file("in", shipments_text(entries, rates.has_dates()))
     expect run_command("price rates in") == expected_run(rates, entries)
   })
 }
@@ -302,6 +385,7 @@ test "a mix of good and bad rows gets just the model's quotes and reasons" (
   rates: Rates,
   entries: Entries,
 ) with scenarios {
+  check_run(rates.plain(), entries)
   check_run(rates, entries)
 }
 
@@ -319,7 +403,36 @@ test "a printed quote matches the model" (rates: Rates, parcels: [Parcel; 6]) wi
     route = Route { ..route, last_width: none, extras: [hazard] }
   }
 
-  check_run(Rates { ..rates, routes, extras: [fuel] }, parcels.map(parcel => Entry.good(parcel)))
+  entries = parcels.map(parcel => Entry.good(parcel))
+  check_run(Rates { ..rates, routes, extras: [fuel] }.plain(), entries)
+}
+
+// The surcharges keep their drawn periods, with amounts that never refuse a shipment.
+fn flat_fees(extras: [Extra]) -> List<Extra> {
+  extras.map(extra => Extra {
+    amount: :whole(1),
+    condition: none,
+    span: extra.span,
+    change: extra.change.map(change => (change.0, Formula.whole(2))),
+  })
+}
+
+test "every day and type of cargo gets the model's version and surcharges" (
+  rates: Rates,
+  parcel: Parcel,
+) with scenarios {
+  var routes = copy rates.routes
+  for edit route in routes { route.extras = flat_fees(route.extras) }
+  others = rates.others.map(
+    ((_, route)) => (parcel.lane, Route { ..route, extras: flat_fees(route.extras) })
+  )
+
+  var entries = List<Entry>()
+  for day in 0..dates.size {
+    for cargo in Cargo.all { entries.push(:good(Parcel { ..parcel, cargo, day })) }
+  }
+
+  check_run(Rates { ..rates, routes, others, extras: flat_fees(rates.extras) }, entries)
 }
 
 test "moving any break's end is reported at the next break, and nothing is priced" (
@@ -342,13 +455,15 @@ test "moving any break's end is reported at the next break, and nothing is price
   bands[Int(lane)][next - 1].end = bands[Int(lane)][next].start + if is_gap { -1 } else { 1 }
 
   lines = tariff_lines(rates, bands)
-  first_line = 3 + (lines.find("route {lane.text()} \{") else panic("every lane has a route"))
+  first_line = 3
+    + (lines.find_where(each => each.starts_with("route {lane.text()}"))
+      else panic("every lane has a route"))
   line = first_line
     + if rates.routes[Int(lane)].is_written_backward { count - 1 - next } else { next }
 
   scenarios.run(main.main, autostart: false, () => {
     write_file("rates", lines.join("\n"))
-    write_file("in", shipments_text(entries))
+    write_file("in", shipments_text(entries, rates.has_dates()))
     run = run_command("price rates in")
     expect run.exit_code == 1 and run.stdout == ""
     expect run.stderr.starts_with("rates:{line}:3: {if is_gap { "gap" } else { "overlap" }}")
