@@ -55,3 +55,37 @@ head -n 2 large.csv > one.csv
 "$PROGRAM" price formulas.tariff one.csv > out
 grep -q '^  Deep  *500.00$' out
 grep -q '^  Long  *100.00$' out
+
+# Ten years in which the rates and the fuel change on each of the first 28 days of a month. The last
+# of those holds until the month ends, and the file has them latest first.
+awk 'BEGIN {
+  print "currency EUR\ndivisor 6000 cm3 per kg\ncargo general, dangerous"
+  split("31 28 31 30 31 30 31 31 30 31 30 31", days)
+  for (n = 3359; n >= 0; n--) {
+    year = 2027 + int(n / 336); month = 1 + int(n / 28) % 12; day = 1 + n % 28
+    last = day < 28 ? day : days[month] + (month == 2 && year % 4 == 0)
+    period = sprintf("from %d-%02d-%02d until %d-%02d-%02d", year, month, day, year, month, last)
+    printf "route FRA -> JFK %s { minimum %d break 0 kg and over at 0 }\n", period, n
+    printf "route FRA -> JFK for dangerous %s { minimum %d break 0 kg and over at 0 }\n", period, 2 * n
+    printf "surcharge \"Fuel\" %s: %d\n", period, n
+  }
+}' > daily.tariff
+
+awk 'BEGIN {
+  print "id,origin,destination,cargo,weight_kg,volume_m3,date"
+  for (row = 0; row < 50000; row++) {
+    n = row % 3360
+    printf "S,FRA,JFK,%s,1,0,%d-%02d-%02d\n", row % 11 ? "general" : "dangerous", 2027 + int(n / 336), 1 + int(n / 28) % 12, 1 + n % 28
+    printf "%d.00\n", (row % 11 ? 2 : 3) * n > "totals"
+  }
+}' > daily.csv
+
+"$PROGRAM" price daily.tariff daily.csv > out
+awk '/^  Total EUR/ { print $3 }' out | cmp - totals
+
+# Without the 15th, every month has a gap in its fuel.
+grep -v 'from ....-..-15' daily.tariff > missed.tariff
+code=0
+"$PROGRAM" check missed.tariff 2> err || code=$?
+test "$code" = 1
+test "$(grep -c 'gap before this surcharge: nothing covers ....-..-15 to ....-..-15$' err)" = 120
