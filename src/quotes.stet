@@ -119,6 +119,12 @@ pub fn quote(rules: Tariff, shipment: Shipment) -> Quote fails Refusal {
 
   claim if succeeds { rules.cargo_types.has(shipment.cargo) }
 
+  // The harm: a shipment gets the rates of another season, or of other cargo.
+  claim if succeeds { result.scope.covers(shipment.cargo, shipment.date) }
+  claim if succeeds {
+    version_for(rules, shipment) is some(version) and result.scope == version.scope
+  }
+
   // The freight is for this shipment's chargeable weight, by its own route and version.
   claim if succeeds {
     (result.weights == rules.scale.weigh(shipment.weight, shipment.volume)) catch _ { false }
@@ -159,6 +165,10 @@ pub fn quote(rules: Tariff, shipment: Shipment) -> Quote fails Refusal {
         is_due(surcharge.name, rules.surcharges + version.surcharges, facts_of(shipment, result))
       )
     }
+  }
+
+  claim if succeeds {
+    every each in result.surcharges { result.surcharges.count(item => item.name == each.name) == 1 }
   }
 
   route = rules.routes.get(shipment.lane) else fail Refusal.no_route
@@ -239,5 +249,6 @@ proof fn each_is_charged_once(items: [Item], surcharges: [Surcharge], facts: Fac
   before = surcharges[..surcharges.size - 1]
   earlier = if applies(last, facts) { items[..items.size - 1] } else { items }
   each_is_charged_once(earlier, before, facts)
-  prove earlier.count(item => item.name == last.name) == 0
+  prove if applies(last, facts) { not is_due(last.name, before, facts) }
+  prove earlier.count(item => item.name == last.name) == Int(is_due(last.name, before, facts))
 }

@@ -29,6 +29,13 @@ type Header { width: Size, positions: List<Size>, has_dates: Bool }
 type InvalidRow { reason: Text }
 
 pub fn read(text: Str, needs_dates: Bool = false) -> List<Row> fails Unreadable {
+  // The harm: a shipment has no date, and so misses every surcharge that has a period.
+  claim if succeeds {
+    every row in result {
+      if row.content is :shipment(each) { (each.date is not none) == needs_dates }
+    }
+  }
+
   width = header_width(text)
   var reader = csv.reader(text, ',')
   _ = next_row(edit reader, width)

@@ -4,11 +4,11 @@ import ./breaks { Break, Fault, Ladder, fits, is_seamless }
 import ./formula { Surcharge }
 import ./formula_syntax { Mention }
 import ./names { name_key }
-import ./periods { Period, day_text, find_gaps }
+import ./periods { Day, Period, day_text, find_gaps, is_left_out }
 import ./syntax { Definitions, Lane, RouteDefinition, SurchargeDefinition }
 import ./tokens { Mistake, Placed }
 import ./units { Weight, weight_text }
-import ./versions { Scope, Version }
+import ./versions { Scope, Version, clash, have_no_clash }
 import ./weighing { Scale, Step }
 
 part tariff_terms
@@ -21,6 +21,8 @@ pub type Tariff {
   pub readonly surcharges: List<Surcharge>,  // for every route
   pub readonly has_dates: Bool,              // and so each shipment needs one
 }
+  claim every _, route in @routes { have_no_clash(route) }
+
   // No version of a route can charge under the same name twice on one day.
   claim every _, route in @routes {
     every version in route { are_each_once(@surcharges + version.surcharges) }
@@ -52,6 +54,11 @@ pub fn read(file: Str) -> Tariff fails Rejected {
   claim if succeeds {
     syntax.parse(plain_text(file)) returns written
       and every route in written.routes { has_no_gap_or_overlap(route) }
+  }
+
+  // The harm: a tariff is accepted though a surcharge would go unbilled between two of its periods.
+  claim if succeeds {
+    syntax.parse(plain_text(file)) returns written and has_no_day_left_out(written)
   }
 
   // Each gap and overlap, in every route, is reported at the line and column of the break at fault.
@@ -130,7 +137,11 @@ fn Checker.tariff(edit self, definitions: Definitions) -> Tariff? {
   if not @mistakes.is_empty() { return none }
 
   prove every route in definitions.routes { has_no_gap_or_overlap(route) } by {
-    route_has_no_gap_or_overlap(routes[route.lane], route)
+    prove every version in routes[route.lane] {
+      if is_made_from(version, route) { has_no_gap_or_overlap(route) }
+    } by {
+      if is_made_from(version, route) { route_has_no_gap_or_overlap(version, route) }
+    }
   }
 
   prove every route in definitions.routes {
@@ -153,6 +164,8 @@ fn Checker.tariff(edit self, definitions: Definitions) -> Tariff? {
 }
 
 fn has_dates(definitions: Definitions) -> Bool {
+  claim result == has_any_date(definitions)
+
   definitions.routes.any(route => route.scope.period.has_date())
     or all_surcharges(definitions).any(each => each.surcharge.period.has_date())
 }
@@ -203,6 +216,10 @@ fn Checker.routes(edit self, definitions: [RouteDefinition]) -> Map<Lane, List<V
   claim (@mistakes.size == old @mistakes.size) == are_sound(definitions)
   claim (old @mistakes).is_prefix_of(@mistakes)
   claim if @mistakes.size == old @mistakes.size { are_as_written(result, definitions) }
+  claim if @mistakes.size == old @mistakes.size {
+    every _, route in result { have_no_clash(route) }
+  }
+
   claim every each in definitions { @has_noted_faults(each) }
 
   var scopes = Map<Lane, List<Placed<Scope>>>(), routes = Map<Lane, List<Version>>()
@@ -221,6 +238,7 @@ fn Checker.routes(edit self, definitions: [RouteDefinition]) -> Map<Lane, List<V
     invariant every each in definitions[..index] { @has_noted_faults(each) }
     invariant if @mistakes.size == old @mistakes.size {
       are_as_written(routes, definitions[..index])
+        and every _, route in routes { have_no_clash(route) }
     }
 
     edit earlier = scopes.get_or_insert(definition.lane, [])
@@ -310,12 +328,35 @@ type Namesakes = Map<Text, List<Placed<Period>>>
 // A name that's there twice on one day would be charged twice, and on a day that's missed between
 // its periods it would go unbilled.
 fn Checker.check_surcharge_names(edit self, definitions: Definitions) {
-  claim (@mistakes.size == old @mistakes.size) == has_no_surcharge_twice(definitions)
+  claim (@mistakes.size == old @mistakes.size)
+    == (has_no_surcharge_twice(definitions) and has_no_day_left_out(definitions))
   claim (old @mistakes).is_prefix_of(@mistakes)
 
-  tariff_wide = @check_repeats(definitions.surcharges, Map())
-  @check_gaps(tariff_wide)
-  for route in definitions.routes { @check_gaps(@check_repeats(route.surcharges, tariff_wide)) }
+  tariff_wide = @check_together(definitions.surcharges, Map())
+  for route in definitions.routes { _ = @check_together(route.surcharges, tariff_wide) }
+}
+
+// Checks the tariff-wide surcharges, or those of one version.
+fn Checker.check_together(
+  edit self,
+  surcharges: [SurchargeDefinition],
+  taken: Namesakes,
+) -> Namesakes {
+  claim (@mistakes.size == old @mistakes.size)
+    == (are_named_apart(surcharges)
+      and leave_no_day_out(surcharges)
+      and every each in surcharges { not is_named_in(each, taken) })
+  claim every each in surcharges { is_named_in(each, result) }
+  claim every key, _ in result {
+    any each in surcharges { key_of(each) == key }
+  }
+
+  claim (old @mistakes).is_prefix_of(@mistakes)
+
+  namesakes = @check_repeats(surcharges, taken)
+  @check_gaps(namesakes)
+  proof gaps_are_in_namesakes(namesakes, surcharges)
+  namesakes
 }
 
 // A name in `taken` can't be used at all, whatever the periods.
@@ -341,7 +382,7 @@ fn Checker.check_repeats(
     period = next.surcharge.period
     edit earlier = namesakes.get_or_insert(key, [])
     repeated = if taken.get(key) is some(tariff_wide) {
-      tariff_wide.first()
+      some(tariff_wide[0])
     } else {
       earlier.first_where(each => each.value.shares_a_day_with(period))
     }
@@ -357,6 +398,7 @@ fn Checker.check_repeats(
 }
 
 fn Checker.check_gaps(edit self, namesakes: Namesakes) {
+  claim (@mistakes.size == old @mistakes.size) == have_no_gap(namesakes)
   claim (old @mistakes).is_prefix_of(@mistakes)
 
   for _, periods in namesakes {

@@ -26,6 +26,7 @@ spec fn are_as_written(routes: Map<Lane, List<Version>>, written: [RouteDefiniti
 spec fn Tariff.is_as_written(self, written: Definitions) -> Bool {
   are_as_written(@routes, written.routes)
     and @surcharges == written.surcharges.map(each => each.surcharge)
+    and @has_dates == has_any_date(written)
     and written.currencies.map(each => each.value) == [@currency]
     and written.divisors.map(each => each.value) == [@scale.divisor]
     and (written.steps.map(each => each.value) == [@scale.step]
@@ -33,6 +34,14 @@ spec fn Tariff.is_as_written(self, written: Definitions) -> Bool {
     and (every each in written.cargo_types { @cargo_types.has(each.value) })
     and every name in @cargo_types {
       any each in written.cargo_types { each.value == name }
+    }
+}
+
+spec fn has_any_date(written: Definitions) -> Bool {
+  (any each in written.surcharges { each.surcharge.period != Period {} })
+    or any route in written.routes {
+      route.scope.period != Period {}
+        or any each in route.surcharges { each.surcharge.period != Period {} }
     }
 }
 
@@ -44,11 +53,10 @@ spec fn has_no_gap_or_overlap(route: RouteDefinition) -> Bool {
   }
 }
 
-proof fn route_has_no_gap_or_overlap(route: [Version], written: RouteDefinition) {
-  require any each in route { is_made_from(each, written) }
+proof fn route_has_no_gap_or_overlap(version: Version, written: RouteDefinition) {
+  require is_made_from(version, written)
   claim has_no_gap_or_overlap(written)
 
-  version = route.first_where(each => is_made_from(each, written)) else return
   prove every weight: Weight {
     rates = written.breaks.count(each => each.value.covers(weight))
     rates == 1 or (rates == 0 and every each in written.breaks { each.value.start <= weight })
@@ -89,7 +97,7 @@ spec fn Rejected.reports(self, position: scan.Position) -> Bool {
   }
 }
 
-// Nothing is missing, repeated or misspelled, and every route's breaks meet.
+// Nothing is missing, repeated or misspelled, and breaks and surcharges' periods meet.
 spec fn is_sound(written: Definitions) -> Bool {
   written.currencies.size == 1
     and written.divisors.size == 1
@@ -99,6 +107,7 @@ spec fn is_sound(written: Definitions) -> Bool {
     and written.routes.size > 0
     and are_sound(written.routes)
     and has_no_surcharge_twice(written)
+    and has_no_day_left_out(written)
     and has_no_misspelling(written)
 }
 
@@ -111,7 +120,7 @@ spec fn has_no_repeat(names: [Text]) -> Bool {
 spec fn are_sound(routes: [RouteDefinition]) -> Bool {
   every j in 0..routes.size {
     is_complete(routes[j]) and every i in 0..j {
-      routes[i].lane != routes[j].lane or not routes[i].scope.clashes_with(routes[j].scope)
+      routes[i].lane != routes[j].lane or not clash(routes[i].scope, routes[j].scope)
     }
   }
 }
@@ -172,6 +181,39 @@ spec fn share_no_name(these: [SurchargeDefinition], those: [SurchargeDefinition]
 proof fn named_apart_are_each_once(tariff_wide: [SurchargeDefinition], own: [SurchargeDefinition]) {
   require are_named_apart(tariff_wide), are_named_apart(own), share_no_name(own, tariff_wide)
   claim are_each_once(tariff_wide.map(each => each.surcharge) + own.map(each => each.surcharge))
+}
+
+spec fn has_no_day_left_out(written: Definitions) -> Bool {
+  leave_no_day_out(written.surcharges)
+    and every route in written.routes { leave_no_day_out(route.surcharges) }
+}
+
+// Each day between two periods of a name is in some period of that name.
+spec fn leave_no_day_out(surcharges: [SurchargeDefinition]) -> Bool {
+  every day: Day {
+    every earlier in surcharges {
+      every later in surcharges {
+        if key_of(earlier) == key_of(later)
+            and earlier.surcharge.period.ends_before(day)
+            and later.surcharge.period.starts_after(day) {
+          any each in surcharges {
+            key_of(each) == key_of(later) and each.surcharge.period.covers(day)
+          }
+        }
+      }
+    }
+  }
+}
+
+spec fn have_no_gap(namesakes: Namesakes) -> Bool {
+  every _, periods in namesakes {
+    every day: Day { not is_left_out(day, periods) }
+  }
+}
+
+proof fn gaps_are_in_namesakes(namesakes: Namesakes, surcharges: [SurchargeDefinition]) {
+  require are_periods_of(namesakes, surcharges)
+  claim have_no_gap(namesakes) == leave_no_day_out(surcharges)
 }
 
 spec fn has_no_misspelling(written: Definitions) -> Bool {
