@@ -27,12 +27,6 @@ pub fn Period.covers(self, date: Day?) -> Bool {
 pub fn Period.shares_a_day_with(self, other: Period) -> Bool {
   claim result == any day: Day { @covers(day) and other.covers(day) }
 
-  // If they share any day, they share the later of their first days.
-  spec start: Day = max(@first else earliest_day, other.first else earliest_day)
-  prove if not @is_before(other) and not other.is_before(self) {
-    @covers(start) and other.covers(start)
-  }
-
   not @is_before(other) and not other.is_before(self)
 }
 
@@ -74,7 +68,6 @@ pub fn find_gaps(periods: [Placed<Period>]) -> List<Gap> {
       index == 0
     }
 
-    invariant every gap in gaps { gap.first <= gap.last }
     invariant every day: Day {
       (reach is some(covered) and day <= covered and is_left_out(day, sorted))
         == any gap in gaps { gap.first <= day <= gap.last }

@@ -249,6 +249,5 @@ proof fn each_is_charged_once(items: [Item], surcharges: [Surcharge], facts: Fac
   before = surcharges[..surcharges.size - 1]
   earlier = if applies(last, facts) { items[..items.size - 1] } else { items }
   each_is_charged_once(earlier, before, facts)
-  prove if applies(last, facts) { not is_due(last.name, before, facts) }
   prove earlier.count(item => item.name == last.name) == Int(is_due(last.name, before, facts))
 }

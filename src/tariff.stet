@@ -235,7 +235,6 @@ fn Checker.routes(edit self, definitions: [RouteDefinition]) -> Map<Lane, List<V
       }
     }
 
-    invariant every each in definitions[..index] { @has_noted_faults(each) }
     invariant if @mistakes.size == old @mistakes.size {
       are_as_written(routes, definitions[..index])
         and every _, route in routes { have_no_clash(route) }
