@@ -76,12 +76,37 @@ A surcharge is an amount, and then perhaps `when` and a condition.
 
 A condition can name only types of cargo and airports that the tariff has, so a misspelling is reported.
 
+## Rates by date and by type of cargo
+
+A route may have several versions, each with its own minimum, breaks and surcharges, and any surcharge may have a period:
+
+    route FRA -> JFK until 2027-03-31 { … }
+    route FRA -> JFK from 2027-04-01 { … }
+    route FRA -> JFK for perishable, flowers from 2027-02-01 until 2027-04-30 { … }
+    surcharge "Fuel" until 2027-03-31: 0.85 * weight
+    surcharge "Fuel" from 2027-04-01: 0.95 * weight
+
+`for`, `from` and `until` are each optional, in that order. A date is a real day, written YYYY-MM-DD. A period includes both ends, and is open where one is left out.
+
+Of the versions that cover a shipment's date, it gets the one that names its cargo, or else the one with no `for`, even if another is cheaper or takes more weight. So two versions can't share a day if they name a type of cargo in common, or if neither has `for`. Days with no version are allowed, and a shipment on one gets a reason. A quote shows the shipment's date if the tariff has any, and the version's terms if it has some:
+
+    A1: FRA -> JFK, flowers, 2027-02-10
+      Rates for perishable, flowers from 2027-02-01 until 2027-04-30
+
+A surcharge doesn't apply outside its period. Its name may repeat among the tariff-wide surcharges, or within one version, if the periods meet exactly. A shared day is reported as a repeat, and missed days as a gap:
+
+    t:9:1: gap before this surcharge: nothing covers 2027-03-31 to 2027-03-31
+
+A version's surcharge can never share a name with a tariff-wide one. Gaps aren't looked for between one version's surcharges and another's.
+
 ## Shipments
 
 The file is CSV with these columns, in any order. Other columns are ignored.
 
     id,origin,destination,cargo,weight_kg,volume_m3
     AWB-1001,FRA,JFK,dangerous,37.6,0.1
+
+If the tariff has any date, the file also needs a `date` column, and a row whose date isn't a real day written YYYY-MM-DD gets a reason. Otherwise that column is ignored.
 
 A cell in quotes may run over several lines, as an address does. But two stray quotes, such as ditto marks, would make one cell of the shipments between them. So a row that runs over several lines makes the file unreadable if it has commas enough for two rows. That's at least twice as many as separate the header's cells, counting every comma in the row, in quotes or not. With seven columns, eleven commas pass and twelve don't. The header is held to this too, and a row on one line never is. Nothing is then priced, the exit code is 2, and you're told where the first such row starts:
 
@@ -95,6 +120,8 @@ The limit catches any stray quotes that join two complete rows. It misses two ca
 
 ## How a price is worked out
 
+The breaks, the minimum and the route's surcharges all come from the shipment's version of the route.
+
 1. The greater of the actual and volumetric weights is rounded up to the tariff's step. That's the chargeable weight.
 2. It's priced at its own break's rate, and so is the starting weight of each heavier break at that break's rate. Each price is rounded to the cent, with half a cent going up. The cheapest wins, and a tie goes to the lighter break.
 3. If that's below the minimum, the minimum is charged.
@@ -105,28 +132,34 @@ The limit catches any stray quotes that join two complete rows. It misses two ca
 Nearly all of the proofs start from the definitions and the rows that the two parsers return, and stop before anything is put into words. They don't say that a run can't crash, as it would if memory ran out.
 
 Proved of checking a tariff:
-- It's accepted just when nothing is missing, nothing is defined twice, its conditions name only its own cargo and airports, and each route's breaks start at 0 kg and meet exactly. Collecting the names from a condition is only tested, and so is which spellings count as the same name.
-- An accepted tariff has just the settings, routes, minimums, breaks, rates and surcharges that were written, whatever order the breaks were in. Every weight under a route's limit has exactly one rate.
+- It's accepted just when nothing is missing, nothing is defined twice, no two versions of a route clash, its conditions and each `for` name only its own cargo and airports, and each version's breaks start at 0 kg and meet exactly, as do the periods of a surcharge whose name repeats. Collecting the names from a condition or a `for` is only tested, and so is which spellings count as the same name.
+- An accepted tariff has just the settings, routes, versions, minimums, breaks, rates and surcharges that were written, whatever order the breaks were in. Every weight under a version's limit has exactly one rate.
+- In an accepted tariff, no day is left out between two periods of a surcharge, among the tariff-wide ones or within one version. The search for such gaps finds just the days that are left out. Which surcharge a gap, a repeat or a clash is reported at is only tested.
+- A tariff counts as having dates just when a version or a surcharge has one.
 - The search of a route's breaks finds each break that follows a gap or overlaps a lighter one, with the weights concerned, and finds nothing that isn't there.
-- On every route, each break at fault has a problem reported at its place in the file. Turning that place into a line and a column is only tested, as are the message and that no extra problem is reported beside it.
+- In every version, each break at fault has a problem reported at its place in the file. Turning that place into a line and a column is only tested, as are the message and that no extra problem is reported beside it.
 - No quote is printed unless the tariff was accepted.
 
 Proved of pricing a shipment:
+- It's priced only by a version that covers its date and its cargo, and by one with no `for` only if none that covers the date names its cargo. The order of the versions never changes which. Below, the breaks, the minimum and the limit are that version's.
 - The chargeable weight is the fewest whole steps that cover both the actual and the volumetric weight.
-- A quote's freight is the cheapest of its own break and every heavier break's starting weight, or the minimum if that's more. A heavier break is chosen just when it's cheaper, and a tie goes to the lighter. More weight on a route never has a lower freight charge.
-- A quote has each surcharge that applies, once and in order, and no other. Each is its formula's exact value, rounded once to the cent. src/meaning.stet says what a parsed formula means.
-- A quote's total is its freight plus its surcharges, and is never below the route's minimum.
-- A shipment is refused just when its route or its cargo isn't in the tariff, it's at or over the route's limit, a surcharge divides by zero or is negative, or a weight or a charge needs more than about 18 digits. It gets the reason that applies.
+- A quote's freight is the cheapest of its own break and every heavier break's starting weight, or the minimum if that's more. A heavier break is chosen just when it's cheaper, and a tie goes to the lighter. More weight in the same version never has a lower freight charge.
+- A quote has each surcharge that applies, once and in order, and no other, so none is there outside its period and no name is there twice. Each is its formula's exact value, rounded once to the cent. src/meaning.stet says what a parsed formula means.
+- A quote's total is its freight plus its surcharges, and is never below the minimum.
+- A shipment is refused just when its route or its cargo isn't in the tariff, no version covers it, it's at or over the limit, a surcharge in its period divides by zero or is negative, or a weight or a charge needs more than about 18 digits. It gets the reason that applies.
 - As many quotes are printed as there are rows that can be priced, and as many reasons as there are other rows. That each one shows its own row's answer is only tested.
 
 Proved of reading a row of shipments:
 - It's taken as a shipment only if it has as many cells as the header. Splitting rows into cells and counting the header's are only tested, and so is that every sensible row is taken.
+- When dates are asked for, every shipment has one, and otherwise none has. That they're asked for just when the tariff has dates is only tested.
 
 Only tested:
-- Reading both files, which includes their numbers, the precedence in formulas, that no row or definition is skipped, and the limit on a row that runs over several lines.
+- Reading both files, which includes their numbers and dates, the precedence in formulas, that no row or definition is skipped, and the limit on a row that runs over several lines.
 - The wording of quotes, reasons and problems, which includes the weights, rates and amounts as they're printed and the note about a heavier break.
+- Which days a period covers. The claims share that one short function with the code.
+- That a tariff with no `for`, `from` or `until` is answered as if the language didn't have them.
 - The exit codes.
 
-For those, whole runs are compared with a separate, plain model, character for character, on generated tariffs with several routes and drawn formulas, and on a mix of good and bad rows. Drawn breaks have a model of their own for the problems reported.
+For those, whole runs are compared with a separate, plain model, character for character, on generated tariffs with several routes, versions, periods and drawn formulas, and on a mix of good and bad rows. Drawn breaks, versions and periods have models of their own for the problems reported.
 
-Checked at run time: that a weight, a volume, a rate or a charge isn't negative, and that a break ends above its start. The parsers refuse such input first, with a message.
+Checked at run time: that a weight, a volume, a rate or a charge isn't negative, that a break ends above its start, and that a period doesn't end before it starts. The parsers refuse such input first, with a message.
