@@ -1,22 +1,26 @@
 # Notes
 
 ## Open questions about the spec
-- **Is a surcharge in two versions of a route one surcharge?** The ticket lets a name repeat "among the tariff-wide ones, or within one version", and gives each version its own surcharges, so gaps are looked for only in those two places. If the winter version's "Customs" ends on 15 March and the summer version's starts on 1 April, the days between have no such charge, and that isn't reported. The alternative is to report it, which would refuse a tariff that drops a charge for a season on purpose.
+- **May a discount take the freight below the minimum?** The ticket takes its percentage off the freight, and doesn't mention the minimum. SPEC.md and rule 3 say that the freight never falls below it, so the discount stops there, and the quote says so. With a minimum of 75.00, 50% off 104.00 takes off 29.00 and not 52.00, and a shipment that's charged the minimum gets nothing off. The alternative is to give the whole percentage, so that 100% ships for just the surcharges. That would change SPEC.md and rule 3.
 
 ## Rules that must always hold
 1. A shipment is billed on the greater of its actual and volumetric weights, rounded up by less than one step.
 2. The customer gets the cheapest of the shipment's own break and the starting weight of every heavier one in the same version of the route, and the quote says when a heavier one won. Nobody could pay less freight by declaring more weight.
-3. The freight charge is never below that version's minimum, and no surcharge takes the total below it.
+3. The freight charge is never below that version's minimum, even after a discount, and no surcharge takes the total below it.
 4. A tariff with a gap or an overlap between breaks prices nothing, and each one is reported at the line and column of the break at fault.
-5. The charges on a quote add up to its total, to the cent, and each surcharge that applies is there once.
+5. The charges on a quote, less its discount, add up to its total, to the cent, and each surcharge that applies is there once.
 6. Every shipment in a file gets a quote or a reason, or else the whole file is refused. Stray quotes never hide a complete row (apart from the cases that the limit on commas misses, which the owner has accepted and README.md lists). An airport or a type of cargo that the tariff doesn't have never quietly drops a charge.
 7. A shipment is only ever priced by a version that covers its date and its cargo: the one that names its cargo, or else the one with no `for`. The order in which versions are written never changes which.
 8. No quote has a surcharge's name twice, and no day between two of a surcharge's periods is left out.
 9. A tariff with no `for`, `from` or `until` gets the answers that it would if the language didn't have them, down to the wording of its problems. Its shipments' `date` column is ignored.
+10. A larger discount never makes a shipment's freight dearer.
+11. A shipment with no discount gets the answer that it would if there were no discounts.
 
 ## Other rules that a user would notice
 - It's a gap if the lightest break doesn't start at 0 kg. The heaviest break may have an end, which is then that version's weight limit.
 - When a heavier break is cheaper, surcharges use the shipment's own chargeable weight, and not the break's starting weight.
+- A discount can raise a quote's total, by bringing on a surcharge such as `9.00 when freight < 650`. It can also get a shipment refused, if a surcharge then divides by zero or is negative.
+- A discount is always in percent, so `0.1` is a tenth of a percent, even if a spreadsheet meant 10%.
 - One bad shipment doesn't stop the others. It's reported and gets no quote, the others are priced, and the exit code says that some are missing.
 - A point is always the decimal mark. In a weight, a volume, a rate or a formula, `1.200` is 1.2, and is priced so with no warning. In a divisor or a minimum it's refused.
 - A shipment's number may have an exponent, as in `5E-05`. It's priced as it stands, even if a spreadsheet rounded it to `1.23E+05`.
@@ -33,6 +37,7 @@
 - A gap or an overlap is blamed on the break with the heavier start, or on the later one in the file if they start together. A break that overlaps several lighter ones is reported once, against the one that reaches furthest. Columns count characters, and a tab is one.
 - Nothing may be defined twice. A version's surcharge can't share a name with a tariff-wide one, whatever their periods and conditions. Among the tariff-wide ones, or within one version, a name may repeat only if its periods meet exactly, whatever the conditions. Case, the kind and number of spaces, and invisible characters don't tell names apart, and a name needs something to see. The capital of i is always I, so Turkish "Işık" and "IŞIK" are different names.
 - A surcharge that shares a day with earlier ones of its name is reported once, with the line of the first. A gap is days that none of that name covers, even outside their version's period. It's reported once, at the surcharge that starts next, or the first in the file if several do.
+- Each version's surcharges are its own. If the winter version's "Customs" ends on 15 March and the summer version's starts on 1 April, the days between have no such charge, and that isn't reported.
 - Outside its period a surcharge isn't worked out, so it can't be a reason to refuse a shipment.
 - A quote lists the tariff-wide surcharges and then the route's, each in the order written. One that applies and comes to 0.00 is listed.
 - A formula can be nested 500 levels deep.
