@@ -13,6 +13,9 @@ pub type Rate = PerKilogram where it >= 0
 pub type Money = Decimal(2)  // The units are cents, whatever the currency.
 pub type Charge = Money where it >= 0
 
+pub type Percent = Decimal(2)  // The units are hundredths of a percent.
+pub type Percentage = Percent where 0 <= it <= 100
+
 // A result doesn't fit in its type, which holds about 18 digits.
 pub data TooLarge {}
 
