@@ -3,7 +3,7 @@ import csv
 import unicode
 import ./periods { Day, bad_day, read_day }
 import ./syntax { Lane }
-import ./units { CubicMeters, Kilograms, Volume, Weight }
+import ./units { CubicMeters, Kilograms, Percent, Percentage, Volume, Weight }
 
 pub data Shipment {
   id: Text,
@@ -12,6 +12,7 @@ pub data Shipment {
   weight: Weight,
   volume: Volume,
   date: Day? = none,  // which is read only if the tariff has dates
+  discount: Percentage = 0,
 }
 
 // A row that makes no sense is kept with its reason, so that the other rows can still be priced.
@@ -21,10 +22,10 @@ pub type Content = shipment(Shipment) | invalid(reason: Text)
 // The file as a whole can't be used.
 pub data Unreadable { line: Size, reason: Text }
 
-type Column = id | origin | destination | cargo | weight_kg | volume_m3 | date
+type Column = id | origin | destination | cargo | weight_kg | volume_m3 | date | discount_percent
 
-// `positions` has an entry for each Column that's read, so `date` has to be the last of them.
-type Header { width: Size, positions: List<Size>, has_dates: Bool }
+// `positions` has an entry for each Column, which is none if that column isn't there or isn't read.
+type Header { width: Size, positions: List<Size?>, has_dates: Bool }
 
 type InvalidRow { reason: Text }
 
@@ -91,12 +92,17 @@ fn may_hide_shipments(cells: [Text], width: Size) -> Bool {
 
 fn read_header(cells: [Text], line: Size, needs_dates: Bool) -> Header {
   headings = cells.map(cell => unicode.trim(cell).lower_ascii())
-  var positions = List<Size>()
+  var positions = List<Size?>()
   for column in Column.all {
-    if column is :date and not needs_dates { continue }
+    if column is :date and not needs_dates {
+      positions.push(none)
+      continue
+    }
 
     position = headings.find_where(heading => heading == column.name)
-      else fail Unreadable { line, reason: "there's no column named {column.name}" }
+    if position is none and column is not :discount_percent {
+      fail Unreadable { line, reason: "there's no column named {column.name}" }
+    }
 
     if headings.count(heading => heading == column.name) > 1 {
       fail Unreadable { line, reason: "there's more than one column named {column.name}" }
@@ -128,6 +134,7 @@ fn Header.shipment(self, cells: [Text]) -> Shipment {
     weight: @number<Kilograms>(cells, :weight_kg),
     volume: @number<CubicMeters>(cells, :volume_m3),
     date: if @has_dates { @day(cells, :date) } else { none },
+    discount: @percentage(cells, :discount_percent),
   }
 
   if shipment.weight == 0 {
@@ -137,8 +144,14 @@ fn Header.shipment(self, cells: [Text]) -> Shipment {
   shipment
 }
 
+// A column that the file doesn't have is blank in every row.
+fn Header.cell(self, cells: [Text], column: Column) -> Str {
+  position = @positions[Int(column)] else return ""
+  unicode.trim(cells[position])
+}
+
 fn Header.text(self, cells: [Text], column: Column) -> Text {
-  cell = unicode.trim(cells[@positions[Int(column)]])
+  cell = @cell(cells, column)
   if cell.is_empty() { fail InvalidRow { reason: "{column.name} is blank" } }
 
   cell
@@ -151,6 +164,21 @@ fn Header.number<D: Decimal>(self, cells: [Text], column: Column) -> D {
   units.read<D>(cell) catch flaw {
     fail InvalidRow { reason: "{column.name} '{cell}' {flaw.complaint(D.places)}" }
   }
+}
+
+fn Header.percentage(self, cells: [Text], column: Column) -> Percentage {
+  cell = @cell(cells, column)
+  if cell.is_empty() { return 0 }
+
+  number = units.read<Percent>(cell.trim_suffix("%")) catch flaw {
+    fail InvalidRow { reason: "{column.name} '{cell}' {flaw.complaint(Percent.places)}" }
+  }
+
+  if number > 100 {
+    fail InvalidRow { reason: "{column.name} '{cell}' is more than 100" }
+  }
+
+  number
 }
 
 fn Header.day(self, cells: [Text], column: Column) -> Day {

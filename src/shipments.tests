@@ -210,3 +210,47 @@ test "the date column is read only if it's needed, and then there has to be just
     reason: "there's more than one column named date",
   }
 }
+
+fn with_discount(cell: Str) -> Content {
+  read(" Discount_Percent ,{header}{cell},A,FRA,JFK,general,1,0")[0].content
+}
+
+fn discount_in(cell: Str) -> Percentage? {
+  :shipment(shipment) = with_discount(cell) else return none
+  shipment.discount
+}
+
+test "a discount is read like the other numbers, and may have % straight after it" {
+  expect discount_in(each("7.5", "7.50%", " 7.5000%\u{a0}", "75E-1", "75E-1%")) == 7.5
+  expect discount_in("0.01") == 0.01
+  expect discount_in("100%") == 100
+}
+
+test "a row with a blank or zero discount is read as if there were no such column" {
+  expect with_discount(each("", " \u{a0}", "0", "0.00%"))
+    == read("{header}A,FRA,JFK,general,1,0")[0].content
+}
+
+test "any other discount gets a reason that names the column" {
+  (cell, complaint) = each(
+    ("100.01", "is more than 100"),
+    ("1e99%", "is too large"),
+    ("-5", "is negative"),
+    ("7.125%", "has more than 2 decimal places"),
+    ("ten", "isn't a number"),
+    ("%", "isn't a number"),
+    ("%5", "isn't a number"),
+    ("5 %", "isn't a number"),
+    ("5%%", "isn't a number"),
+  )
+
+  expect with_discount(cell) == :invalid("discount_percent '{cell}' {complaint}")
+}
+
+test "two columns of discounts make the file unreadable, whether or not dates are read" {
+  text = "discount_percent,date,Discount_Percent,{header}"
+  expect read(text, needs_dates: each(false, true)) fails Unreadable {
+    line: 1,
+    reason: "there's more than one column named discount_percent",
+  }
+}
