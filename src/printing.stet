@@ -5,7 +5,7 @@ import ./freight { Offer }
 import ./periods { Day, day_text }
 import ./quotes { Quote, Refusal }
 import ./shipments { Shipment }
-import ./units { Charge, rate_text, weight_text }
+import ./units { Money, rate_text, weight_text }
 import ./versions { Scope }
 
 // Amounts line up from one quote to the next, unless one needs more room than this.
@@ -28,10 +28,19 @@ pub fn quote_text(shipment: Shipment, quote: Quote, currency: Str) -> Text {
   best = quote.freight.best()
   is_minimum = quote.freight.charge > best.price
   if is_minimum { text.add("  Minimum applies: {working(best)} is below it\n") }
+  if quote.discount.is_limited {
+    text.add("  Discount is limited: the freight can't go below the minimum of ")
+    text.add("{quote.discount.net_freight}\n")
+  }
 
   basis = if is_minimum { "minimum charge" } else { offer_text(best) }
   var rows = List<List<Text>>()
   rows.push(charge_row("Freight, {basis}", quote.freight.charge))
+  if shipment.discount > 0 {
+    percentage = shipment.discount.text().without_trailing_zeros()
+    rows.push(charge_row("Discount, {percentage}%", -quote.discount.amount))
+  }
+
   for item in quote.surcharges { rows.push(charge_row(item.name, item.amount)) }
   rows.push(charge_row("Total {currency}".pad_end(label_width), quote.total))
   text + unicode.format_table(rows, [:left, :right])
@@ -51,7 +60,7 @@ fn offer_text(offer: Offer) -> Text { "{weight_text(offer.weight)} at {rate_text
 
 fn working(offer: Offer) -> Text { "{offer_text(offer)} = {offer.price}" }
 
-fn charge_row(label: Str, amount: Charge) -> List<Text> {
+fn charge_row(label: Str, amount: Money) -> List<Text> {
   ["  {label}", amount.text().pad_start(amount_width)]
 }
 

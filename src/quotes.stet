@@ -1,4 +1,5 @@
 // Prices one shipment by a checked tariff.
+import ./discounts { Discount }
 import ./formula { Facts, Surcharge }
 import ./fraction { Fraction }
 import ./freight { Freight, OverLimit }
@@ -16,6 +17,7 @@ pub data Quote {
   scope: Scope,
   weights: Weights,
   freight: Freight,
+  discount: Discount,
   surcharges: List<Item>,
   total: Charge,
 }
@@ -52,7 +54,7 @@ spec fn are_itemized(items: [Item], surcharges: [Surcharge], facts: Facts) -> Bo
 }
 
 spec fn facts_of(shipment: Shipment, made: Quote) -> Facts {
-  Facts { shipment, weight: made.weights.chargeable, freight: made.freight.charge }
+  Facts { shipment, weight: made.weights.chargeable, freight: made.discount.net_freight }
 }
 
 // Why a surcharge has no sensible amount, if it has none.
@@ -95,14 +97,15 @@ pub spec fn reason_to_refuse(rules: Tariff, shipment: Shipment) -> Refusal? {
     return :too_large
   }
 
-  facts = Facts { shipment, weight, freight: charge }
+  net_freight = discounts.deduct(shipment.discount, charge, version.minimum).net_freight
+  facts = Facts { shipment, weight, freight: net_freight }
   if (first_objection(rules.surcharges, facts) else first_objection(version.surcharges, facts))
       is some(reason) {
     return reason
   }
 
   due = (rules.surcharges + version.surcharges).filter(each => applies(each, facts))
-  if charge.units + due.sum(each => cents_due(each, facts)) > Int.max_value() {
+  if net_freight.units + due.sum(each => cents_due(each, facts)) > Int.max_value() {
     :too_large
   } else {
     none
@@ -140,7 +143,9 @@ pub fn quote(rules: Tariff, shipment: Shipment) -> Quote fails Refusal {
 
   claim if succeeds {
     result.total.units
-      == result.freight.charge.units + result.surcharges.sum(item => item.amount.units)
+      == result.freight.charge.units
+        - result.discount.amount.units
+        + result.surcharges.sum(item => item.amount.units)
   }
 
   // Whatever the surcharges say, nobody pays less than the minimum.
@@ -183,13 +188,14 @@ pub fn quote(rules: Tariff, shipment: Shipment) -> Quote fails Refusal {
     }
   }
 
-  facts = Facts { shipment, weight: weights.chargeable, freight: carriage.charge }
+  discount = discounts.deduct(shipment.discount, carriage.charge, version.minimum)
+  facts = Facts { shipment, weight: weights.chargeable, freight: discount.net_freight }
   surcharges = itemize(rules.surcharges, facts) + itemize(version.surcharges, facts)
   proof each_is_charged_once(surcharges, rules.surcharges + version.surcharges, facts)
   spec due = (rules.surcharges + version.surcharges).filter(each => applies(each, facts))
   prove surcharges.sum(item => item.amount.units) == due.sum(each => cents_due(each, facts))
-  total = add_up(carriage.charge, surcharges)
-  Quote { scope: version.scope, weights, freight: carriage, surcharges, total }
+  total = add_up(discount.net_freight, surcharges)
+  Quote { scope: version.scope, weights, freight: carriage, discount, surcharges, total }
 }
 
 fn itemize(surcharges: [Surcharge], facts: Facts) -> List<Item> {
