@@ -65,9 +65,28 @@ data Rates {
   divisor: Divisor,
 }
 
-data Parcel { lane: Lane, cargo: Cargo, grams: Grams, volume: CubicCentimeters, day: Day }
+type WholePercent = Int where 0 <= it <= 100
+type Hundredths = Int where 0 <= it <= 10_000  // of a percent
+type Discount = blank | whole(WholePercent) | precise(Hundredths)
 
-type Slip = blank_row | wrong_way | misspelled_cargo | no_weight | weight_in_words | extra_cell
+data Parcel {
+  lane: Lane,
+  cargo: Cargo,
+  grams: Grams,
+  volume: CubicCentimeters,
+  day: Day,
+  discount: Discount,
+}
+
+type Slip =
+  | blank_row
+  | wrong_way
+  | misspelled_cargo
+  | no_weight
+  | weight_in_words
+  | extra_cell
+  | discount_over_100
+
 type Entry = good(Parcel) | in_other_case(Parcel) | bad(Parcel, Slip)
 type Entries = List<Entry> where it.size <= 12
 
@@ -78,6 +97,22 @@ fn Rate.units(self) -> Int {
   match self {
     :round(tenths) => tenths * 1000
     :precise(units) => units
+  }
+}
+
+fn Discount.hundredths(self) -> Int {
+  match self {
+    :blank => 0
+    :whole(number) => number * 100
+    :precise(hundredths) => hundredths
+  }
+}
+
+fn Discount.cell(self) -> Text {
+  match self {
+    :blank => ""
+    :whole(number) => "{number}"
+    :precise(hundredths) => "{decimal(hundredths, 2)}%"
   }
 }
 
@@ -92,7 +127,9 @@ fn Route.bands(self) -> List<Band> {
   bands
 }
 
-fn money(cents: Int) -> Text { decimal(cents, 2) }
+fn money(cents: Int) -> Text {
+  "{if cents < 0 { "-" } else { "" }}{decimal(cents.abs(), 2)}"
+}
 
 fn kilograms(grams: Int) -> Text {
   places = [0, 1, 2].first_where(n => grams % 10.pow(3 - n) == 0) else 3
@@ -102,6 +139,11 @@ fn kilograms(grams: Int) -> Text {
 fn per_kilogram(rate: Int) -> Text {
   places = [2, 3].first_where(n => rate % 10.pow(4 - n) == 0) else 4
   decimal(rate / 10.pow(4 - places), places)
+}
+
+fn percent(hundredths: Int) -> Text {
+  if hundredths % 100 == 0 { return "{hundredths / 100}%" }
+  if hundredths % 10 == 0 { "{decimal(hundredths / 10, 1)}%" } else { "{decimal(hundredths, 2)}%" }
 }
 
 fn Lane.text(self) -> Text { "{@origin.code()} -> {@destination.code()}" }
@@ -186,13 +228,14 @@ fn tariff_lines(rates: Rates, bands: [List<Band>]) -> List<Text> {
   lines + surcharge_lines("Tariff", rates.extras) + ["cargo general, perishable, dangerous"]
 }
 
-fn Entry.row(self, id: Str, has_dates: Bool) -> Text {
+fn Entry.row(self, id: Str, has_dates: Bool, has_discounts: Bool) -> Text {
   parcel = match self {
     :good(parcel) | :in_other_case(parcel) | :bad(parcel, _) => parcel
   }
 
   var origin = parcel.lane.origin.code(), destination = parcel.lane.destination.code()
   var cargo = Text(parcel.cargo.name), weight = decimal(parcel.grams, 3)
+  var discount = parcel.discount.cell()
   match self {
     :good(_) => {}
     :in_other_case(_) => {
@@ -209,16 +252,21 @@ fn Entry.row(self, id: Str, has_dates: Bool) -> Text {
     :bad(_, :no_weight) => weight = "0"
     :bad(_, :weight_in_words) => weight = "ten"
     :bad(_, :extra_cell) => weight = weight.replace(".", ",")
+    :bad(_, :discount_over_100) => discount = "100.01"
   }
 
   date = if has_dates { ",{dates[parcel.day]}" } else { "" }
   "{id},{origin},{destination},{cargo},{weight},{decimal(parcel.volume, 6)}{date}"
+    + if has_discounts { ",{discount}" } else { "" }
 }
 
 // Each shipment's id is its line's number after an S.
-fn shipments_text(entries: [Entry], has_dates: Bool) -> Text {
-  "id,origin,destination,cargo,weight_kg,volume_m3{if has_dates { ",date" } else { "" }}\n"
-    + List.filled_by(entries.size, at => entries[at].row("S{at + 2}", has_dates)).join("\n")
+fn shipments_text(entries: [Entry], has_dates: Bool, has_discounts: Bool = false) -> Text {
+  "id,origin,destination,cargo,weight_kg,volume_m3{if has_dates { ",date" } else { "" }}"
+    + "{if has_discounts { ",discount_percent" } else { "" }}\n"
+    + List
+      .filled_by(entries.size, at => entries[at].row("S{at + 2}", has_dates, has_discounts))
+      .join("\n")
 }
 
 // The line of standard error, after the file's name and the line's number.
@@ -295,6 +343,21 @@ fn expected_quote(rates: Rates, parcel: Parcel, id: Str) -> List<Text> fails Not
     basis = "minimum charge"
   }
 
+  var charges: List<(Text, Int)> = [("Freight, {basis}", freight)]
+  if parcel.discount.hundredths() > 0 {
+    parts = freight * parcel.discount.hundredths()
+    var off = parts / 10_000 + Int(parts % 10_000 >= 5000)
+    if freight - off < route.minimum {
+      lines.push(
+        "  Discount is limited: the freight can't go below the minimum of {money(route.minimum)}"
+      )
+      off = freight - route.minimum
+    }
+
+    charges.push(("Discount, {percent(parcel.discount.hundredths())}", -off))
+    freight -= off
+  }
+
   situation = Situation {
     origin: parcel.lane.origin,
     destination: parcel.lane.destination,
@@ -305,7 +368,6 @@ fn expected_quote(rates: Rates, parcel: Parcel, id: Str) -> List<Text> fails Not
     freight_cents: freight,
   }
 
-  var charges: List<(Text, Int)> = [("Freight, {basis}", freight)]
   for (name, extra) in named("Tariff", rates.extras) + named("Route", route.extras) {
     if not extra.span.days().has(parcel.day) { continue }
     if expected_surcharge(extra, situation, name, id) is some(cents) { charges.push((name, cents)) }
@@ -333,9 +395,16 @@ fn expected_surcharge(extra: Extra, situation: Situation, name: Str, id: Str) ->
   value.cents() else fail refused(id, too_large)
 }
 
-fn expected_answer(rates: Rates, entry: Entry, id: Str) -> List<Text> fails NotPriced {
+fn expected_answer(rates: Rates, entry: Entry, id: Str, has_discounts: Bool) -> List<Text>
+    fails NotPriced {
   match entry {
-    :good(parcel) | :in_other_case(parcel) => expected_quote(rates, parcel, id)
+    :bad(_, :discount_over_100) if has_discounts => fail NotPriced {
+      reason: "not priced: discount_percent '100.01' is more than 100",
+    }
+    :good(parcel) | :in_other_case(parcel) | :bad(parcel, :discount_over_100) => {
+      discount = if has_discounts { parcel.discount } else { Discount.blank }
+      expected_quote(rates, Parcel { ..parcel, discount }, id)
+    }
     :bad(_, :blank_row) => panic("a blank row is skipped")
     :bad(_, :wrong_way) => fail refused(id, "the tariff has no route JFK -> FRA")
     :bad(parcel, :misspelled_cargo) =>
@@ -345,7 +414,7 @@ fn expected_answer(rates: Rates, entry: Entry, id: Str) -> List<Text> fails NotP
       reason: "not priced: weight_kg 'ten' isn't a number",
     }
     :bad(_, :extra_cell) => {
-      width = if rates.has_dates() { 7 } else { 6 }
+      width = 6 + Int(rates.has_dates()) + Int(has_discounts)
       fail NotPriced {
         reason: "not priced: the row has {width + 1} cells, but the header has {width}",
       }
@@ -353,12 +422,12 @@ fn expected_answer(rates: Rates, entry: Entry, id: Str) -> List<Text> fails NotP
   }
 }
 
-fn expected_run(rates: Rates, entries: [Entry]) -> CommandResult {
+fn expected_run(rates: Rates, entries: [Entry], has_discounts: Bool) -> CommandResult {
   var stdout = "", stderr = "", shipments = 0, priced = 0
   for at, entry in entries {
     if entry is :bad(_, :blank_row) { continue }
     shipments += 1
-    lines = expected_answer(rates, entry, "S{at + 2}") catch e {
+    lines = expected_answer(rates, entry, "S{at + 2}", has_discounts) catch e {
       stderr += "in:{at + 2}: {e.reason}\n"
       continue
     }
@@ -373,11 +442,14 @@ fn expected_run(rates: Rates, entries: [Entry]) -> CommandResult {
 
 fn Rates.bands(self) -> List<List<Band>> { @versions().map(each => each.1.bands()) }
 
+// Prices the entries without their column of discounts, and then with it.
 fn check_run(rates: Rates, entries: [Entry]) {
   scenarios.run(main.main, autostart: false, () => {
     write_file("rates", tariff_lines(rates, rates.bands()).join("\n"))
-    write_file("in", shipments_text(entries, rates.has_dates()))
-    expect run_command("price rates in") == expected_run(rates, entries)
+    for has_discounts in [false, true] {
+      write_file("in", shipments_text(entries, rates.has_dates(), has_discounts))
+      expect run_command("price rates in") == expected_run(rates, entries, has_discounts)
+    }
   })
 }
 
