@@ -171,6 +171,17 @@ test "a day that's missed between a surcharge's periods is a problem, and nothin
   expect_price(lines, [header, "A1,FRA,JFK,general,50,0,2027-05-01"], rejected([problem]))
 }
 
+test "days missed between one version's surcharge and another's aren't a problem" with scenarios {
+  lines = [
+    "route FRA -> JFK until 2027-03-31 {flat.trim_suffix("}")}",
+    `surcharge "Customs" until 2027-03-15: 12 }`,
+    "route FRA -> JFK from 2027-04-01 {flat.trim_suffix("}")}",
+    `surcharge "Customs" from 2027-04-01: 14 }`,
+  ]
+
+  expect_check(lines, CommandResult { stdout: "t has 1 route and no problems\n" })
+}
+
 test "of two periods of a surcharge that share a day, the later in the file is a repeat"
     with scenarios {
   lines = [
