@@ -23,6 +23,17 @@ awk 'BEGIN {
 test "$(tail -n 1 out)" = 'Priced 200,000 of 200,000 shipments'
 test "$(grep -c '^  Total EUR' out)" = 200000
 
+# The same shipments with every discount from 0 to 100%. Each quote adds up, and no discount takes
+# the freight below the minimum.
+awk 'NR == 1 { print $0 ",discount_percent"; next }
+  { n = (NR - 2) % 10001; printf "%s,%d.%02d%%\n", $0, n / 100, n % 100 }' large.csv > discounts.csv
+"$PROGRAM" price large.tariff discounts.csv > out
+test "$(tail -n 1 out)" = 'Priced 200,000 of 200,000 shipments'
+test "$(grep -c '^  Discount, ' out)" = 199980
+awk '{ cents = $NF; sub(/\./, "", cents) }
+  /^  (Freight,|Discount,|Fuel|Hazard) / { sum += cents; if (sum < 7500) exit 1 }
+  /^  Total EUR/ { if (sum != cents + 0) exit 1; sum = 0 }' out
+
 # Ditto marks in the first and last rows would hide all of those between them.
 sed -e '2s/^S0/"/' -e '$s/^S[0-9]*/"/' large.csv > dittos.csv
 code=0
