@@ -141,6 +141,23 @@ pub fn quote(rules: Tariff, shipment: Shipment) -> Quote fails Refusal {
     }
   }
 
+  // The discount is this shipment's, off that freight, and stops at that version's minimum.
+  claim if succeeds {
+    version_for(rules, shipment) is some(version)
+      and result.discount
+        == discounts.deduct(shipment.discount, result.freight.charge, version.minimum)
+  }
+
+  // The harm: a discount raises the freight, or takes it below the minimum.
+  claim if succeeds {
+    version_for(rules, shipment) is some(version)
+      and version.minimum <= result.discount.net_freight <= result.freight.charge
+  }
+
+  claim if succeeds and shipment.discount == 0 {
+    result.discount == Discount { amount: 0, net_freight: result.freight.charge, is_limited: false }
+  }
+
   claim if succeeds {
     result.total.units
       == result.freight.charge.units
