@@ -32,7 +32,7 @@ A tariff with a problem prices nothing. If the example's second break started at
 
 ## Numbers
 
-In a tariff and in a file of shipments, a point is always the decimal mark, so `1.200` is never 1200. As a weight, a volume, a rate or a number in a formula it's 1.2, with no warning. Write thousands with no point or comma, as in `1200`.
+In a tariff and in a file of shipments, a point is always the decimal mark, so `1.200` is never 1200. As a weight, a volume, a discount, a rate or a number in a formula it's 1.2, with no warning. Write thousands with no point or comma, as in `1200`.
 
 ## Writing a tariff
 
@@ -60,7 +60,7 @@ A surcharge is an amount, and then perhaps `when` and a condition.
 |-|-|
 | `weight` | the chargeable weight in kg, even if a heavier break priced the freight |
 | `actual_weight`, `volume` | as in the file of shipments, in kg and m³ |
-| `freight` | the freight charge, after the minimum |
+| `freight` | the freight charge, after the minimum and any discount |
 | `+ - * /`, `( )` | arithmetic |
 | `15% of freight` | a percentage, which is worked out first. After `/` it needs parentheses, so three quarters of a percent is `0.75% of freight` or `(3/4)% of freight` |
 | `min(a, b)`, `max(a, b)` | the lesser and the greater |
@@ -108,6 +108,8 @@ The file is CSV with these columns, in any order. Other columns are ignored.
 
 If the tariff has any date, the file also needs a `date` column, and a row whose date isn't a real day written YYYY-MM-DD gets a reason. Otherwise that column is ignored.
 
+The file may have one `discount_percent` column, for a customer's percentage off the freight. A cell is a number from 0 to 100 with at most two decimal places, and may have `%` straight after it, so `7.5` and `7.50%` are the same. Blank or zero means no discount, and any other cell gets its row a reason.
+
 A cell in quotes may run over several lines, as an address does. But two stray quotes, such as ditto marks, would make one cell of the shipments between them. So a row that runs over several lines makes the file unreadable if it has commas enough for two rows. That's at least twice as many as separate the header's cells, counting every comma in the row, in quotes or not. With seven columns, eleven commas pass and twelve don't. The header is held to this too, and a row on one line never is. Nothing is then priced, the exit code is 2, and you're told where the first such row starts:
 
     s.csv:3: this row runs over several lines and may hide shipments (look for a stray quote), so nothing was priced
@@ -125,7 +127,16 @@ The breaks, the minimum and the route's surcharges all come from the shipment's 
 1. The greater of the actual and volumetric weights is rounded up to the tariff's step. That's the chargeable weight.
 2. It's priced at its own break's rate, and so is the starting weight of each heavier break at that break's rate. Each price is rounded to the cent, with half a cent going up. The cheapest wins, and a tie goes to the lighter break.
 3. If that's below the minimum, the minimum is charged.
-4. Each surcharge that applies is worked out exactly, rounded once in the same way, and added.
+4. Any discount is that percentage of the freight, rounded once in the same way, and is taken off. It never takes the freight below the minimum.
+5. Each surcharge that applies is worked out exactly, rounded once in the same way, and added.
+
+A discount has its own line, even if it comes to 0.00, and the quote says when the minimum limited it:
+
+      Discount is limited: the freight can't go below the minimum of 75.00
+      Freight, 20 kg at 5.20                        104.00
+      Discount, 50%                                 -29.00
+      Fuel                                           17.00
+      Total EUR                                      92.00
 
 ## What's proved, and what's tested
 
@@ -143,9 +154,10 @@ Proved of checking a tariff:
 Proved of pricing a shipment:
 - It's priced only by a version that covers its date and its cargo, and by one with no `for` only if none that covers the date names its cargo. The order of the versions never changes which. Below, the breaks, the minimum and the limit are that version's.
 - The chargeable weight is the fewest whole steps that cover both the actual and the volumetric weight.
-- A quote's freight is the cheapest of its own break and every heavier break's starting weight, or the minimum if that's more. A heavier break is chosen just when it's cheaper, and a tie goes to the lighter. More weight in the same version never has a lower freight charge.
-- A quote has each surcharge that applies, once and in order, and no other, so none is there outside its period and no name is there twice. Each is its formula's exact value, rounded once to the cent. src/meaning.stet says what a parsed formula means.
-- A quote's total is its freight plus its surcharges, and is never below the minimum.
+- Before any discount, a quote's freight is the cheapest of its own break and every heavier break's starting weight, or the minimum if that's more. A heavier break is chosen just when it's cheaper, and a tie goes to the lighter. More weight in the same version never has a lower freight charge.
+- Its discount is the shipment's percentage of that freight, rounded once to the cent, or what leaves just the minimum if that's less. A larger discount never leaves more freight to pay, and at the same discount a higher freight charge never leaves less. With no discount, nothing comes off.
+- A quote has each surcharge that applies, once and in order, and no other, so none is there outside its period and no name is there twice. Each is its formula's exact value, with `freight` as the freight after the discount, rounded once to the cent. src/meaning.stet says what a parsed formula means.
+- A quote's total is its freight, less its discount, plus its surcharges. Neither the total nor the freight after the discount is ever below the minimum.
 - A shipment is refused just when its route or its cargo isn't in the tariff, no version covers it, it's at or over the limit, a surcharge in its period divides by zero or is negative, or a weight or a charge needs more than about 18 digits. It gets the reason that applies.
 - As many quotes are printed as there are rows that can be priced, and as many reasons as there are other rows. That each one shows its own row's answer is only tested.
 
@@ -154,12 +166,13 @@ Proved of reading a row of shipments:
 - When dates are asked for, every shipment has one, and otherwise none has. That they're asked for just when the tariff has dates is only tested.
 
 Only tested:
-- Reading both files, which includes their numbers and dates, the precedence in formulas, that no row or definition is skipped, and the limit on a row that runs over several lines.
-- The wording of quotes, reasons and problems, which includes the weights, rates and amounts as they're printed and the note about a heavier break.
+- Reading both files, which includes their numbers, discounts and dates, the precedence in formulas, that no row or definition is skipped, and the limit on a row that runs over several lines.
+- The wording of quotes, reasons and problems, which includes the weights, rates and amounts as they're printed and the notes about a heavier break and a limited discount.
 - Which days a period covers. The claims share that one short function with the code.
 - That a tariff with no `for`, `from` or `until` is answered as if the language didn't have them.
+- That a row with a blank or zero discount is answered as if the file had no such column.
 - The exit codes.
 
-For those, whole runs are compared with a separate, plain model, character for character, on generated tariffs with several routes, versions, periods and drawn formulas, and on a mix of good and bad rows. Drawn breaks, versions and periods have models of their own for the problems reported.
+For those, whole runs are compared with a separate, plain model, character for character, on generated tariffs with several routes, versions, periods and drawn formulas, and on a mix of good and bad rows, with and without discounts. Drawn breaks, versions and periods have models of their own for the problems reported.
 
-Checked at run time: that a weight, a volume, a rate or a charge isn't negative, that a break ends above its start, and that a period doesn't end before it starts. The parsers refuse such input first, with a message.
+Checked at run time: that a weight, a volume, a rate or a charge isn't negative, that a discount is from 0 to 100, that a break ends above its start, and that a period doesn't end before it starts. The parsers refuse such input first, with a message.

@@ -44,6 +44,7 @@ pub table Relation | symbol: Str {
 pub data Surcharge { name: Text, period: Period, amount: Amount, condition: Condition? }
 
 // `weight` is the shipment's own chargeable weight, even if a heavier break priced its freight.
+// `freight` is what's left after any discount.
 pub data Facts { shipment: read Shipment, weight: Weight, freight: Charge }
 
 pub data DivisionByZero {}
