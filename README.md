@@ -140,35 +140,45 @@ A discount has its own line, even if it comes to 0.00, and the quote says when t
 
 ## What's proved, and what's tested
 
-Nearly all of the proofs start from the definitions and the rows that the two parsers return, and stop before anything is put into words. They don't say that a run can't crash, as it would if memory ran out.
+The proofs cover the work between reading the files and printing the answers. Reading and printing are only tested, apart from the few points below. Nothing proves that a run can't crash, as it would if memory ran out.
 
-Proved of checking a tariff:
-- It's accepted just when nothing is missing, nothing is defined twice, no two versions of a route clash, its conditions and each `for` name only its own cargo and airports, and each version's breaks start at 0 kg and meet exactly, as do the periods of a surcharge whose name repeats. Collecting the names from a condition or a `for` is only tested, and so is which spellings count as the same name.
+Proved of checking a tariff that has no mistake of syntax:
+- It's accepted if all of these hold, and never otherwise:
+  - Nothing is missing or defined twice, and no two versions of a route clash.
+  - Its conditions and each `for` name only its own cargo and airports.
+  - Each version's breaks start at 0 kg and meet exactly.
+  - Where a surcharge's name repeats, among the tariff-wide ones or within one version, its periods meet exactly, with no day shared or left out.
 - An accepted tariff has just the settings, routes, versions, minimums, breaks, rates and surcharges that were written, whatever order the breaks were in. Every weight under a version's limit has exactly one rate.
-- In an accepted tariff, no day is left out between two periods of a surcharge, among the tariff-wide ones or within one version. The search for such gaps finds just the days that are left out. Which surcharge a gap, a repeat or a clash is reported at is only tested.
 - A tariff counts as having dates just when a version or a surcharge has one.
-- The search of a route's breaks finds each break that follows a gap or overlaps a lighter one, with the weights concerned, and finds nothing that isn't there.
-- In every version, each break at fault has a problem reported at its place in the file. Turning that place into a line and a column is only tested, as are the message and that no extra problem is reported beside it.
+- The search for gaps and overlaps between breaks finds each one, with the weights concerned, and finds nothing that isn't there. The search for gaps between a surcharge's periods finds just the days that are left out.
+- Each break at fault gets a problem, at that break.
 - No quote is printed unless the tariff was accepted.
 
 Proved of pricing a shipment:
-- It's priced only by a version that covers its date and its cargo, and by one with no `for` only if none that covers the date names its cargo. The order of the versions never changes which. Below, the breaks, the minimum and the limit are that version's.
-- The chargeable weight is the fewest whole steps that cover both the actual and the volumetric weight.
-- Before any discount, a quote's freight is the cheapest of its own break and every heavier break's starting weight, or the minimum if that's more. A heavier break is chosen just when it's cheaper, and a tie goes to the lighter. More weight in the same version never has a lower freight charge.
-- Its discount is the shipment's percentage of that freight, rounded once to the cent, or what leaves just the minimum if that's less. A larger discount never leaves more freight to pay, and at the same discount a higher freight charge never leaves less. With no discount, nothing comes off.
-- A quote has each surcharge that applies, once and in order, and no other, so none is there outside its period and no name is there twice. Each is its formula's exact value, with `freight` as the freight after the discount, rounded once to the cent. src/meaning.stet says what a parsed formula means.
-- A quote's total is its freight, less its discount, plus its surcharges. Neither the total nor the freight after the discount is ever below the minimum.
-- A shipment is refused just when its route or its cargo isn't in the tariff, no version covers it, it's at or over the limit, a surcharge in its period divides by zero or is negative, or a weight or a charge needs more than about 18 digits. It gets the reason that applies.
-- As many quotes are printed as there are rows that can be priced, and as many reasons as there are other rows. That each one shows its own row's answer is only tested.
+- It's priced only by a version that covers its date and its cargo. A version that names its cargo wins over one with no `for`, whatever order they're written in. Below, the breaks, the minimum and the weight limit are that version's.
+- The chargeable weight is the greater of the actual and volumetric weights, rounded up to the tariff's step.
+- Before any discount, the freight is the cheapest of its own break and every heavier break's starting weight, or the minimum if that's more. A tie goes to the lighter break.
+- The discount is the shipment's percentage of that freight, rounded once to the cent, but it stops at the minimum. With no discount, nothing comes off.
+- In one version, neither more weight nor a smaller discount ever leaves less freight to pay. That isn't so of the total: a discount can raise it, by bringing on a surcharge such as `9.00 when freight < 650`.
+- A quote has each surcharge that applies on its date, once and in order, and no other. No name is there twice. Each amount is its formula's exact value, rounded once to the cent, with `freight` as the freight after the discount. src/meaning.stet says how a formula is worked out.
+- The total is the freight, less the discount, plus the surcharges. Neither the total nor the freight after the discount is ever below the minimum.
+- A shipment whose row could be read is refused if one of these holds, and never otherwise. It gets the reason that applies.
+  - Its route or its cargo isn't in the tariff, or no version covers it.
+  - Its chargeable weight is at or over the limit.
+  - A surcharge that applies is negative, or working out a surcharge or its condition divides by zero.
+  - A weight or a charge needs more than about 18 digits.
+- Of the rows that were read, as many get a quote as can be priced, and as many get a reason as can't.
 
 Proved of reading a row of shipments:
-- It's taken as a shipment only if it has as many cells as the header. Splitting rows into cells and counting the header's are only tested, and so is that every sensible row is taken.
-- When dates are asked for, every shipment has one, and otherwise none has. That they're asked for just when the tariff has dates is only tested.
+- It's taken as a shipment only if it has as many cells as the header.
+- When dates are asked for, every shipment has one, and otherwise none has.
 
 Only tested:
-- Reading both files, which includes their numbers, discounts and dates, the precedence in formulas, that no row or definition is skipped, and the limit on a row that runs over several lines.
-- The wording of quotes, reasons and problems, which includes the weights, rates and amounts as they're printed and the notes about a heavier break and a limited discount.
-- Which days a period covers. The claims share that one short function with the code.
+- Reading a tariff. That includes its numbers and dates, the precedence in formulas, what `% of` means, which names a condition or a `for` has, and that no definition is skipped.
+- Reading shipments. That includes finding the columns, splitting rows into cells, their numbers, discounts and dates, and asking for dates just when the tariff has some. It also includes that no row is skipped, that every sensible row is taken, and the limit on a row that runs over several lines.
+- Printing quotes and reasons. That includes that each is shown for its own row, with every line there and the right figures on it, the notes about a heavier break and a limited discount, and the count on the last line.
+- Reporting a tariff's problems. That includes their wording, lines and columns, and that no extra one is reported. For any problem but a break's, it also includes that each is reported, and at which definition.
+- Which days a period covers, and which spellings of a surcharge's name count as the same. The proofs take both from the code.
 - That a tariff with no `for`, `from` or `until` is answered as if the language didn't have them.
 - That a row with a blank or zero discount is answered as if the file had no such column.
 - The exit codes.
