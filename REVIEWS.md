@@ -33,3 +33,43 @@ These gaps in README.md and NOTES.md behave as described there, and could still 
 - Days between one version's "Customs" and the next one's have no such charge.
 - A surcharge may be named like another line, such as "Total EUR". That now includes "Discount, 10%", which is added to the total.
 - A surcharge whose condition its route can never meet, or whose last period has ended, is left off with no warning.
+
+## 2027-01-06, at 53e6211
+
+**One bug found, which needs a rare character in a tariff.** This review looked where the one above didn't. Prices are again by examples/winter.tariff, for general cargo from FRA to JFK.
+
+### Bug: some invisible characters tell surcharges' names apart, so one is charged twice
+**Input.** The example tariff with its fuel line pasted in again, and the control character U+001F after the name:
+
+    { cat examples/winter.tariff; printf 'surcharge "Fuel\037": 0.85 * weight\n'; } > t
+    printf 'id,origin,destination,cargo,weight_kg,volume_m3\nA,FRA,JFK,general,200,0\n' > s.csv
+    tmp/main price t s.csv
+
+**Right answer.** Exit code 1, with the surcharge at 27:1 "already defined on line 23", as happens with U+200B in that place. NOTES.md says that "invisible characters don't tell names apart, and a name needs something to see", and its rule 8 that no quote has a name twice.
+
+**What it did.** It accepted the tariff, and charged 1,032.00 and not 862.00, with exit code 0:
+
+      Fuel                                          170.00
+      Fuel�                                         170.00
+
+- U+0000, U+0001, U+007F and U+009D are accepted too. Names that end in U+0001 and in U+0002 both print as `Fuel�`.
+- So is U+2800, the blank Braille cell, which leaves no mark on the quote: both lines read `Fuel`.
+- A name that's only U+2800 is accepted, and puts a charge with no label on the quote. It should get "a name can't be blank", and so should one that's only U+0001.
+
+### What else was tried, on the built program
+- The 23 given cases, which all pass.
+- 4,000 altered tariffs with no dates, against the programs from before the last two tickets, and again with blank or zero discounts. Output, messages and exit codes were the same (rules 9 and 11).
+- 5,000 drawn tariffs with 23,020 gaps and overlaps, laid out with tabs, comments, wide characters and mixed line endings. Each line and column matched a separate model.
+- About 17,000 placings of two to four stray quotes in a file of complete rows. A row was lost only when a quote opened in the header, which README.md lists.
+- 60 formulas as a clerk might write or mistype them, airports and cargo named like keywords, huge exponents, and numbers of a million digits.
+- Files in UTF-16 and Latin-1, with semicolons, or padded with NULs. Both outputs sent to one file, either one closed, and the input emptied or appended to during a run.
+- A 5 MB tariff on one line with 17,576 gaps (3 s), 50,000 versions of one route (12 s), 2,000 surcharges on 100,000 shipments (2 s), and a sum of 2,000 choices on 10,000 shipments (15 s).
+
+### For the owner to decide
+The eight cases above are still open. These are new, with the likeliest first.
+
+9. **A decimal comma is priced as two cells if the row leaves off its last one.** Under a header that ends `weight_kg,volume_m3,discount_percent`, the row `A,FRA,JFK,general,37,6,1` means 37.6 kg and 1 m³. It's priced as 37 kg and 6 m³ with 1% off, at 3,683.50 and not 721.75, with exit code 0. Either slip alone gets a reason. A column that's often blank makes the pair likelier, and the file can't say what was meant.
+10. **`kg` is ignored after any number in a formula.** Fuel written as `0.85 kg`, for 0.85 a kilogram, is a flat 0.85, so 200 kg totals 692.85 and not 862.00. `20 when volume > 100 kg` compares with 100 m³, so it isn't charged on a volumetric weight of 167 kg. Should `kg` be refused where it can't be a weight?
+11. **A discount heading can look right and still be ignored.** With a zero-width space after `discount_percent`, or a second byte-order mark before it, every discount is dropped as in case 1. The same character in a required heading makes the file unreadable.
+12. **`else` takes all that follows it.** `if weight > 100 then 20 else 35 + 5` is 20 for 200 kg, and not 25. README.md says that a choice needs parentheses inside other arithmetic, but this one isn't refused.
+13. **Names that only look alike are both charged**, such as "X-ray" with an ordinary hyphen and with a non-breaking one (U+2011).
