@@ -1,0 +1,43 @@
+// Slips of a clerk's that would give a wrong bill if they were let through. These tests run the
+// real main on a simulated machine.
+import server/scenarios { CommandResult, run_command, write_file }
+import ./main
+
+// A surcharge that's added to this is on line 10.
+const rates = """
+  currency EUR
+  divisor 6000 cm3 per kg
+  cargo general
+  route FRA -> JFK \{
+    minimum 75.00
+    break 0 to 45 kg at 5.20
+    break 45 to 100 kg at 4.10
+    break 100 kg and over at 3.40
+  }
+
+  """
+
+const fuel = "surcharge \"Fuel\": 0.85 * weight\n"
+const header = "id,origin,destination,cargo,weight_kg,volume_m3"
+const row = "A1,FRA,JFK,general,200,0"
+
+fn expect_price(surcharges: Str, rows: Str, expected: CommandResult) {
+  scenarios.run(main.main, autostart: false, () => {
+    write_file("t", rates + surcharges)
+    write_file("s.csv", rows)
+    expect run_command("price t s.csv") == expected
+  })
+}
+
+fn unreadable(line: Int, reason: Str) -> CommandResult {
+  CommandResult { exit_code: 2, stderr: "s.csv:{line}: {reason}, so nothing was priced\n" }
+}
+
+test "discounts under a misspelled heading aren't dropped" with scenarios {
+  heading = each("Discount Percent", "discount_percent\u{200b}")
+  expect_price(
+    fuel,
+    "{header},{heading}\n{row},10\n",
+    unreadable(line: 1, "discounts are read only from discount_percent, and not from '{heading}'"),
+  )
+}
