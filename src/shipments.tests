@@ -254,3 +254,61 @@ test "two columns of discounts make the file unreadable, whether or not dates ar
     reason: "there's more than one column named discount_percent",
   }
 }
+
+// What may stand before or after a word in a heading. Only padding is left out of a match.
+table Affix        | text: Str  | is_padding: Bool {
+  nothing          | ""         | true
+  space            | " "        | true
+  no_break_space   | "\u{a0}"   | true
+  zero_width_space | "\u{200b}" | false
+  byte_order_mark  | "\u{feff}" | false
+  percent_sign     | " %"       | false
+  plural           | "s"        | false
+  customer         | "Kunde_ü_" | false
+}
+
+table Stem | text: Str          | is_about_discounts: Bool {
+  proper   | "discount_percent" | true
+  spaced   | "discount percent" | true
+  bare     | "discount"         | true
+  reason   | "discount_reason"  | true
+  rebate   | "rebate"           | false
+  count    | "count_percent"    | false
+}
+
+data Heading { before: Affix, stem: Stem, after: Affix, capitals: [Bool; 16] }
+type Headings = List<Heading> where it.size <= 3
+
+fn Heading.written(self) -> Text {
+  letters = List.filled_by(@stem.text.size, at => {
+    letter = @stem.text[at..at + 1]
+    if @capitals[at] { letter.upper_ascii() } else { Text(letter) }
+  })
+
+  "{@before.text}{letters.join("")}{@after.text}"
+}
+
+fn Heading.is_proper(self) -> Bool {
+  @stem is :proper and @before.is_padding and @after.is_padding
+}
+
+test "however their column is headed, discounts are read or the file is refused" (drawn: Headings) {
+  // The cells under the drawn headings are 1, 2 and 3.
+  headings = drawn.map(each => ",{each.written()}").join("")
+  cells = List.filled_by(drawn.size, at => ",{at + 1}").join("")
+  text = "\ndate,{header.trim()}{headings}\n2027-01-06,A,FRA,JFK,general,1,0{cells}\n"
+  needs_dates = each(false, true)
+
+  proper = drawn.find_where(each => each.is_proper())
+  if drawn.count(each => each.is_proper()) > 1 {
+    reason = "there's more than one column named discount_percent"
+    expect read(text, needs_dates) fails Unreadable { line: 2, reason }
+  } else if proper is none
+      and drawn.first_where(each => each.stem.is_about_discounts) is some(first) {
+    reason = "discounts are read only from discount_percent, and not from '{first.written()}'"
+    expect read(text, needs_dates) fails Unreadable { line: 2, reason }
+  } else {
+    expect read(text, needs_dates) is [Row { content: :shipment(shipment), .. }]
+      and shipment.discount.units == (proper.map(at => 100 * (at + 1)) else 0)
+  }
+}
