@@ -110,6 +110,12 @@ If the tariff has any date, the file also needs a `date` column, and a row whose
 
 The file may have one `discount_percent` column, for a customer's percentage off the freight. A cell is a number from 0 to 100 with at most two decimal places, and may have `%` straight after it, so `7.5` and `7.50%` are the same. Blank or zero means no discount, and any other cell gets its row a reason.
 
+If the file has no such column, a heading that contains "discount", in any case, makes it unreadable:
+
+    s.csv:1: discounts are read only from discount_percent, and not from 'Discount Percent', so nothing was priced
+
+If the heading that's shown looks right, it has an invisible character, so type it again. Beside a real `discount_percent`, a column such as `discount_reason` is ignored. A heading without that word, such as `rebate`, is always ignored, and its discounts aren't given.
+
 A cell in quotes may run over several lines, as an address does. But two stray quotes, such as ditto marks, would make one cell of the shipments between them. So a row that runs over several lines makes the file unreadable if it has commas enough for two rows. That's at least twice as many as separate the header's cells, counting every comma in the row, in quotes or not. With seven columns, eleven commas pass and twelve don't. The header is held to this too, and a row on one line never is. Nothing is then priced, the exit code is 2, and you're told where the first such row starts:
 
     s.csv:3: this row runs over several lines and may hide shipments (look for a stray quote), so nothing was priced

@@ -111,6 +111,15 @@ fn read_header(cells: [Text], line: Size, needs_dates: Bool) -> Header {
     positions.push(position)
   }
 
+  // That column is optional, so a misspelling of it would be ignored, and every discount with it.
+  if positions[Int(Column.discount_percent)] is none
+      and headings.find_where(heading => heading.contains("discount")) is some(at) {
+    fail Unreadable {
+      line,
+      reason: "discounts are read only from discount_percent, and not from '{cells[at]}'",
+    }
+  }
+
   Header { width: cells.size, positions, has_dates: needs_dates }
 }
 
