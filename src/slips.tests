@@ -41,3 +41,15 @@ test "discounts under a misspelled heading aren't dropped" with scenarios {
     unreadable(line: 1, "discounts are read only from discount_percent, and not from '{heading}'"),
   )
 }
+
+test "a second file that's joined on isn't read by the first one's header" with scenarios {
+  second = "id,origin,destination,cargo,Volume_m3,Weight_kg\nB1,FRA,JFK,general,0.5,20\n"
+  expect_price(
+    fuel,
+    "{header}\n{row}\n{second}",
+    unreadable(
+      line: 3,
+      "this is a second header, and it differs from the first (look for joined files)",
+    ),
+  )
+}
