@@ -312,3 +312,90 @@ test "however their column is headed, discounts are read or the file is refused"
       and shipment.discount.units == (proper.map(at => 100 * (at + 1)) else 0)
   }
 }
+
+table Field | heading: Str       | cell: Str {
+  id        | "id"               | "A"
+  origin    | "origin"           | "FRA"
+  to        | "destination"      | "JFK"
+  cargo     | "cargo"            | "general"
+  weight    | "weight_kg"        | "20"
+  volume    | "volume_m3"        | "0.5"
+  discount  | "discount_percent" | "10"
+  note      | "note"             | "see weight_kg"
+}
+
+// How one program exports a shipment. With no swap, the columns are in Field's order.
+data Export {
+  swap: (Field, Field)?,
+  has_discount: Bool,
+  is_in_capitals: Bool,
+  is_padded: Bool,
+  has_byte_order_mark: Bool,
+}
+
+type Exports = List<Export> where 1 <= it.size <= 3
+
+fn Export.fields(self) -> List<Field> {
+  var fields = Field.all.map(field => field)
+  if @swap is some((one, other)) { fields.swap(Int(one), Int(other)) }
+  fields.filter(field => @has_discount or field is not :discount)
+}
+
+fn Export.file(self) -> Text {
+  padding = if @is_padded { " \u{a0}" } else { "" }
+  headings = @fields().map(field => "{padding}{field.heading}{padding}").join(",")
+  "{if @has_byte_order_mark { "\u{feff}" } else { "" }}"
+    + "{if @is_in_capitals { headings.upper_ascii() } else { headings }}\n"
+    + "{@fields().map(field => Text(field.cell)).join(",")}\n"
+}
+
+const second_header =
+  "this is a second header, and it differs from the first (look for joined files)"
+
+test "joined files' shipments are read as they would be apart, or the whole is refused" (
+  drawn: Exports,
+) {
+  // Drawn files seldom have the same columns, so this also gives them all the first one's.
+  exports = each(drawn, drawn.map(export => Export {
+    ..export,
+    swap: drawn[0].swap,
+    has_discount: drawn[0].has_discount,
+  }))
+
+  differing = exports.find_where(export => export.fields() != exports[0].fields())
+  rows = read(exports.map(export => export.file()).join("")) catch e {
+    expect differing is some(at) and e == Unreadable { line: 2 * at + 1, reason: second_header }
+    return
+  }
+
+  expect differing is none and rows.size == 2 * exports.size - 1
+  for at, export in exports {
+    expect rows[2 * at] == Row { line: 2 * at + 2, content: read(export.file())[0].content }
+    if at > 0 { expect rows[2 * at - 1].content is :invalid(_) }
+  }
+}
+
+test "either weight_kg or volume_m3 makes a second header, in any cell of a row of any width" {
+  (cell, is_heading) = each(
+    ("weight_kg", true),
+    (" Volume_M3\u{a0}", true),
+    ("\"WEIGHT_KG\"", true),
+    ("see weight_kg", false),
+    ("volume_m3\u{200b}", false),
+    ("discount_percent", false),
+  )
+
+  text = "{header}{"x,".repeat(each(0..8))}{cell}{",x".repeat(each(0..8))}\n"
+  if is_heading {
+    expect read(text) fails Unreadable { line: 2, reason: second_header }
+  } else {
+    expect read(text) is [Row { line: 2, content: :invalid(_) }]
+  }
+}
+
+test "a byte-order mark doesn't hide a second header whose first heading is the only known one" {
+  expect read("{header}\u{feff}weight_kg,volume\n") fails Unreadable {
+    line: 2,
+    reason: second_header,
+  }
+}
