@@ -116,6 +116,10 @@ If the file has no such column, a heading that contains "discount", in any case,
 
 If the heading that's shown looks right, it has an invisible character, so type it again. Beside a real `discount_percent`, a column such as `discount_reason` is ignored. A heading without that word, such as `rebate`, is always ignored, and its discounts aren't given.
 
+Files can be joined only if they have the same headings in the same order. A later row of any width with a cell `weight_kg` or `volume_m3`, whatever its case and the spaces around it, is a second header. If it repeats the first, apart from a byte-order mark, it gets a reason and the other rows are priced. Otherwise the file is unreadable:
+
+    s.csv:3: this is a second header, and it differs from the first (look for joined files), so nothing was priced
+
 A cell in quotes may run over several lines, as an address does. But two stray quotes, such as ditto marks, would make one cell of the shipments between them. So a row that runs over several lines makes the file unreadable if it has commas enough for two rows. That's at least twice as many as separate the header's cells, counting every comma in the row, in quotes or not. With seven columns, eleven commas pass and twelve don't. The header is held to this too, and a row on one line never is. Nothing is then priced, the exit code is 2, and you're told where the first such row starts:
 
     s.csv:3: this row runs over several lines and may hide shipments (look for a stray quote), so nothing was priced

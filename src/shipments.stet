@@ -41,9 +41,18 @@ pub fn read(text: Str, needs_dates: Bool = false) -> List<Row> fails Unreadable 
   var reader = csv.reader(text, ',')
   _ = next_row(edit reader, width)
   header = read_header(reader.row, reader.line, needs_dates)
+  first_headings = as_headings(reader.row)
 
   var rows = List<Row>()
   while next_row(edit reader, width) {
+    // Where two files were joined, the second one's rows would be read by the wrong columns.
+    if is_header(reader.row) and as_headings(reader.row) != first_headings {
+      fail Unreadable {
+        line: reader.line,
+        reason: "this is a second header, and it differs from the first (look for joined files)",
+      }
+    }
+
     content = Content.shipment(header.shipment(reader.row)) catch e { :invalid(e.reason) }
     rows.push(Row { line: reader.line, content })
   }
@@ -90,8 +99,29 @@ fn may_hide_shipments(cells: [Text], width: Size) -> Bool {
   commas >= 2 * (width - 1)
 }
 
+// A file that's joined on brings its byte-order mark with it, at the start of its first cell.
+const byte_order_mark = "\u{feff}"
+
+fn is_header(cells: [Text]) -> Bool {
+  names_weight_or_volume(cells[0].trim_prefix(byte_order_mark))
+    or cells[1..].any(cell => names_weight_or_volume(cell))
+}
+
+// This matches as `as_heading` does, but copies nothing, since it's asked of every cell.
+fn names_weight_or_volume(cell: Str) -> Bool {
+  trimmed = unicode.trim(cell)
+  trimmed.equals_no_case_ascii(Column.weight_kg.name)
+    or trimmed.equals_no_case_ascii(Column.volume_m3.name)
+}
+
+fn as_headings(cells: [Text]) -> List<Text> {
+  [as_heading(cells[0].trim_prefix(byte_order_mark))] + cells[1..].map(cell => as_heading(cell))
+}
+
+fn as_heading(cell: Str) -> Text { unicode.trim(cell).lower_ascii() }
+
 fn read_header(cells: [Text], line: Size, needs_dates: Bool) -> Header {
-  headings = cells.map(cell => unicode.trim(cell).lower_ascii())
+  headings = cells.map(cell => as_heading(cell))
   var positions = List<Size?>()
   for column in Column.all {
     if column is :date and not needs_dates {
