@@ -53,3 +53,10 @@ test "a second file that's joined on isn't read by the first one's header" with 
     ),
   )
 }
+
+test "a file whose lines end in U+2028 isn't taken for one long header" with scenarios {
+  lines = ["{header},note", "{row},x", "A2,FRA,JFK,general,20,0,y"]
+  reason = "the header has the character U+2028, at which only some editors end a line "
+    + "(use an ordinary line break)"
+  expect_price(fuel, "{lines.join("\u{2028}")}\u{2028}", unreadable(line: 1, reason))
+}
