@@ -399,3 +399,48 @@ test "a byte-order mark doesn't hide a second header whose first heading is the 
     reason: second_header,
   }
 }
+
+// All that Unicode counts as the end of a line, apart from CR and LF.
+table RareBreak       | text: Str  | code: Str {
+  vertical_tab        | "\u{b}"    | "U+000B"
+  form_feed           | "\u{c}"    | "U+000C"
+  next_line           | "\u{85}"   | "U+0085"
+  line_separator      | "\u{2028}" | "U+2028"
+  paragraph_separator | "\u{2029}" | "U+2029"
+}
+
+fn RareBreak.reason(self) -> Text {
+  "the header has the character {@code}, at which only some editors end a line "
+    + "(use an ordinary line break)"
+}
+
+type RowCount = Int where 0 <= it <= 4
+
+test "however its lines end, each shipment in a file is read or the file is refused" (
+  export: Export,
+  count: RowCount,
+) {
+  [headings, row] = export.file().lines() else panic("an export has one shipment")
+  ending = each(["\n", "\r\n", "\r"] + RareBreak.all.map(rare => rare.text))
+  rows = read(headings + ending + "{row}{ending}".repeat(count)) catch e {
+    expect e.line == 1 and not ending.has('\n')
+    return
+  }
+
+  expect rows.map(each => each.content) == List.filled(count, read(export.file())[0].content)
+}
+
+test "a rare line break is refused anywhere in the header, and allowed in other rows" {
+  rare = each(RareBreak.all)
+  headings = "{header.trim()},note"
+  for at in 0..=headings.size {
+    expect read("\n{headings[..at]}{rare.text}{headings[at..]}\n") fails Unreadable {
+      line: 2,
+      reason: rare.reason(),
+    }
+  }
+
+  row = "A,FRA,JFK,general,1,0"
+  expect read("{rare.text}\n{headings}\n{row},two{rare.text}lines\n") == read("\n{header}{row}\n")
+  expect read("{header}{rare.text}{header}") is [Row { line: 2, content: :invalid(_) }]
+}
