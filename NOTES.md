@@ -43,6 +43,6 @@
 - A formula can be nested 500 levels deep.
 - A shipment needs an id, a weight above 0 and a volume, which may be 0. Ids are only labels, so rows that share one are each priced.
 - If the tariff has any date, every shipment needs one, even on a route that has none. An unknown route or type of cargo is given as the reason before a lack of rates.
-- Both files are UTF-8. A tariff's lines may end with LF, CR LF or CR. A character that only some editors show as a line break (vertical tab, form feed, U+0085, U+2028 or U+2029) is a mistake anywhere in a tariff, and is looked for before any other. Blank rows of shipments are skipped. A missing column or a broken quote makes the whole file unreadable.
+- Both files are UTF-8. A tariff's lines may end with LF, CR LF or CR. A character that only some editors show as a line break (vertical tab, form feed, U+0085, U+2028 or U+2029) is a mistake anywhere in a tariff, and is looked for before any other. In a file of shipments, one is a fault only in the first header, and not in a blank row above it or a repeat of it. Blank rows of shipments are skipped. A missing column or a broken quote makes the whole file unreadable.
 - A second header repeats the first even if their case or the spaces around their headings differ, but not if it has an extra blank cell. A byte-order mark is passed over only at the start of its row, and one that stands before a quote there is a broken quote.
 - For the limit on a row that runs over several lines, a lone CR in quotes ends a line too, though line numbers count only LFs. A blank row is held to the limit like any other. Reading stops at the first fault that makes a file unreadable, so only that one is reported.

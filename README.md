@@ -120,6 +120,8 @@ Files can be joined only if they have the same headings in the same order. A lat
 
     s.csv:3: this is a second header, and it differs from the first (look for joined files), so nothing was priced
 
+Lines end with LF or CR LF. A header with a character that only some editors show as a line break (vertical tab, form feed, U+0085, U+2028 or U+2029) makes the file unreadable. In any other row that's an ordinary character, so shipments with only that between them are one row, and get one reason.
+
 A cell in quotes may run over several lines, as an address does. But two stray quotes, such as ditto marks, would make one cell of the shipments between them. So a row that runs over several lines makes the file unreadable if it has commas enough for two rows. That's at least twice as many as separate the header's cells, counting every comma in the row, in quotes or not. With seven columns, eleven commas pass and twelve don't. The header is held to this too, and a row on one line never is. Nothing is then priced, the exit code is 2, and you're told where the first such row starts:
 
     s.csv:3: this row runs over several lines and may hide shipments (look for a stray quote), so nothing was priced

@@ -3,6 +3,7 @@ import csv
 import unicode
 import ./periods { Day, bad_day, read_day }
 import ./syntax { Lane }
+import ./tokens { char_text, is_rare_line_break }
 import ./units { CubicMeters, Kilograms, Percent, Percentage, Volume, Weight }
 
 pub data Shipment {
@@ -120,7 +121,22 @@ fn as_headings(cells: [Text]) -> List<Text> {
 
 fn as_heading(cell: Str) -> Text { unicode.trim(cell).lower_ascii() }
 
+// CSV doesn't end a row at a rare line break, so the shipments after one would pass for headings.
+fn check_line_breaks(header_cells: [Text], line: Size) {
+  for char in header_cells.join(",").chars {
+    if is_rare_line_break(char) {
+      fail Unreadable {
+        line,
+        reason: "the header has {char_text(char)}, at which only some editors end a line "
+          + "(use an ordinary line break)",
+      }
+    }
+  }
+}
+
 fn read_header(cells: [Text], line: Size, needs_dates: Bool) -> Header {
+  check_line_breaks(cells, line)
+
   headings = cells.map(cell => as_heading(cell))
   var positions = List<Size?>()
   for column in Column.all {

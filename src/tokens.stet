@@ -22,11 +22,16 @@ pub fn Tokens.new(text: Str) -> Tokens {
   Tokens { scanner: scan.new(text, scan.Comments { line: "#" }) }
 }
 
-// Only some editors end a line at these characters, so there's no telling whether the clerk sees
-// what follows one as a definition or as the rest of a comment.
+// Only some editors end a line at these characters.
+pub fn is_rare_line_break(char: Char) -> Bool {
+  char is '\u{b}' | '\u{c}' | '\u{85}' | '\u{2028}' | '\u{2029}'
+}
+
+// There's no telling whether the clerk sees what follows a rare line break as a definition or as
+// the rest of a comment.
 pub fn check_line_breaks(text: Str) fails Mistake {
   for (at, char) in unicode.char_indices(text) {
-    if char is '\u{b}' | '\u{c}' | '\u{85}' | '\u{2028}' | '\u{2029}' {
+    if is_rare_line_break(char) {
       fail Mistake {
         at,
         message: "only some editors end a line at {char_text(char)}: use an ordinary line break",
@@ -35,7 +40,7 @@ pub fn check_line_breaks(text: Str) fails Mistake {
   }
 }
 
-fn char_text(char: Char) -> Text {
+pub fn char_text(char: Char) -> Text {
   if char is '!'..='~' { "'{char}'" } else { "the character U+{Int(char).hex(4).upper_ascii()}" }
 }
 
