@@ -60,3 +60,25 @@ test "a file whose lines end in U+2028 isn't taken for one long header" with sce
     + "(use an ordinary line break)"
   expect_price(fuel, "{lines.join("\u{2028}")}\u{2028}", unreadable(line: 1, reason))
 }
+
+fn rejected(problem: Str) -> CommandResult {
+  CommandResult { exit_code: 1, stderr: "t:{problem}\nt has 1 problem, and can't price anything\n" }
+}
+
+test "fuel that's pasted in again with an unseen character isn't charged twice" with scenarios {
+  unseen = each("\u{1f}", "\u{0}", "\u{1}", "\u{7f}", "\u{9d}", "\u{2800}")
+  shown = if unseen == "\u{2800}" { unseen } else { "\u{fffd}" }
+  expect_price(
+    fuel + fuel.replace("Fuel", "Fuel{unseen}"),
+    "{header}\n{row}\n",
+    rejected("11:1: surcharge \"Fuel{shown}\" is already defined on line 10"),
+  )
+}
+
+test "a blank Braille cell isn't a name" with scenarios {
+  expect_price(
+    fuel.replace("Fuel", "\u{2800}"),
+    "{header}\n{row}\n",
+    rejected("10:11: a name can't be blank"),
+  )
+}
