@@ -257,6 +257,11 @@ table Hidden       | text: Str {
   zero_width_space | "\u{200b}"
   direction_mark   | "\u{200e}"
   byte_order_mark  | "\u{feff}"
+  null             | "\u{0}"
+  unit_separator   | "\u{1f}"
+  delete           | "\u{7f}"
+  high_control     | "\u{9d}"
+  blank_braille    | "\u{2800}"
 }
 
 // How a name was typed or pasted, which makes no difference to what a customer reads.
@@ -294,6 +299,29 @@ test "surcharges are accepted just when their names have words, and the words di
   }
 }
 
+test "a character added to a name makes another name just when it can be seen" {
+  route = with_route(["break 0 kg and over at 5"])
+  for code in List.filled_by(0x100, at => at) + List.filled_by(0x100, at => 0x2800 + at) {
+    char = Char.of(u32(code)) else panic("none of these is a surrogate")
+    if char == '"' or Ending.all.any(ending => ending.text == "{char}") { continue }
+
+    is_seen = not (code is 0..=0x20 | 0x7f..=0xa0 | 0xad | 0x2800)
+    is_space = code is 0x09 | 0x20 | 0xa0
+    expect problems_in("{route}\nsurcharge \"{char}\": 1")
+      == if is_seen { [] } else { ["5:11: a name can't be blank"] }
+
+    for (name, is_other) in [
+      ("{char}Fuel", is_seen),
+      ("Fu{char}el", is_seen or is_space),
+      ("Fuel {char}", is_seen),
+    ] {
+      problems = problems_in("{route}\nsurcharge \"Fuel\": 1\nsurcharge \"{name}\": 1")
+      expect problems.map(problem => problem.ends_with("is already defined on line 5"))
+        == if is_other { [] } else { [true] }
+    }
+  }
+}
+
 test "case doesn't tell names apart outside ASCII, and nor does the way an accent was typed" {
   (first, second) = each(
     ("Zollgebühr", "ZOLLGEBÜHR"),
@@ -309,8 +337,8 @@ test "case doesn't tell names apart outside ASCII, and nor does the way an accen
     == ["6:1: surcharge \"{second}\" is already defined on line 5"]
 }
 
-test "names that differ in an accent or in a letter outside ASCII are both accepted" {
-  (first, second) = each(("Zollgebühr", "Zollgebuhr"), ("Сбор", "Сыр"))
+test "names that differ in an accent or in a character outside ASCII are both accepted" {
+  (first, second) = each(("Zollgebühr", "Zollgebuhr"), ("Сбор", "Сыр"), ("X-ray", "X\u{2011}ray"))
   route = with_route(["break 0 kg and over at 5"])
   expect problems_in("{route}\nsurcharge \"{first}\": 12\nsurcharge \"{second}\": 12") == []
 }
