@@ -35,7 +35,7 @@
 - Unknown cargo after `for` is reported at its name. A type that's listed twice there isn't a mistake, and a quote shows the list as it was written.
 - Two versions of a route clash if they share a day, and either name a type of cargo in common or both have no `for`. The later in the file is reported with the line of the first that it clashes with, even if that one is reported too.
 - A gap or an overlap is blamed on the break with the heavier start, or on the later one in the file if they start together. A break that overlaps several lighter ones is reported once, against the one that reaches furthest. Columns count characters, and a tab is one.
-- Nothing may be defined twice. A version's surcharge can't share a name with a tariff-wide one, whatever their periods and conditions. Among the tariff-wide ones, or within one version, a name may repeat only if its periods meet exactly, whatever the conditions. Case, the kind and number of spaces, and invisible characters don't tell names apart, and a name needs something to see. The capital of i is always I, so Turkish "Işık" and "IŞIK" are different names.
+- Nothing may be defined twice. A version's surcharge can't share a name with a tariff-wide one, whatever their periods and conditions. Among the tariff-wide ones, or within one version, a name may repeat only if its periods meet exactly, whatever the conditions. An invisible character is left out of a name, and doesn't stand for a space, so "War risk" with U+2800 for its space is the same name as "Warrisk". With a tab there, it's the same as "War risk". The capital of i is always I, so Turkish "Işık" and "IŞIK" are different names.
 - A surcharge that shares a day with earlier ones of its name is reported once, with the line of the first. A gap is days that none of that name covers, even outside their version's period. It's reported once, at the surcharge that starts next, or the first in the file if several do.
 - Each version's surcharges are its own. If the winter version's "Customs" ends on 15 March and the summer version's starts on 1 April, the days between have no such charge, and that isn't reported.
 - Outside its period a surcharge isn't worked out, so it can't be a reason to refuse a shipment.

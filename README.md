@@ -76,6 +76,8 @@ A surcharge is an amount, and then perhaps `when` and a condition.
 
 A condition can name only types of cargo and airports that the tariff has, so a misspelling is reported.
 
+A surcharge's name can't be blank, and one that's repeated is "already defined". Case, the kind and number of spaces, and invisible characters don't tell names apart. Control characters and the blank Braille cell U+2800 count as invisible, except that a tab is a space. Names that only look alike are different, and are both charged, such as "X-ray" with an ordinary hyphen and with a non-breaking one.
+
 ## Rates by date and by type of cargo
 
 A route may have several versions, each with its own minimum, breaks and surcharges, and any surcharge may have a period:

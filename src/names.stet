@@ -6,8 +6,17 @@ import unicode
 pub fn name_key(name: Str) -> Text {
   var visible = ""
   for char in name.chars {
-    if not unicode.is_default_ignorable(char) { visible.push_char(char) }
+    if not is_invisible(char) { visible.push_char(char) }
   }
 
   unicode.name_key(unicode.words(visible).join(" "))
+}
+
+const blank_braille_cell: Char = '\u{2800}'
+
+// A tab is a control character too, but it's seen as the space between two words.
+fn is_invisible(char: Char) -> Bool {
+  unicode.is_default_ignorable(char)
+    or (unicode.category(char) is :control and not char.is_space())
+    or char == blank_braille_cell
 }
