@@ -17,13 +17,17 @@ import ./tokens { Mistake, Placed, Tokens }
 // An airport or a type of cargo that a condition or a `for` names, which the tariff has to have.
 pub data Mention { subject: Subject, name: Placed<Text> }
 
-pub fn parse_amount(edit input: Tokens, edit mentions: List<Mention>) -> Amount fails Mistake {
-  outermost(edit input, edit mentions).amount()
+// What the parser notes in a surcharge's formulas, for tariff.stet to check or report.
+pub type Findings { pub readonly mentions: List<Mention> = [] }
+
+pub fn Findings.new() -> Findings { Findings {} }
+
+pub fn parse_amount(edit input: Tokens, edit found: Findings) -> Amount fails Mistake {
+  outermost(edit input, edit found).amount()
 }
 
-pub fn parse_condition(edit input: Tokens, edit mentions: List<Mention>) -> Condition
-    fails Mistake {
-  outermost(edit input, edit mentions).condition()
+pub fn parse_condition(edit input: Tokens, edit found: Findings) -> Condition fails Mistake {
+  outermost(edit input, edit found).condition()
 }
 
 // A parenthesis may open either an amount or a condition, so each rule returns whichever it found.
@@ -44,67 +48,67 @@ fn Term.condition(take self) -> Condition {
   }
 }
 
-fn outermost(edit input: Tokens, edit mentions: List<Mention>) -> Term {
+fn outermost(edit input: Tokens, edit found: Findings) -> Term {
   at = input.here()
-  expression(edit input, edit mentions) catch TooDeep {} {
+  expression(edit input, edit found) catch TooDeep {} {
     fail Mistake { at, message: "this formula is nested too deeply" }
   }
 }
 
-fn expression(edit input: Tokens, edit mentions: List<Mention>) -> Term {
+fn expression(edit input: Tokens, edit found: Findings) -> Term {
   max_depth 500  // Every recursion passes through here, and this keeps it within the stack.
 
   at = input.here()
-  if not input.eat("if") { return either(edit input, edit mentions) }
+  if not input.eat("if") { return either(edit input, edit found) }
 
-  condition = expression(edit input, edit mentions).condition()
+  condition = expression(edit input, edit found).condition()
   input.demand("then")
-  if_so = expression(edit input, edit mentions).amount()
+  if_so = expression(edit input, edit found).amount()
   input.demand("else")
-  otherwise = expression(edit input, edit mentions).amount()
+  otherwise = expression(edit input, edit found).amount()
   Term { at, kind: :amount(:choice(condition, if_so, otherwise)) }
 }
 
-fn either(edit input: Tokens, edit mentions: List<Mention>) -> Term {
-  first = both(edit input, edit mentions)
+fn either(edit input: Tokens, edit found: Findings) -> Term {
+  first = both(edit input, edit found)
   if not input.is_next("or") { return first }
 
   at = first.at
   var parts: List<Condition> = [first.condition()]
-  while input.eat("or") { parts.push(both(edit input, edit mentions).condition()) }
+  while input.eat("or") { parts.push(both(edit input, edit found).condition()) }
   Term { at, kind: :condition(:any_of(parts)) }
 }
 
-fn both(edit input: Tokens, edit mentions: List<Mention>) -> Term {
-  first = negation(edit input, edit mentions)
+fn both(edit input: Tokens, edit found: Findings) -> Term {
+  first = negation(edit input, edit found)
   if not input.is_next("and") { return first }
 
   at = first.at
   var parts: List<Condition> = [first.condition()]
-  while input.eat("and") { parts.push(negation(edit input, edit mentions).condition()) }
+  while input.eat("and") { parts.push(negation(edit input, edit found).condition()) }
   Term { at, kind: :condition(:all_of(parts)) }
 }
 
-fn negation(edit input: Tokens, edit mentions: List<Mention>) -> Term {
+fn negation(edit input: Tokens, edit found: Findings) -> Term {
   at = input.here()
-  if not input.eat("not") { return single_test(edit input, edit mentions) }
+  if not input.eat("not") { return single_test(edit input, edit found) }
 
-  Term { at, kind: :condition(:opposite(single_test(edit input, edit mentions).condition())) }
+  Term { at, kind: :condition(:opposite(single_test(edit input, edit found).condition())) }
 }
 
-fn single_test(edit input: Tokens, edit mentions: List<Mention>) -> Term {
+fn single_test(edit input: Tokens, edit found: Findings) -> Term {
   at = input.here()
   for subject in Subject.all {
     if input.eat(subject.name) {
-      return Term { at, kind: :condition(membership(edit input, edit mentions, subject)) }
+      return Term { at, kind: :condition(membership(edit input, edit found, subject)) }
     }
   }
 
-  left = sum(edit input, edit mentions)
+  left = sum(edit input, edit found)
   for relation in Relation.all {
     if input.eat(relation.symbol) {
       comparison =
-        Condition.comparison(left.amount(), relation, sum(edit input, edit mentions).amount())
+        Condition.comparison(left.amount(), relation, sum(edit input, edit found).amount())
       return Term { at, kind: :condition(comparison) }
     }
   }
@@ -112,7 +116,7 @@ fn single_test(edit input: Tokens, edit mentions: List<Mention>) -> Term {
   left
 }
 
-fn membership(edit input: Tokens, edit mentions: List<Mention>, subject: Subject) -> Condition {
+fn membership(edit input: Tokens, edit found: Findings, subject: Subject) -> Condition {
   is_single = input.eat("is")
   is_negated = input.eat("not")
   if not is_single {
@@ -124,7 +128,7 @@ fn membership(edit input: Tokens, edit mentions: List<Mention>, subject: Subject
   loop {
     name = if subject is :cargo { input.cargo_type() } else { input.airport() }
     names.push(name.value)
-    mentions.push(Mention { subject, name })
+    found.mentions.push(Mention { subject, name })
     if is_single or not input.eat(",") { break }
   }
 
@@ -132,55 +136,55 @@ fn membership(edit input: Tokens, edit mentions: List<Mention>, subject: Subject
   if is_negated { :opposite(:one_of(subject, names)) } else { :one_of(subject, names) }
 }
 
-fn sum(edit input: Tokens, edit mentions: List<Mention>) -> Term {
-  first = product(edit input, edit mentions)
+fn sum(edit input: Tokens, edit found: Findings) -> Term {
+  first = product(edit input, edit found)
   if not input.is_next("+") and not input.is_next("-") { return first }
 
   at = first.at
   var terms: List<Amount> = [first.amount()]
   loop {
     if input.eat("+") {
-      terms.push(product(edit input, edit mentions).amount())
+      terms.push(product(edit input, edit found).amount())
     } else if input.eat("-") {
-      terms.push(:negated(product(edit input, edit mentions).amount()))
+      terms.push(:negated(product(edit input, edit found).amount()))
     } else {
       return Term { at, kind: :amount(:sum(terms)) }
     }
   }
 }
 
-fn product(edit input: Tokens, edit mentions: List<Mention>) -> Term {
-  first = factor(edit input, edit mentions)
+fn product(edit input: Tokens, edit found: Findings) -> Term {
+  first = factor(edit input, edit found)
   if not input.is_next("*") and not input.is_next("/") { return first }
 
   at = first.at
   var factors: List<Amount> = [first.amount()]
   loop {
     if input.eat("*") {
-      factors.push(factor(edit input, edit mentions).amount())
+      factors.push(factor(edit input, edit found).amount())
     } else if input.eat("/") {
-      factors.push(:reciprocal(divisor(edit input, edit mentions)))
+      factors.push(:reciprocal(divisor(edit input, edit found)))
     } else {
       return Term { at, kind: :amount(:product(factors)) }
     }
   }
 }
 
-fn factor(edit input: Tokens, edit mentions: List<Mention>) -> Term {
-  first = operand(edit input, edit mentions)
+fn factor(edit input: Tokens, edit found: Findings) -> Term {
+  first = operand(edit input, edit found)
   if not input.eat("%") { return first }
 
   // A bare 12% would charge 0.12, which is never what was meant.
   if not input.eat("of") { fail input.expected("'of', as in '12% of freight'") }
   at = first.at
   percent = first.amount()
-  whole = operand(edit input, edit mentions).amount()
+  whole = operand(edit input, edit found).amount()
   Term { at, kind: :amount(:product([percent, :constant(Fraction.ratio(1, 100)), whole])) }
 }
 
 // A clerk means 3/4% as three quarters of a percent, which isn't 3 divided by a percentage.
-fn divisor(edit input: Tokens, edit mentions: List<Mention>) -> Amount {
-  term = operand(edit input, edit mentions)
+fn divisor(edit input: Tokens, edit found: Findings) -> Amount {
+  term = operand(edit input, edit found)
   if input.is_next("%") {
     fail Mistake {
       at: term.at,
@@ -194,7 +198,7 @@ fn divisor(edit input: Tokens, edit mentions: List<Mention>) -> Amount {
 
 type Literal = Decimal(6)
 
-fn operand(edit input: Tokens, edit mentions: List<Mention>) -> Term {
+fn operand(edit input: Tokens, edit found: Findings) -> Term {
   at = input.here()
   for quantity in Quantity.all {
     if input.eat(quantity.name) { return Term { at, kind: :amount(:quantity(quantity)) } }
@@ -205,14 +209,14 @@ fn operand(edit input: Tokens, edit mentions: List<Mention>) -> Term {
     _ = input.eat("kg")  // It's only there for the reader, as in weight > 100 kg.
     :amount(:constant(Fraction.of(number)))
   } else if input.is_next("(") {
-    parenthesized(edit input, edit mentions).kind
+    parenthesized(edit input, edit found).kind
   } else if input.eat("ceil") {
-    :amount(:ceiling(parenthesized(edit input, edit mentions).amount()))
+    :amount(:ceiling(parenthesized(edit input, edit found).amount()))
   } else if input.eat("min") {
-    (left, right) = pair(edit input, edit mentions)
+    (left, right) = pair(edit input, edit found)
     :amount(:least(left, right))
   } else if input.eat("max") {
-    (left, right) = pair(edit input, edit mentions)
+    (left, right) = pair(edit input, edit found)
     :amount(:greatest(left, right))
   } else {
     fail input.expected("a number, weight, actual_weight, volume, freight, min, max, ceil or '('")
@@ -221,18 +225,18 @@ fn operand(edit input: Tokens, edit mentions: List<Mention>) -> Term {
   Term { at, kind }
 }
 
-fn parenthesized(edit input: Tokens, edit mentions: List<Mention>) -> Term {
+fn parenthesized(edit input: Tokens, edit found: Findings) -> Term {
   input.demand("(")
-  inner = expression(edit input, edit mentions)
+  inner = expression(edit input, edit found)
   input.demand(")")
   inner
 }
 
-fn pair(edit input: Tokens, edit mentions: List<Mention>) -> (Amount, Amount) {
+fn pair(edit input: Tokens, edit found: Findings) -> (Amount, Amount) {
   input.demand("(")
-  left = expression(edit input, edit mentions).amount()
+  left = expression(edit input, edit found).amount()
   input.demand(",")
-  right = expression(edit input, edit mentions).amount()
+  right = expression(edit input, edit found).amount()
   input.demand(")")
   (left, right)
 }

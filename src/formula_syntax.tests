@@ -6,8 +6,8 @@ import ./syntax { Lane }
 
 // Returns a formula's value for 40 kg of flowers, or the offset and message of its mistake.
 fn outcome(text: Str) -> Text {
-  var input = Tokens.new(text), mentions = List<Mention>()
-  amount = parse_amount(edit input, edit mentions) catch e { return "{e.at}: {e.message}" }
+  var input = Tokens.new(text), found = Findings.new()
+  amount = parse_amount(edit input, edit found) catch e { return "{e.at}: {e.message}" }
   expect input.is_at_end()
 
   lane = Lane { origin: "FRA", destination: "JFK" }
@@ -95,13 +95,13 @@ fn check_against_model(formula: Formula) {
     freight_cents: 18_450,
   }
 
-  var input = Tokens.new(text), mentions = List<Mention>()
-  amount = parse_amount(edit input, edit mentions)
+  var input = Tokens.new(text), found = Findings.new()
+  amount = parse_amount(edit input, edit found)
   expect input.is_at_end()
 
   // A name that the parser didn't pass on could be misspelled unnoticed.
-  expect mentions.map(each => "{each.subject.name} {each.name.value}") == names_in(text)
-  expect mentions.all(each => text[each.name.at..].starts_with(each.name.value))
+  expect found.mentions.map(each => "{each.subject.name} {each.name.value}") == names_in(text)
+  expect found.mentions.all(each => text[each.name.at..].starts_with(each.name.value))
 
   lane = Lane { origin: "FRA", destination: "JFK" }
   shipment = Shipment { id: "A", lane, cargo: "perishable", weight: 30, volume: 0.24 }

@@ -2,7 +2,7 @@
 // syntax. Whether the definitions make sense together is for tariff.stet to check.
 import ./breaks { Break }
 import ./formula { Surcharge }
-import ./formula_syntax { Mention, parse_amount, parse_condition }
+import ./formula_syntax { Findings, Mention, parse_amount, parse_condition }
 import ./periods { Day, Period }
 import ./tokens { Mistake, Placed, Tokens, check_line_breaks }
 import ./units { Charge, Kilograms, Money, PerKilogram, Weight }
@@ -168,13 +168,10 @@ fn parse_surcharge(edit input: Tokens, at: Size) -> SurchargeDefinition {
   period = parse_period(edit input)
   input.demand(":")
 
-  var mentions = List<Mention>()
-  amount = parse_amount(edit input, edit mentions)
-  condition = if input.eat("when") {
-    some(parse_condition(edit input, edit mentions))
-  } else {
-    none
-  }
+  var found = Findings.new()
+  amount = parse_amount(edit input, edit found)
+  condition = if input.eat("when") { some(parse_condition(edit input, edit found)) } else { none }
 
-  SurchargeDefinition { at, surcharge: Surcharge { name, period, amount, condition }, mentions }
+  surcharge = Surcharge { name, period, amount, condition }
+  SurchargeDefinition { at, surcharge, mentions: found.mentions }
 }
