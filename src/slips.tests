@@ -82,3 +82,19 @@ test "a blank Braille cell isn't a name" with scenarios {
     rejected("10:11: a name can't be blank"),
   )
 }
+
+const stray_kg = "this 'kg' has no weight or actual_weight with it: "
+  + "to charge by the kilogram, multiply by the weight, as in 0.85 * weight"
+
+test "fuel of 0.85 kg isn't charged as a flat 0.85" with scenarios {
+  expect_price("surcharge \"Fuel\": 0.85 kg\n", "{header}\n{row}\n", rejected("10:24: {stray_kg}"))
+}
+
+test "a volume isn't compared with kilograms, even beside a weight that is" with scenarios {
+  bulky = "surcharge \"Bulky\": if weight < 100 kg then 20 else 35 "
+    + "when actual_weight > 5 kg and volume > 100 kg\n"
+  scenarios.run(main.main, autostart: false, () => {
+    write_file("t", rates + bulky)
+    expect run_command("check t") == rejected("10:98: {stray_kg}")
+  })
+}
