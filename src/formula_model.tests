@@ -200,3 +200,72 @@ pub fn Question.answer(self, situation: Situation) -> Bool fails NoValue {
     :either(a, b) => a.answer(situation) or b.answer(situation)
   }
 }
+
+// What becomes of a `kg`. Where a comparison or a surcharge's amount has no weight, its first `kg`
+// is reported, and any others are refused with it.
+pub type Kg = unjudged | allowed | reported | refused
+
+// The amounts that a formula is made of, which leaves out the condition of an `if`.
+fn Formula.parts(self) -> List<Formula> {
+  match self {
+    :whole(_) | :kilograms(_) | :precise(_) | :fact(_) => []
+    :rounded_up(a) => [a]
+    :operation(a, _, b) | :choice(_, a, b) => [a, b]
+    :percentage(a, b) | :lesser(a, b) | :greater(a, b) => [a, b]
+  }
+}
+
+fn Formula.has_weight(self) -> Bool {
+  self is :fact(:weight) | :fact(:actual_weight) or @parts().any(part => part.has_weight())
+}
+
+// Lists each `kg` in the order written. Only those in conditions have been judged.
+fn Formula.kgs(self) -> List<Kg> {
+  inner = @parts().flat_map(part => part.kgs())
+  match self {
+    :kilograms(_) => [:unjudged]
+    :choice(question, _, _) => question.judged_kgs() + inner
+    else => inner
+  }
+}
+
+// Judges a surcharge's amount, or the two sides of a comparison.
+pub fn judged_kgs(sides: [Formula]) -> List<Kg> {
+  var kgs = sides.flat_map(side => side.kgs())
+  var verdict: Kg = if sides.any(side => side.has_weight()) { :allowed } else { :reported }
+  for edit kg in kgs {
+    if kg is not :unjudged { continue }
+    kg = verdict
+    if verdict is :reported { verdict = :refused }
+  }
+
+  kgs
+}
+
+pub fn Question.judged_kgs(self) -> List<Kg> {
+  match self {
+    :cargo(_) | :origin(_) | :destination(_) => []
+    :comparing(a, _, b) => judged_kgs([a, b])
+    :denial(inner) => inner.judged_kgs()
+    :both(a, b) | :either(a, b) => a.judged_kgs() + b.judged_kgs()
+  }
+}
+
+// A surcharge's formulas as drawn, with what becomes of each `kg` in them.
+pub data Wording { text: Text, kgs: List<Kg> }
+
+pub fn wording(amount: Formula, condition: Question?) -> Wording {
+  question = condition else return Wording { text: amount.phrase().text, kgs: judged_kgs([amount]) }
+  Wording {
+    text: "{amount.phrase().text} when {question.phrase().text}",
+    kgs: judged_kgs([amount]) + question.judged_kgs(),
+  }
+}
+
+// The text with only the `kg`s that are allowed, which has the same value.
+pub fn Wording.corrected(self) -> Text {
+  pieces = @text.split_text(" kg").map(piece => Text(piece))
+  var text = copy pieces[0]
+  for at, kg in @kgs { text += "{if kg is :allowed { " kg" } else { "" }}{pieces[at + 1]}" }
+  text
+}
