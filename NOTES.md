@@ -31,6 +31,7 @@
 - Keywords are in lower case. Case doesn't matter in airports, currencies, types of cargo or column headings. Airports and currencies have three letters.
 - A tariff needs a currency, a divisor, a type of cargo and a route, and each version of a route needs a minimum and a break. A missing setting is reported at line 1, column 1.
 - Checking stops at the first mistake of syntax. Once there's none, all other problems are reported together.
+- A `kg` with no weight isn't a mistake of syntax, so it's reported with the other problems, once for each comparison or amount that has any.
 - A bad date is a mistake of syntax, at the date, and so is a period that ends before it starts, at its `from`. A date's year may be any from 0000 to 9999.
 - Unknown cargo after `for` is reported at its name. A type that's listed twice there isn't a mistake, and a quote shows the list as it was written.
 - Two versions of a route clash if they share a day, and either name a type of cargo in common or both have no `for`. The later in the file is reported with the line of the first that it clashes with, even if that one is reported too.

@@ -65,7 +65,7 @@ A surcharge is an amount, and then perhaps `when` and a condition.
 | `15% of freight` | a percentage, which is worked out first. After `/` it needs parentheses, so three quarters of a percent is `0.75% of freight` or `(3/4)% of freight` |
 | `min(a, b)`, `max(a, b)` | the lesser and the greater |
 | `ceil(a)` | the next whole number up, so `8 * ceil(weight / 50 kg)` is 8 for each 50 kg or part of it |
-| `if weight < 100 kg then 20 else 35` | a choice, which needs parentheses inside other arithmetic |
+| `if weight < 100 kg then 20 else 35` | a choice, which needs parentheses inside other arithmetic. `else` takes all that follows it, so `… else 35 + 5` adds 5 only to the 35. To add it to both, write `(if … else 35) + 5` |
 
 | In a condition | Meaning |
 |-|-|
@@ -75,6 +75,12 @@ A surcharge is an amount, and then perhaps `when` and a condition.
 | `not`, `and`, `or`, `( )` | combines conditions, with `not` binding tightest and `or` loosest |
 
 A condition can name only types of cargo and airports that the tariff has, so a misspelling is reported.
+
+`kg` after a number is only for the reader, and never means "per kilogram". So a comparison, or a surcharge's amount, may have `kg` only if it also has `weight` or `actual_weight`. Each is judged by itself, leaving out the condition of any `if` inside it. `0.1 * max(weight, 45 kg)` and `if weight < 100 kg then 20 else 35` are valid. `max(25, 0.85 kg)`, `volume > 100 kg` and `if weight < 100 kg then 0.85 kg else 35` aren't, and each is reported at its first `kg` that has no weight:
+
+    t:10:24: this 'kg' has no weight or actual_weight with it: to charge by the kilogram, multiply by the weight, as in 0.85 * weight
+
+Units aren't checked beyond that, so `0.1 * weight + 0.85 kg` is accepted, and adds a flat 0.85.
 
 A surcharge's name can't be blank, and one that's repeated is "already defined". Case, the kind and number of spaces, and invisible characters don't tell names apart. Control characters and the blank Braille cell U+2800 count as invisible, except that a tab is a space. Names that only look alike are different, and are both charged, such as "X-ray" with an ordinary hyphen and with a non-breaking one.
 
@@ -160,6 +166,7 @@ Proved of checking a tariff that has no mistake of syntax:
 - It's accepted if all of these hold, and never otherwise:
   - Nothing is missing or defined twice, and no two versions of a route clash.
   - Its conditions and each `for` name only its own cargo and airports.
+  - No `kg` was found that has no weight with it. Finding those is only tested.
   - Each version's breaks start at 0 kg and meet exactly.
   - Where a surcharge's name repeats, among the tariff-wide ones or within one version, its periods meet exactly, with no day shared or left out.
 - An accepted tariff has just the settings, routes, versions, minimums, breaks, rates and surcharges that were written, whatever order the breaks were in. Every weight under a version's limit has exactly one rate.

@@ -266,6 +266,9 @@ pub fn wording(amount: Formula, condition: Question?) -> Wording {
 pub fn Wording.corrected(self) -> Text {
   pieces = @text.split_text(" kg").map(piece => Text(piece))
   var text = copy pieces[0]
-  for at, kg in @kgs { text += "{if kg is :allowed { " kg" } else { "" }}{pieces[at + 1]}" }
+  for at, kg in @kgs {
+    text += "{if kg is :allowed { " kg" } else { "" }}{pieces[at + 1]}"
+  }
+
   text
 }

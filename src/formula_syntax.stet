@@ -18,12 +18,29 @@ import ./tokens { Mistake, Placed, Tokens }
 pub data Mention { subject: Subject, name: Placed<Text> }
 
 // What the parser notes in a surcharge's formulas, for tariff.stet to check or report.
-pub type Findings { pub readonly mentions: List<Mention> = [] }
+pub type Findings {
+  pub readonly mentions: List<Mention> = [],
+  pub readonly stray_kgs: List<Size> = [],  // the offset of each `kg` to report
+  unjudged: List<WeightWord> = [],          // in the amounts and comparisons that are being read
+}
+
+// `weight` stands for actual_weight too.
+type WeightWord = weight | kg(at: Size)
 
 pub fn Findings.new() -> Findings { Findings {} }
 
+// Judges a comparison or a surcharge's amount, whose words start at `first`. With no weight among
+// them, 0.85 kg would be a flat 0.85. The words are then dropped, so that those in the condition of
+// an `if` don't count for what's around it.
+fn Findings.judge_kgs(edit self, first: Size) {
+  words = @unjudged.split_off(first)
+  if not words.has(:weight) and words is [:kg(at), ..] { @stray_kgs.push(at) }
+}
+
 pub fn parse_amount(edit input: Tokens, edit found: Findings) -> Amount fails Mistake {
-  outermost(edit input, edit found).amount()
+  amount = outermost(edit input, edit found).amount()
+  found.judge_kgs(first: 0)
+  amount
 }
 
 pub fn parse_condition(edit input: Tokens, edit found: Findings) -> Condition fails Mistake {
@@ -104,11 +121,13 @@ fn single_test(edit input: Tokens, edit found: Findings) -> Term {
     }
   }
 
+  first_word = found.unjudged.size
   left = sum(edit input, edit found)
   for relation in Relation.all {
     if input.eat(relation.symbol) {
       comparison =
         Condition.comparison(left.amount(), relation, sum(edit input, edit found).amount())
+      found.judge_kgs(first_word)
       return Term { at, kind: :condition(comparison) }
     }
   }
@@ -201,12 +220,16 @@ type Literal = Decimal(6)
 fn operand(edit input: Tokens, edit found: Findings) -> Term {
   at = input.here()
   for quantity in Quantity.all {
-    if input.eat(quantity.name) { return Term { at, kind: :amount(:quantity(quantity)) } }
+    if input.eat(quantity.name) {
+      if quantity is :weight | :actual_weight { found.unjudged.push(:weight) }
+      return Term { at, kind: :amount(:quantity(quantity)) }
+    }
   }
 
   kind: Kind = if input.is_number_next() {
     number = input.number<Literal>("a number")
-    _ = input.eat("kg")  // It's only there for the reader, as in weight > 100 kg.
+    unit_at = input.here()
+    if input.eat("kg") { found.unjudged.push(:kg(unit_at)) }  // It doesn't change the value.
     :amount(:constant(Fraction.of(number)))
   } else if input.is_next("(") {
     parenthesized(edit input, edit found).kind

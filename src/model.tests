@@ -2,7 +2,7 @@
 // cents and calls none of the program's code.
 import server/scenarios { CommandResult, run_command, write_file }
 import ./calendar_model { Day, Span, Terms, dates }
-import ./formula_model { Airport, Cargo, Formula, Names, Question, Situation, decimal }
+import ./formula_model { Airport, Cargo, Formula, Names, Question, Situation, decimal, wording }
 import ./main
 
 type Width = Int where 1 <= it <= 12  // in kilograms
@@ -200,10 +200,11 @@ fn named(prefix: Str, extras: [Extra]) -> List<(Text, Extra)> {
     .flat_map(at => extras[at].parts().map(part => ("{prefix} {at}", part)))
 }
 
+// A `kg` that would get the tariff refused is left out. tariff.tests has those.
 fn surcharge_lines(prefix: Str, extras: [Extra]) -> List<Text> {
   named(prefix, extras).map(((name, extra)) => {
-    condition = extra.condition.map(question => " when {question.phrase().text}") else ""
-    "surcharge \"{name}\"{extra.span.text()}: {extra.amount.phrase().text}{condition}"
+    formulas = wording(extra.amount, extra.condition).corrected()
+    "surcharge \"{name}\"{extra.span.text()}: {formulas}"
   })
 }
 

@@ -34,7 +34,12 @@ pub data RouteDefinition {
   surcharges: List<SurchargeDefinition> = [],
 }
 
-pub data SurchargeDefinition { at: Size, surcharge: Surcharge, mentions: List<Mention> }
+pub data SurchargeDefinition {
+  at: Size,
+  surcharge: Surcharge,
+  mentions: List<Mention>,
+  stray_kgs: List<Size>,
+}
 
 pub fn parse(text: Str) -> Definitions fails Mistake {
   check_line_breaks(text)
@@ -173,5 +178,5 @@ fn parse_surcharge(edit input: Tokens, at: Size) -> SurchargeDefinition {
   condition = if input.eat("when") { some(parse_condition(edit input, edit found)) } else { none }
 
   surcharge = Surcharge { name, period, amount, condition }
-  SurchargeDefinition { at, surcharge, mentions: found.mentions }
+  SurchargeDefinition { at, surcharge, mentions: found.mentions, stray_kgs: found.stray_kgs }
 }

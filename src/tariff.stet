@@ -124,6 +124,7 @@ fn Checker.tariff(edit self, definitions: Definitions) -> Tariff? {
   routes = @routes(definitions.routes)
   @check_surcharge_names(definitions)
   @check_mentions(definitions, cargo_types)
+  @check_kgs(definitions)
 
   // A setting is missing just when nothing was written for it.
   prove cargo_types.is_empty() == (definitions.cargo_types.size == 0)
@@ -436,5 +437,19 @@ fn Checker.check_mentions(edit self, definitions: Definitions, cargo_types: Set<
     }
 
     if not is_known { @note(mention.name.at, message) }
+  }
+}
+
+// The parser finds these. They're reported here, so that they don't hide a tariff's other problems.
+fn Checker.check_kgs(edit self, definitions: Definitions) {
+  claim (@mistakes.size == old @mistakes.size) == has_no_stray_kg(definitions)
+  claim (old @mistakes).is_prefix_of(@mistakes)
+
+  for at in all_surcharges(definitions).flat_map(surcharge => surcharge.stray_kgs) {
+    @note(
+      at,
+      "this 'kg' has no weight or actual_weight with it: "
+        + "to charge by the kilogram, multiply by the weight, as in 0.85 * weight",
+    )
   }
 }

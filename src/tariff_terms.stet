@@ -97,7 +97,8 @@ spec fn Rejected.reports(self, position: scan.Position) -> Bool {
   }
 }
 
-// Nothing is missing, repeated or misspelled, and breaks and surcharges' periods meet.
+// Nothing is missing, repeated or misspelled, no `kg` lacks a weight, and breaks and surcharges'
+// periods meet.
 spec fn is_sound(written: Definitions) -> Bool {
   written.currencies.size == 1
     and written.divisors.size == 1
@@ -109,6 +110,7 @@ spec fn is_sound(written: Definitions) -> Bool {
     and has_no_surcharge_twice(written)
     and has_no_day_left_out(written)
     and has_no_misspelling(written)
+    and has_no_stray_kg(written)
 }
 
 spec fn has_no_repeat(names: [Text]) -> Bool {
@@ -231,5 +233,11 @@ spec fn is_defined(mention: Mention, written: Definitions) -> Bool {
     :cargo => any each in written.cargo_types { each.value == name }
     :origin => any route in written.routes { route.lane.origin == name }
     :destination => any route in written.routes { route.lane.destination == name }
+  }
+}
+
+spec fn has_no_stray_kg(written: Definitions) -> Bool {
+  every surcharge in written.surcharges + written.routes.flat_map(route => route.surcharges) {
+    surcharge.stray_kgs.size == 0
   }
 }
