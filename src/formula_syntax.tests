@@ -38,6 +38,8 @@ test "functions and choices" {
   expect outcome("max(25, min(weight, 35)) + min(1, 2) + max(4, 3)") == "40.00"
   expect outcome("8 * ceil(actual_weight / 25 kg)") == "16.00"
   expect outcome("if weight < 10 then 1 else if weight < 50 then 2 else 3") == "2.00"
+  expect outcome("if weight > 10 then 20 else 35 + 5") == "20.00"
+  expect outcome("(if weight > 10 then 20 else 35) + 5") == "25.00"
 }
 
 test "each comparison, below, at and above its bound" {

@@ -98,3 +98,37 @@ test "a volume isn't compared with kilograms, even beside a weight that is" with
     expect run_command("check t") == rejected("10:98: {stray_kg}")
   })
 }
+
+test "input that only comes near these slips is priced" with scenarios {
+  surcharges = """
+    surcharge "Screening": 0.1 * max(weight, 45 kg)
+    surcharge "Handling": if weight < 100 kg then 20 else 35 when 10 kg < actual_weight
+    """
+
+  headings = "\u{feff}{header},discount_percent,discount_reason"
+  rows = "{headings}\n{row},10,contract\n{headings}\nA2,FRA,JFK,general,20,0,,see weight_kg\n"
+  stdout = """
+    A1: FRA -> JFK, general
+      Chargeable weight 200 kg (actual 200 kg, volumetric 0 kg)
+      Freight, 200 kg at 3.40                       680.00
+      Discount, 10%                                 -68.00
+      Fuel                                          170.00
+      Screening                                      20.00
+      Handling                                       35.00
+      Total EUR                                     837.00
+
+    A2: FRA -> JFK, general
+      Chargeable weight 20 kg (actual 20 kg, volumetric 0 kg)
+      Freight, 20 kg at 5.20                        104.00
+      Fuel                                           17.00
+      Screening                                       4.50
+      Handling                                       20.00
+      Total EUR                                     145.50
+
+    Priced 2 of 3 shipments
+
+    """
+
+  stderr = "s.csv:3: not priced: weight_kg 'weight_kg' isn't a number\n"
+  expect_price(fuel + surcharges, rows, CommandResult { exit_code: 3, stdout, stderr })
+}

@@ -42,6 +42,29 @@ test "$code" = 2
 test ! -s out
 grep -q '^dittos.csv:2: this row runs over several lines' err
 
+# A second header after all of them, with two columns swapped.
+{ cat large.csv; echo 'id,origin,destination,cargo,volume_m3,weight_kg'; } > joined.csv
+code=0
+"$PROGRAM" price large.tariff joined.csv > out 2> err || code=$?
+test "$code" = 2
+test ! -s out
+grep -q '^joined.csv:200002: this is a second header' err
+
+# Every line ends in a form feed, so the whole file is one header.
+tr '\n' '\f' < large.csv > feeds.csv
+code=0
+"$PROGRAM" price large.tariff feeds.csv > out 2> err || code=$?
+test "$code" = 2
+test ! -s out
+grep -q '^feeds.csv:1: the header has the character U+000C' err
+
+# A kg with no weight in every route, and each is reported.
+sed 's/minimum 75/& surcharge "Screening": 0.1 kg/' large.tariff > kgs.tariff
+code=0
+"$PROGRAM" check kgs.tariff 2> err || code=$?
+test "$code" = 1
+test "$(grep -c ":41: this 'kg' has no weight" err)" = 17576
+
 # A gap in every route, and each is reported.
 sed 's/break 100 to/break 101 to/' large.tariff > gaps.tariff
 code=0
