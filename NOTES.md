@@ -1,12 +1,12 @@
 # Notes
 
 ## Open questions about the spec
-- **May a discount take the freight below the minimum?** The ticket takes its percentage off the freight, and doesn't mention the minimum. SPEC.md and rule 3 say that the freight never falls below it, so the discount stops there, and the quote says so. With a minimum of 75.00, 50% off 104.00 takes off 29.00 and not 52.00, and a shipment that's charged the minimum gets nothing off. The alternative is to give the whole percentage, so that 100% ships for just the surcharges. That would change SPEC.md and rule 3.
+None.
 
 ## Rules that must always hold
 1. A shipment is billed on the greater of its actual and volumetric weights, rounded up by less than one step.
 2. The customer gets the cheapest of the shipment's own break and the starting weight of every heavier one in the same version of the route, and the quote says when a heavier one won. Nobody could pay less freight by declaring more weight.
-3. The freight charge is never below that version's minimum, even after a discount, and no surcharge takes the total below it.
+3. The freight charge is never below that version's minimum, and no surcharge takes the total below it. A discount stops at the minimum, and the quote then says "Discount is limited".
 4. A tariff with a gap or an overlap between breaks prices nothing, and each one is reported at the line and column of the break at fault.
 5. The charges on a quote, less its discount, add up to its total, to the cent, and each surcharge that applies is there once.
 6. Every shipment in a file gets a quote or a reason, or else the whole file is refused. Stray quotes never hide a complete row (apart from the cases that the limit on commas misses, which the owner has accepted and README.md lists). An airport or a type of cargo that the tariff doesn't have never quietly drops a charge.
