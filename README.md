@@ -140,6 +140,10 @@ The limit catches any stray quotes that join two complete rows. It misses two ca
 - A quote is on a line that's short of cells. With `"` alone on the lines above and below a shipment, the three lines get one reason, at the first, and the exit code is 3. With only two lines, the row can come out at the header's width, and is then priced as one shipment with exit code 0.
 - A quote opens in the header and closes in an earlier column of a row. That widens the header, and the limit with it, so the row can be lost in the header. The rows below are then too short and get reasons, but if there are none, it's "Priced 0 of 0 shipments" with exit code 0.
 
+Two other slips can't be detected, and are priced as they stand:
+- A file is cut inside its last number. A final discount of `10` that's cut to `1` is 1% off.
+- A row that's one cell short has a decimal comma. Under `weight_kg,volume_m3,discount_percent`, the cells `37,6,1` are 37 kg and 6 m³ with 1% off, even if they meant 37.6 kg and 1 m³.
+
 ## How a price is worked out
 
 The breaks, the minimum and the route's surcharges all come from the shipment's version of the route.
@@ -195,8 +199,8 @@ Proved of reading a row of shipments:
 - When dates are asked for, every shipment has one, and otherwise none has.
 
 Only tested:
-- Reading a tariff. That includes its numbers and dates, the precedence in formulas, what `% of` means, which names a condition or a `for` has, and that no definition is skipped.
-- Reading shipments. That includes finding the columns, splitting rows into cells, their numbers, discounts and dates, and asking for dates just when the tariff has some. It also includes that no row is skipped, that every sensible row is taken, and the limit on a row that runs over several lines.
+- Reading a tariff. That includes its numbers and dates, the precedence in formulas, what `% of` means, which names a condition or a `for` has, which `kg` has no weight with it, and that no definition is skipped.
+- Reading shipments. That includes finding the columns, splitting rows into cells, their numbers, discounts and dates, and asking for dates just when the tariff has some. It also includes that no row is skipped, that every sensible row is taken, the limit on a row that runs over several lines, and refusing a misspelled discount heading, a second header or a header with a rare line break.
 - Printing quotes and reasons. That includes that each is shown for its own row, with every line there and the right figures on it, the notes about a heavier break and a limited discount, and the count on the last line.
 - Reporting a tariff's problems. That includes their wording, lines and columns, and that no extra one is reported. For any problem but a break's, it also includes that each is reported, and at which definition.
 - Which days a period covers, and which spellings of a surcharge's name count as the same. The proofs take both from the code.
@@ -204,6 +208,6 @@ Only tested:
 - That a row with a blank or zero discount is answered as if the file had no such column.
 - The exit codes.
 
-For those, whole runs are compared with a separate, plain model, character for character, on generated tariffs with several routes, versions, periods and drawn formulas, and on a mix of good and bad rows, with and without discounts. Drawn breaks, versions and periods have models of their own for the problems reported.
+For those, whole runs are compared with a separate, plain model, character for character, on generated tariffs with several routes, versions, periods and drawn formulas, and on a mix of good and bad rows, with and without discounts. Drawn breaks, versions, periods and uses of `kg` have models of their own for the problems reported.
 
 Checked at run time: that a weight, a volume, a rate or a charge isn't negative, that a discount is from 0 to 100, that a break ends above its start, and that a period doesn't end before it starts. The parsers refuse such input first, with a message.
