@@ -2,9 +2,10 @@
 import cli
 import io
 import printf
+import ./csv_rows { Unreadable }
 import ./printing
 import ./quotes
-import ./shipments { Row, Unreadable }
+import ./shipments { Row }
 import ./tariff { Rejected, Tariff }
 
 // Checks air freight tariffs, and prices shipments by them.

@@ -1,6 +1,6 @@
 // Reads a CSV file of shipments. Columns are found by their headings, and any others are ignored.
-import csv
 import unicode
+import ./csv_rows { RowReader, Unreadable }
 import ./periods { Day, bad_day, read_day }
 import ./syntax { Lane }
 import ./tokens { char_text, is_rare_line_break }
@@ -20,9 +20,6 @@ pub data Shipment {
 pub data Row { line: Size, content: Content }
 pub type Content = shipment(Shipment) | invalid(reason: Text)
 
-// The file as a whole can't be used.
-pub data Unreadable { line: Size, reason: Text }
-
 type Column = id | origin | destination | cargo | weight_kg | volume_m3 | date | discount_percent
 
 // `positions` has an entry for each Column, which is none if that column isn't there or isn't read.
@@ -38,66 +35,25 @@ pub fn read(text: Str, needs_dates: Bool = false) -> List<Row> fails Unreadable 
     }
   }
 
-  width = header_width(text)
-  var reader = csv.reader(text, ',')
-  _ = next_row(edit reader, width)
-  header = read_header(reader.row, reader.line, needs_dates)
-  first_headings = as_headings(reader.row)
+  var reader = RowReader.at_header(text)
+  header = read_header(reader.cells(), reader.line(), needs_dates)
+  first_headings = as_headings(reader.cells())
 
   var rows = List<Row>()
-  while next_row(edit reader, width) {
+  while reader.advance() {
     // Where two files were joined, the second one's rows would be read by the wrong columns.
-    if is_header(reader.row) and as_headings(reader.row) != first_headings {
+    if is_header(reader.cells()) and as_headings(reader.cells()) != first_headings {
       fail Unreadable {
-        line: reader.line,
+        line: reader.line(),
         reason: "this is a second header, and it differs from the first (look for joined files)",
       }
     }
 
-    content = Content.shipment(header.shipment(reader.row)) catch e { :invalid(e.reason) }
-    rows.push(Row { line: reader.line, content })
+    content = Content.shipment(header.shipment(reader.cells())) catch e { :invalid(e.reason) }
+    rows.push(Row { line: reader.line(), content })
   }
 
   rows
-}
-
-// Looks ahead, since the header itself and any blank rows above it are checked against its width.
-fn header_width(text: Str) -> Size {
-  var reader = csv.reader(text, ',')
-  if not next_row(edit reader, width: none) {
-    fail Unreadable { line: 1, reason: "the file is empty" }
-  }
-
-  reader.row.size
-}
-
-// Skips rows whose cells are all blank, which spreadsheets often leave. Given the header's width,
-// it refuses any row that may hide shipments.
-fn next_row(edit reader: csv.Reader, width: Size?) -> Bool {
-  loop {
-    has_row = reader.next() catch e {
-      fail Unreadable { line: e.line, reason: "{e.kind.message()}" }
-    }
-
-    if not has_row { return false }
-    if width is some(columns) and may_hide_shipments(reader.row, columns) {
-      fail Unreadable {
-        line: reader.line,
-        reason: "this row runs over several lines and may hide shipments (look for a stray quote)",
-      }
-    }
-
-    if not reader.row.all(cell => cell.is_blank()) { return true }
-  }
-}
-
-// Two stray quotes make one cell of all that's between them. An address may run over several lines
-// too, so such a row is only suspect if it has commas enough for two rows.
-fn may_hide_shipments(cells: [Text], width: Size) -> Bool {
-  if not cells.any(cell => cell.has('\n') or cell.has('\r')) { return false }
-
-  commas = cells.size - 1 + cells.sum(cell => cell.count(","))
-  commas >= 2 * (width - 1)
 }
 
 // A file that's joined on brings its byte-order mark with it, at the start of its first cell.
