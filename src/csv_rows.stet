@@ -1,5 +1,5 @@
 // Splits a CSV file into its header and the rows below it, and refuses one in which stray quotes
-// may have joined rows. What the cells mean is for shipments.stet to say.
+// may have joined rows. What the cells mean is for headers.stet and shipments.stet to say.
 import csv
 
 // The file as a whole can't be used.
