@@ -1,5 +1,5 @@
-import server/scenarios { CommandResult, run_command, write_file }
-import ./main
+import server/scenarios { CommandResult }
+import ./harness { fuel, run_price, unreadable, usual_tariff }
 
 test "it's the discount that's rounded, with half a cent going up" {
   expect deduct(5, 184.50, 20) == Discount { amount: 9.23, net_freight: 175.27, is_limited: false }
@@ -20,28 +20,8 @@ test "the largest freight can be discounted" {
   expect deduct(50, largest, 0).amount == 46_116_860_184_273_879.04
 }
 
-const usual = """
-  currency EUR
-  divisor 6000 cm3 per kg
-  cargo general, dangerous
-  route FRA -> JFK \{
-    minimum 20.00
-    break 0 to 45 kg at 5.20
-    break 45 to 100 kg at 4.10
-    break 100 kg and over at 3.40
-  }
-  surcharge "Fuel": 0.85 * weight
-
-  """
-
-// Runs the real main on a simulated machine.
-fn expect_price(rates: Str, rows: Str, expected: CommandResult) {
-  scenarios.run(main.main, autostart: false, () => {
-    write_file("t", rates)
-    write_file("s.csv", rows)
-    expect run_command("price t s.csv") == expected
-  })
-}
+// With a minimum this low, few discounts are limited.
+const low_minimum = usual_tariff.replace("minimum 75.00", "minimum 20.00") + fuel
 
 test "a discount has its own line under the freight's, and comes off the total" with scenarios {
   rows = """
@@ -79,7 +59,7 @@ test "a discount has its own line under the freight's, and comes off the total" 
 
     """
 
-  expect_price(usual, rows, CommandResult { stdout })
+  expect run_price(low_minimum, rows) == CommandResult { stdout }
 }
 
 test "a blank or zero discount has no line" with scenarios {
@@ -113,7 +93,7 @@ test "a blank or zero discount has no line" with scenarios {
 
     """
 
-  expect_price(usual, rows, CommandResult { stdout })
+  expect run_price(low_minimum, rows) == CommandResult { stdout }
 }
 
 test "a discount is rounded once, and is listed with no sign if it comes to nothing"
@@ -159,11 +139,11 @@ test "a discount is rounded once, and is listed with no sign if it comes to noth
 
     """
 
-  expect_price(usual, rows, CommandResult { stdout })
+  expect run_price(low_minimum, rows) == CommandResult { stdout }
 }
 
 test "a surcharge's amount and its condition see the freight after the discount" with scenarios {
-  rates = usual
+  rates = low_minimum
     + "surcharge \"Dangerous goods\": 15% of freight when cargo is dangerous\n"
     + "surcharge \"Handling\": 9.00 when freight < 650\n"
 
@@ -194,7 +174,7 @@ test "a surcharge's amount and its condition see the freight after the discount"
 
     """
 
-  expect_price(rates, rows, CommandResult { stdout })
+  expect run_price(rates, rows) == CommandResult { stdout }
 }
 
 test "a bad discount gets a reason, and the other rows are priced" with scenarios {
@@ -229,7 +209,7 @@ test "a bad discount gets a reason, and the other rows are priced" with scenario
 
     """
 
-  expect_price(usual, rows, CommandResult { exit_code: 3, stdout, stderr })
+  expect run_price(low_minimum, rows) == CommandResult { exit_code: 3, stdout, stderr }
 }
 
 test "a file with two columns of discounts prices nothing" with scenarios {
@@ -238,8 +218,8 @@ test "a file with two columns of discounts prices nothing" with scenarios {
     A1,FRA,JFK,general,20,0,5,10
     """
 
-  stderr = "s.csv:1: there's more than one column named discount_percent, so nothing was priced\n"
-  expect_price(usual, rows, CommandResult { exit_code: 2, stderr })
+  expect run_price(low_minimum, rows)
+    == unreadable(line: 1, "there's more than one column named discount_percent")
 }
 
 test "a discount comes off the freight of the shipment's own version" with scenarios {
@@ -290,7 +270,7 @@ test "a discount comes off the freight of the shipment's own version" with scena
 
     """
 
-  expect_price(rates, rows, CommandResult { stdout })
+  expect run_price(rates, rows) == CommandResult { stdout }
 }
 
 test "a quote says when the minimum limited its discount, and surcharges see the minimum"
@@ -325,5 +305,6 @@ test "a quote says when the minimum limited its discount, and surcharges see the
 
     """
 
-  expect_price(usual + `surcharge "Security": 10% of freight`, rows, CommandResult { stdout })
+  expect run_price(low_minimum + `surcharge "Security": 10% of freight`, rows)
+    == CommandResult { stdout }
 }

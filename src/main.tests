@@ -1,147 +1,99 @@
 // These tests run the real main on a simulated machine.
-import server/scenarios { CommandResult, run_command, write_file }
+import server/scenarios { CommandResult }
+import ./harness { header, rejected, run_check, run_main, run_price, unreadable, usual_tariff }
 
-const good_tariff = """
-  currency EUR
-  divisor 6000 cm3 per kg
-  cargo general, dangerous
-  route FRA -> JFK \{
-    minimum 75
-    break 0 to 45 kg at 5.20
-    break 45 to 100 kg at 4.10
-    break 100 to 5000 kg at 3.40
-  }
-  """
+const with_gap = usual_tariff.replace("break 45", "break 50")
+const gap = "7:3: gap before this break: no rate covers 45 kg to 50 kg"
 
-// Runs a test's commands on a machine that has a good tariff, one with a gap and one with an
-// overlap.
-fn with_tool(scene: fn()) {
-  gap = good_tariff.replace("break 45", "break 50")
-  overlap = good_tariff.replace("break 100", "break 90")
-  files = [("good", good_tariff.bytes), ("gap", gap.bytes), ("overlap", overlap.bytes)]
-  scenarios.run(main, autostart: false, files: files, scene)
-}
-
-const gap_report = """
-  gap:7:3: gap before this break: no rate covers 45 kg to 50 kg
-  gap has 1 problem, and can't price anything
-
-  """
-
-const overlap_report = """
-  overlap:8:3: overlap with the break on line 7: both cover 90 kg to 100 kg
-  overlap has 1 problem, and can't price anything
-
-  """
+const with_overlap = usual_tariff.replace("break 100", "break 90")
+const overlap = "8:3: overlap with the break on line 7: both cover 90 kg to 100 kg"
 
 test "check accepts a good tariff, and points at a gap or an overlap" with scenarios {
-  with_tool(() => {
-    expect run_command("check good")
-      == CommandResult { stdout: "good has 1 route and no problems\n" }
-    expect run_command("check gap") == CommandResult { exit_code: 1, stderr: gap_report }
-    expect run_command("check overlap") == CommandResult { exit_code: 1, stderr: overlap_report }
-  })
+  expect run_check(usual_tariff) == CommandResult { stdout: "t has 1 route and no problems\n" }
+  expect run_check(with_gap) == rejected([gap])
+  expect run_check(with_overlap) == rejected([overlap])
 }
 
 test "check refuses two surcharges whose names differ only in the case of an umlaut"
     with scenarios {
-  with_tool(() => {
-    surcharges = "surcharge \"Zollgebühr\": 12\nsurcharge \"ZOLLGEBÜHR\": 12\n"
-    write_file("rates", "{good_tariff}\n{surcharges}")
-    expect run_command("check rates") == CommandResult {
-      exit_code: 1,
-      stderr: "rates:11:1: surcharge \"ZOLLGEBÜHR\" is already defined on line 10\n"
-        + "rates has 1 problem, and can't price anything\n",
-    }
-  })
+  surcharges = "surcharge \"Zollgebühr\": 12\nsurcharge \"ZOLLGEBÜHR\": 12\n"
+  expect run_check(usual_tariff + surcharges)
+    == rejected([`11:1: surcharge "ZOLLGEBÜHR" is already defined on line 10`])
 }
 
 test "a missing file or a wrong command line exits with 2" with scenarios {
-  with_tool(() => {
-    expect run_command("check x")
-      == CommandResult { exit_code: 2, stderr: "tariff: x: no such file or folder\n" }
-    expect run_command("check").exit_code == 2
-    expect run_command("--help").stdout.contains("usage")
-  })
+  expect run_main("check x")
+    == CommandResult { exit_code: 2, stderr: "tariff: x: no such file or folder\n" }
+  expect run_main("check").exit_code == 2
+  expect run_main("--help").stdout.contains("usage")
 }
-
-const header = "id,origin,destination,cargo,weight_kg,volume_m3\n"
 
 test "price itemizes each shipment, and says when a heavier break or the minimum applied"
     with scenarios {
-  with_tool(() => {
-    write_file(
-      "in",
-      header + "A,FRA,JFK,general,120,1.2\nB,FRA,JFK,general,37.6,0.1\nC,FRA,JFK,general,2,0\n",
-    )
-    stdout = """
-      A: FRA -> JFK, general
-        Chargeable weight 200 kg (actual 120 kg, volumetric 200 kg)
-        Freight, 200 kg at 3.40                       680.00
-        Total EUR                                     680.00
+  rows = "A,FRA,JFK,general,120,1.2\nB,FRA,JFK,general,37.6,0.1\nC,FRA,JFK,general,2,0\n"
+  stdout = """
+    A: FRA -> JFK, general
+      Chargeable weight 200 kg (actual 120 kg, volumetric 200 kg)
+      Freight, 200 kg at 3.40                       680.00
+      Total EUR                                     680.00
 
-      B: FRA -> JFK, general
-        Chargeable weight 38 kg (actual 37.6 kg, volumetric 16.667 kg)
-        Heavier break is cheaper: 45 kg at 4.10 = 184.50, not 38 kg at 5.20 = 197.60
-        Freight, 45 kg at 4.10                        184.50
-        Total EUR                                     184.50
+    B: FRA -> JFK, general
+      Chargeable weight 38 kg (actual 37.6 kg, volumetric 16.667 kg)
+      Heavier break is cheaper: 45 kg at 4.10 = 184.50, not 38 kg at 5.20 = 197.60
+      Freight, 45 kg at 4.10                        184.50
+      Total EUR                                     184.50
 
-      C: FRA -> JFK, general
-        Chargeable weight 2 kg (actual 2 kg, volumetric 0 kg)
-        Minimum applies: 2 kg at 5.20 = 10.40 is below it
-        Freight, minimum charge                        75.00
-        Total EUR                                      75.00
+    C: FRA -> JFK, general
+      Chargeable weight 2 kg (actual 2 kg, volumetric 0 kg)
+      Minimum applies: 2 kg at 5.20 = 10.40 is below it
+      Freight, minimum charge                        75.00
+      Total EUR                                      75.00
 
-      Priced 3 of 3 shipments
+    Priced 3 of 3 shipments
 
-      """
+    """
 
-    expect run_command("price good in") == CommandResult { stdout }
-  })
+  expect run_price(usual_tariff, header + rows) == CommandResult { stdout }
 }
 
 test "a tariff with a gap or an overlap prices nothing, even at a weight that's clear of it"
     with scenarios {
-  with_tool(() => {
-    write_file("in", header + "A,FRA,JFK,general,10,0\n")
-    expect run_command("price gap in") == CommandResult { exit_code: 1, stderr: gap_report }
-    expect run_command("price overlap in") == CommandResult { exit_code: 1, stderr: overlap_report }
-  })
+  expect run_price(with_gap, header + "A,FRA,JFK,general,10,0\n") == rejected([gap])
+  expect run_price(with_overlap, header + "A,FRA,JFK,general,10,0\n") == rejected([overlap])
 }
 
 test "a shipment that can't be priced gets a reason, and doesn't stop the others" with scenarios {
-  with_tool(() => {
-    rows = [
-      "A,JFK,FRA,general,10,0",
-      "B,FRA,JFK,dangerus,10,0",
-      "C,FRA,JFK,general,4999.9,0",
-      "D,FRA,JFK,general,ten,0",
-      "E,FRA,JFK,general,9223372036854775.807,0",
-      "F,FRA,JFK,general,20,0",
-    ]
+  rows = [
+    "A,JFK,FRA,general,10,0",
+    "B,FRA,JFK,dangerus,10,0",
+    "C,FRA,JFK,general,4999.9,0",
+    "D,FRA,JFK,general,ten,0",
+    "E,FRA,JFK,general,9223372036854775.807,0",
+    "F,FRA,JFK,general,20,0",
+  ]
 
-    write_file("in", header + rows.join("\n"))
-    stdout = """
-      F: FRA -> JFK, general
-        Chargeable weight 20 kg (actual 20 kg, volumetric 0 kg)
-        Freight, 20 kg at 5.20                        104.00
-        Total EUR                                     104.00
+  stdout = """
+    F: FRA -> JFK, general
+      Chargeable weight 20 kg (actual 20 kg, volumetric 0 kg)
+      Freight, 20 kg at 5.20                        104.00
+      Total EUR                                     104.00
 
-      Priced 1 of 6 shipments
+    Priced 1 of 6 shipments
 
-      """
+    """
 
-    stderr = """
-      in:2: A not priced: the tariff has no route JFK -> FRA
-      in:3: B not priced: the tariff has no type of cargo named 'dangerus'
-      in:4: C not priced: its chargeable weight is 5000 kg, and the route takes only weights under 5000 kg
-      in:5: not priced: weight_kg 'ten' isn't a number
-      in:6: E not priced: its weight or its price is too large to work out
+  stderr = """
+    s.csv:2: A not priced: the tariff has no route JFK -> FRA
+    s.csv:3: B not priced: the tariff has no type of cargo named 'dangerus'
+    s.csv:4: C not priced: its chargeable weight is 5000 kg, and the route takes only weights under 5000 kg
+    s.csv:5: not priced: weight_kg 'ten' isn't a number
+    s.csv:6: E not priced: its weight or its price is too large to work out
 
-      """
+    """
 
-    expect run_command("price good in") == CommandResult { exit_code: 3, stdout, stderr }
-  })
+  with_limit = usual_tariff.replace("100 kg and over", "100 to 5000 kg")
+  expect run_price(with_limit, header + rows.join("\n"))
+    == CommandResult { exit_code: 3, stdout, stderr }
 }
 
 test "a row whose first cell is blank isn't skipped" with scenarios {
@@ -155,43 +107,29 @@ test "a row whose first cell is blank isn't skipped" with scenarios {
 
     """
 
-  with_tool(() => {
-    write_file("in", "notes,{header},A1,FRA,JFK,general,20,0\n,,FRA,JFK,general,30,0\n,,,,,,\n")
-    expect run_command("price good in")
-      == CommandResult { exit_code: 3, stdout, stderr: "in:3: not priced: id is blank\n" }
-  })
+  rows = ",A1,FRA,JFK,general,20,0\n,,FRA,JFK,general,30,0\n,,,,,,\n"
+  expect run_price(usual_tariff, "notes,{header}{rows}")
+    == CommandResult { exit_code: 3, stdout, stderr: "s.csv:3: not priced: id is blank\n" }
 }
 
 test "a file that isn't valid CSV prices nothing" with scenarios {
-  with_tool(() => {
-    write_file("in", header + "A,FRA,JFK,general,10,0\n\"B\n")
-    expect run_command("price good in") == CommandResult {
-      exit_code: 2,
-      stderr: "in:3: a quote isn't closed, so nothing was priced\n",
-    }
-  })
+  expect run_price(usual_tariff, header + "A,FRA,JFK,general,10,0\n\"B\n")
+    == unreadable(line: 3, "a quote isn't closed")
 }
 
 const header_with_notes = "id,origin,destination,cargo,weight_kg,volume_m3,notes\n"
 
 test "a weight with a comma isn't priced, even if the row's last cell is blank" with scenarios {
-  with_tool(() => {
-    write_file("in", header_with_notes + "A1,FRA,JFK,general,1,200,0.5,\n")
-    expect run_command("price good in") == CommandResult {
-      exit_code: 3,
-      stdout: "Priced 0 of 1 shipment\n",
-      stderr: "in:2: not priced: the row has 8 cells, but the header has 7\n",
-    }
-  })
-}
-
-fn refused_for_stray_quote(line: Int) -> CommandResult {
-  CommandResult {
-    exit_code: 2,
-    stderr: "in:{line}: this row runs over several lines and may hide shipments "
-      + "(look for a stray quote), so nothing was priced\n",
+  row = "A1,FRA,JFK,general,1,200,0.5,\n"
+  expect run_price(usual_tariff, header_with_notes + row) == CommandResult {
+    exit_code: 3,
+    stdout: "Priced 0 of 1 shipment\n",
+    stderr: "s.csv:2: not priced: the row has 8 cells, but the header has 7\n",
   }
 }
+
+const stray_quote =
+  "this row runs over several lines and may hide shipments (look for a stray quote)"
 
 test "two ditto marks don't hide the shipments between them" with scenarios {
   rows = """
@@ -203,26 +141,19 @@ test "two ditto marks don't hide the shipments between them" with scenarios {
 
     """
 
-  with_tool(() => {
-    write_file("in", header_with_notes + rows)
-    expect run_command("price good in") == refused_for_stray_quote(line: 3)
-  })
+  expect run_price(usual_tariff, header_with_notes + rows) == unreadable(line: 3, stray_quote)
 }
 
 test "ditto marks in different columns don't join two shipments" with scenarios {
   rows = "x,A1,FRA,JFK,general,20,0,\"\n\",A2,FRA,JFK,general,30,0,\n"
-  with_tool(() => {
-    write_file("in", "ref,{header_with_notes}{rows}")
-    expect run_command("price good in") == refused_for_stray_quote(line: 2)
-  })
+  expect run_price(usual_tariff, "ref,{header_with_notes}{rows}")
+    == unreadable(line: 2, stray_quote)
 }
 
 test "a stray quote in the header doesn't hide a shipment" with scenarios {
   rows = "A1,FRA,JFK,general,20,0,\"\nA2,FRA,JFK,general,30,0,\n"
-  with_tool(() => {
-    write_file("in", header_with_notes.replace("notes", "\"") + rows)
-    expect run_command("price good in") == refused_for_stray_quote(line: 1)
-  })
+  expect run_price(usual_tariff, header_with_notes.replace("notes", "\"") + rows)
+    == unreadable(line: 1, stray_quote)
 }
 
 test "with seven columns, an address over two lines may bring its row to eleven commas, not twelve"
@@ -249,82 +180,68 @@ test "with seven columns, an address over two lines may bring its row to eleven 
 
     """
 
-  with_tool(() => {
-    write_file("in", header_with_notes + rows)
-    expect run_command("price good in") == CommandResult { stdout }
+  expect run_price(usual_tariff, header_with_notes + rows) == CommandResult { stdout }
 
-    write_file("in", header_with_notes + rows.replace("NY,", "NY, 11430,"))
-    expect run_command("price good in") == refused_for_stray_quote(line: 2)
-  })
+  expect run_price(usual_tariff, header_with_notes + rows.replace("NY,", "NY, 11430,"))
+    == unreadable(line: 2, stray_quote)
 }
 
 test "an id can't forge a line of a quote" with scenarios {
-  with_tool(() => {
-    write_file("in", header + "\"A\n  Total EUR 0.00\",FRA,JFK,general,10,0\n")
-    expect run_command("price good in").stdout.starts_with("A\u{fffd}  Total EUR 0.00: FRA")
-  })
+  rows = "\"A\n  Total EUR 0.00\",FRA,JFK,general,10,0\n"
+  expect run_price(usual_tariff, header + rows).stdout.starts_with("A\u{fffd}  Total EUR 0.00: FRA")
 }
 
 test "an id can't forge another shipment's reason" with scenarios {
-  with_tool(() => {
-    write_file("in", header + "\"A\nin:9: B\",JFK,FRA,general,10,0\n")
-    expect run_command("price good in").stderr
-      == "in:2: A\u{fffd}in:9: B not priced: the tariff has no route JFK -> FRA\n"
-  })
+  expect run_price(usual_tariff, header + "\"A\ns.csv:9: B\",JFK,FRA,general,10,0\n").stderr
+    == "s.csv:2: A\u{fffd}s.csv:9: B not priced: the tariff has no route JFK -> FRA\n"
 }
 
 test "a quote prints large weights and amounts in full" with scenarios {
-  with_tool(() => {
-    write_file("rates", good_tariff.replace("to 5000 kg at 3.40", "kg and over at 98765.4321"))
-    write_file("in", header + "A,FRA,JFK,general,123456.789,600\n")
-    stdout = """
-      A: FRA -> JFK, general
-        Chargeable weight 123457 kg (actual 123456.789 kg, volumetric 100000 kg)
-        Freight, 123457 kg at 98765.4321        12193283950.77
-        Total EUR                               12193283950.77
+  rates = usual_tariff.replace("3.40", "98765.4321")
+  stdout = """
+    A: FRA -> JFK, general
+      Chargeable weight 123457 kg (actual 123456.789 kg, volumetric 100000 kg)
+      Freight, 123457 kg at 98765.4321        12193283950.77
+      Total EUR                               12193283950.77
 
-      Priced 1 of 1 shipment
+    Priced 1 of 1 shipment
 
-      """
+    """
 
-    expect run_command("price rates in") == CommandResult { stdout }
-  })
+  expect run_price(rates, header + "A,FRA,JFK,general,123456.789,600\n") == CommandResult { stdout }
 }
 
 test "surcharges come after the minimum, and use the shipment's own weight" with scenarios {
-  with_tool(() => {
-    surcharges = """
+  surcharges = """
+    surcharge "Fuel": 0.85 * weight
+    surcharge "Dangerous goods": max(60, 50% of freight) when cargo is dangerous
+    """
 
-      surcharge "Fuel": 0.85 * weight
-      surcharge "Dangerous goods": max(60, 50% of freight) when cargo is dangerous
-      """
+  rates = usual_tariff.replace("}", `surcharge "Customs": 12 }`) + surcharges
+  rows = "A,FRA,JFK,dangerous,38,0\nB,FRA,JFK,general,2,0\n"
+  stdout = """
+    A: FRA -> JFK, dangerous
+      Chargeable weight 38 kg (actual 38 kg, volumetric 0 kg)
+      Heavier break is cheaper: 45 kg at 4.10 = 184.50, not 38 kg at 5.20 = 197.60
+      Freight, 45 kg at 4.10                        184.50
+      Fuel                                           32.30
+      Dangerous goods                                92.25
+      Customs                                        12.00
+      Total EUR                                     321.05
 
-    write_file("rates", good_tariff.replace("}", `surcharge "Customs": 12 }`) + surcharges)
-    write_file("in", header + "A,FRA,JFK,dangerous,38,0\nB,FRA,JFK,general,2,0\n")
-    stdout = """
-      A: FRA -> JFK, dangerous
-        Chargeable weight 38 kg (actual 38 kg, volumetric 0 kg)
-        Heavier break is cheaper: 45 kg at 4.10 = 184.50, not 38 kg at 5.20 = 197.60
-        Freight, 45 kg at 4.10                        184.50
-        Fuel                                           32.30
-        Dangerous goods                                92.25
-        Customs                                        12.00
-        Total EUR                                     321.05
+    B: FRA -> JFK, general
+      Chargeable weight 2 kg (actual 2 kg, volumetric 0 kg)
+      Minimum applies: 2 kg at 5.20 = 10.40 is below it
+      Freight, minimum charge                        75.00
+      Fuel                                            1.70
+      Customs                                        12.00
+      Total EUR                                      88.70
 
-      B: FRA -> JFK, general
-        Chargeable weight 2 kg (actual 2 kg, volumetric 0 kg)
-        Minimum applies: 2 kg at 5.20 = 10.40 is below it
-        Freight, minimum charge                        75.00
-        Fuel                                            1.70
-        Customs                                        12.00
-        Total EUR                                      88.70
+    Priced 2 of 2 shipments
 
-      Priced 2 of 2 shipments
+    """
 
-      """
-
-    expect run_command("price rates in") == CommandResult { stdout }
-  })
+  expect run_price(rates, header + rows) == CommandResult { stdout }
 }
 
 test "a surcharge that has no sensible amount refuses the shipment" with scenarios {
@@ -337,41 +254,31 @@ test "a surcharge that has no sensible amount refuses the shipment" with scenari
     ("9223372036854.7758 * 10000", "its weight or its price is too large to work out"),
   )
 
-  with_tool(() => {
-    write_file("rates", "{good_tariff}\nsurcharge \"X\": {formula}")
-    write_file("in", header + "A,FRA,JFK,general,10,0\n")
-    expect run_command("price rates in") == CommandResult {
-      exit_code: 3,
-      stdout: "Priced 0 of 1 shipment\n",
-      stderr: "in:2: A not priced: {reason}\n",
-    }
-  })
+  rates = "{usual_tariff}surcharge \"X\": {formula}"
+  expect run_price(rates, header + "A,FRA,JFK,general,10,0\n") == CommandResult {
+    exit_code: 3,
+    stdout: "Priced 0 of 1 shipment\n",
+    stderr: "s.csv:2: A not priced: {reason}\n",
+  }
 }
 
 test "freight that's too large to hold refuses the shipment" with scenarios {
-  with_tool(() => {
-    write_file("rates", good_tariff.replace("to 5000 kg at 3.40", "kg and over at 1000000000"))
-    write_file("in", header + "A,FRA,JFK,general,1000000000,0\n")
-    expect run_command("price rates in") == CommandResult {
-      exit_code: 3,
-      stdout: "Priced 0 of 1 shipment\n",
-      stderr: "in:2: A not priced: its weight or its price is too large to work out\n",
-    }
-  })
+  rates = usual_tariff.replace("3.40", "1000000000")
+  expect run_price(rates, header + "A,FRA,JFK,general,1000000000,0\n") == CommandResult {
+    exit_code: 3,
+    stdout: "Priced 0 of 1 shipment\n",
+    stderr: "s.csv:2: A not priced: its weight or its price is too large to work out\n",
+  }
 }
 
-const example_tariff: [u8] = embed "../examples/winter.tariff"
-const example_shipments: [u8] = embed "../examples/shipments.csv"
+const example_tariff: Str = embed "../examples/winter.tariff"
+const example_shipments: Str = embed "../examples/shipments.csv"
 
 test "the examples come to the totals that were worked out by hand" with scenarios {
-  with_tool(() => {
-    write_file("rates", example_tariff)
-    write_file("in", example_shipments)
-    run = run_command("price rates in")
-    expect run.exit_code == 0
-    expect run.stdout.lines()
-        .filter_map(line => line.strip_prefix("  Total EUR"))
-        .map(total => total.trim())
-      == ["288.80", "1184.00", "88.70"]
-  })
+  run = run_price(example_tariff, example_shipments)
+  expect run.exit_code == 0
+  expect run.stdout.lines()
+      .filter_map(line => line.strip_prefix("  Total EUR"))
+      .map(total => total.trim())
+    == ["288.80", "1184.00", "88.70"]
 }

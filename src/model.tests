@@ -1,9 +1,9 @@
 // Compares all that the program prints with a slow, plain model, which works in whole grams and
 // cents and calls none of the program's code.
-import server/scenarios { CommandResult, run_command, write_file }
+import server/scenarios { CommandResult }
 import ./calendar_model { Day, Span, Terms, dates }
 import ./formula_model { Airport, Cargo, Formula, Names, Question, Situation, decimal, wording }
-import ./main
+import ./harness { run_price }
 
 type Width = Int where 1 <= it <= 12  // in kilograms
 type Tenths = Int where 0 <= it <= 30
@@ -429,7 +429,7 @@ fn expected_run(rates: Rates, entries: [Entry], has_discounts: Bool) -> CommandR
     if entry is :bad(_, :blank_row) { continue }
     shipments += 1
     lines = expected_answer(rates, entry, "S{at + 2}", has_discounts) catch e {
-      stderr += "in:{at + 2}: {e.reason}\n"
+      stderr += "s.csv:{at + 2}: {e.reason}\n"
       continue
     }
 
@@ -445,13 +445,11 @@ fn Rates.bands(self) -> List<List<Band>> { @versions().map(each => each.1.bands(
 
 // Prices the entries without their column of discounts, and then with it.
 fn check_run(rates: Rates, entries: [Entry]) {
-  scenarios.run(main.main, autostart: false, () => {
-    write_file("rates", tariff_lines(rates, rates.bands()).join("\n"))
-    for has_discounts in [false, true] {
-      write_file("in", shipments_text(entries, rates.has_dates(), has_discounts))
-      expect run_command("price rates in") == expected_run(rates, entries, has_discounts)
-    }
-  })
+  tariff = tariff_lines(rates, rates.bands()).join("\n")
+  for has_discounts in [false, true] {
+    shipments = shipments_text(entries, rates.has_dates(), has_discounts)
+    expect run_price(tariff, shipments) == expected_run(rates, entries, has_discounts)
+  }
 }
 
 test "a mix of good and bad rows gets just the model's quotes and reasons" (
@@ -534,12 +532,8 @@ test "moving any break's end is reported at the next break, and nothing is price
   line = first_line
     + if rates.routes[Int(lane)].is_written_backward { count - 1 - next } else { next }
 
-  scenarios.run(main.main, autostart: false, () => {
-    write_file("rates", lines.join("\n"))
-    write_file("in", shipments_text(entries, rates.has_dates()))
-    run = run_command("price rates in")
-    expect run.exit_code == 1 and run.stdout == ""
-    expect run.stderr.starts_with("rates:{line}:3: {if is_gap { "gap" } else { "overlap" }}")
-    expect run.stderr.ends_with("rates has 1 problem, and can't price anything\n")
-  })
+  run = run_price(lines.join("\n"), shipments_text(entries, rates.has_dates()))
+  expect run.exit_code == 1 and run.stdout == ""
+  expect run.stderr.starts_with("t:{line}:3: {if is_gap { "gap" } else { "overlap" }}")
+  expect run.stderr.ends_with("\nt has 1 problem, and can't price anything\n")
 }

@@ -1,34 +1,13 @@
 // Runs the real main on tariffs whose rates depend on the date and the type of cargo.
-import server/scenarios { CommandResult, run_command, write_file }
-import ./main
+import server/scenarios { CommandResult }
+import ./harness { rejected, run_check, run_price, unreadable }
 
 const settings = "currency EUR\ndivisor 6000 cm3 per kg\ncargo general, perishable, flowers\n"
 const flat = "\{ minimum 75.00 break 0 kg and over at 5.00 }"
 const header = "id,origin,destination,cargo,weight_kg,volume_m3,date"
 
 // The first of these lines is line 4 of the tariff.
-fn expect_check(lines: [Str], expected: CommandResult) {
-  scenarios.run(main.main, autostart: false, () => {
-    write_file("t", settings + lines.join("\n"))
-    expect run_command("check t") == expected
-  })
-}
-
-fn expect_price(lines: [Str], rows: [Str], expected: CommandResult) {
-  scenarios.run(main.main, autostart: false, () => {
-    write_file("t", settings + lines.join("\n"))
-    write_file("s.csv", rows.join("\n"))
-    expect run_command("price t s.csv") == expected
-  })
-}
-
-fn rejected(problems: [Str]) -> CommandResult {
-  count = problems.size.with_noun("problem", "problems")
-  CommandResult {
-    exit_code: 1,
-    stderr: "{problems.join("\n")}\nt has {count}, and can't price anything\n",
-  }
-}
+fn tariff_of(lines: [Str]) -> Text { settings + lines.join("\n") }
 
 test "cargo gets the version that names it, or else the one with no for, and dates are ignored"
     with scenarios {
@@ -62,7 +41,8 @@ test "cargo gets the version that names it, or else the one with no for, and dat
     """
 
   stderr = "s.csv:4: A3 not priced: route FRA -> NBO has no rates for general\n"
-  expect_price(lines, rows, CommandResult { exit_code: 3, stdout, stderr })
+  expect run_price(tariff_of(lines), rows.join("\n"))
+    == CommandResult { exit_code: 3, stdout, stderr }
 }
 
 test "a version is repeated at the first that it clashes with, and its cargo has to be known"
@@ -76,13 +56,14 @@ test "a version is repeated at the first that it clashes with, and its cargo has
     "route FRA -> JFK {flat}",
   ]
 
-  expect_check(lines[..2], CommandResult { stdout: "t has 1 route and no problems\n" })
-  expect_check(lines, rejected([
-    "t:6:1: route FRA -> JFK is already defined on line 4",
-    "t:7:1: route FRA -> JFK is already defined on line 6",
-    "t:8:31: the tariff has no type of cargo named 'flowrs'",
-    "t:9:1: route FRA -> JFK is already defined on line 5",
-  ]))
+  expect run_check(tariff_of(lines[..2]))
+    == CommandResult { stdout: "t has 1 route and no problems\n" }
+  expect run_check(tariff_of(lines)) == rejected([
+    "6:1: route FRA -> JFK is already defined on line 4",
+    "7:1: route FRA -> JFK is already defined on line 6",
+    "8:31: the tariff has no type of cargo named 'flowrs'",
+    "9:1: route FRA -> JFK is already defined on line 5",
+  ])
 }
 
 test "versions clash if they share one day and one type of cargo" with scenarios {
@@ -92,7 +73,8 @@ test "versions clash if they share one day and one type of cargo" with scenarios
     "route FRA -> JFK for perishable, flowers until 2027-04-01 {flat}",
   ]
 
-  expect_check(lines, rejected(["t:6:1: route FRA -> JFK is already defined on line 5"]))
+  expect run_check(tariff_of(lines))
+    == rejected(["6:1: route FRA -> JFK is already defined on line 5"])
 }
 
 test "a version prices its own days, and a day with no version gets a reason" with scenarios {
@@ -125,15 +107,16 @@ test "a version prices its own days, and a day with no version gets a reason" wi
 
     """
 
-  expect_price(lines, rows, CommandResult { exit_code: 3, stdout, stderr })
+  expect run_price(tariff_of(lines), rows.join("\n"))
+    == CommandResult { exit_code: 3, stdout, stderr }
 }
 
 test "a date on any surcharge makes the date column required" with scenarios {
   peak = `surcharge "Peak" from 2027-10-01: 25`
   route = each("{flat}\n{peak}", flat.replace("}", "{peak} }"))
   rows = [header.trim_suffix(",date"), "A1,FRA,JFK,general,50,0"]
-  stderr = "s.csv:1: there's no column named date, so nothing was priced\n"
-  expect_price(["route FRA -> JFK {route}"], rows, CommandResult { exit_code: 2, stderr })
+  expect run_price(tariff_of(["route FRA -> JFK {route}"]), rows.join("\n"))
+    == unreadable(line: 1, "there's no column named date")
 }
 
 test "outside its period a surcharge isn't charged, or even worked out" with scenarios {
@@ -156,7 +139,8 @@ test "outside its period a surcharge isn't charged, or even worked out" with sce
     """
 
   stderr = "s.csv:3: A2 not priced: surcharge \"Bulk\" divides by zero\n"
-  expect_price(lines, rows, CommandResult { exit_code: 3, stdout, stderr })
+  expect run_price(tariff_of(lines), rows.join("\n"))
+    == CommandResult { exit_code: 3, stdout, stderr }
 }
 
 test "a day that's missed between a surcharge's periods is a problem, and nothing is priced"
@@ -167,8 +151,9 @@ test "a day that's missed between a surcharge's periods is a problem, and nothin
     `surcharge "Fuel" from 2027-04-01: 0.95 * weight`,
   ]
 
-  problem = "t:9:1: gap before this surcharge: nothing covers 2027-03-31 to 2027-03-31"
-  expect_price(lines, [header, "A1,FRA,JFK,general,50,0,2027-05-01"], rejected([problem]))
+  problem = "9:1: gap before this surcharge: nothing covers 2027-03-31 to 2027-03-31"
+  expect run_price(tariff_of(lines), [header, "A1,FRA,JFK,general,50,0,2027-05-01"].join("\n"))
+    == rejected([problem])
 }
 
 test "days missed between one version's surcharge and another's aren't a problem" with scenarios {
@@ -179,7 +164,7 @@ test "days missed between one version's surcharge and another's aren't a problem
     `surcharge "Customs" from 2027-04-01: 14 }`,
   ]
 
-  expect_check(lines, CommandResult { stdout: "t has 1 route and no problems\n" })
+  expect run_check(tariff_of(lines)) == CommandResult { stdout: "t has 1 route and no problems\n" }
 }
 
 test "of two periods of a surcharge that share a day, the later in the file is a repeat"
@@ -190,7 +175,8 @@ test "of two periods of a surcharge that share a day, the later in the file is a
     `surcharge "Fuel" until 2027-04-01: 0.85 * weight`,
   ]
 
-  expect_check(lines, rejected([`t:6:1: surcharge "Fuel" is already defined on line 5`]))
+  expect run_check(tariff_of(lines))
+    == rejected([`6:1: surcharge "Fuel" is already defined on line 5`])
 }
 
 test "a version's surcharge can't have a tariff-wide one's name, even for other days"
@@ -202,7 +188,8 @@ test "a version's surcharge can't have a tariff-wide one's name, even for other 
     `surcharge "Fuel" from 2027-03-01 until 2027-03-31: 1`,
   ]
 
-  expect_check(lines, rejected([`t:5:1: surcharge "fuel" is already defined on line 6`]))
+  expect run_check(tariff_of(lines))
+    == rejected([`5:1: surcharge "fuel" is already defined on line 6`])
 }
 
 test "periods at the ends of the calendar leave a gap like any others" with scenarios {
@@ -212,11 +199,12 @@ test "periods at the ends of the calendar leave a gap like any others" with scen
     `surcharge "Fuel" until 0000-01-01: 1`,
   ]
 
-  problem = "t:5:1: gap before this surcharge: nothing covers 0000-01-02 to 9999-12-30"
-  expect_check(lines, rejected([problem]))
+  problem = "5:1: gap before this surcharge: nothing covers 0000-01-02 to 9999-12-30"
+  expect run_check(tariff_of(lines)) == rejected([problem])
 }
 
-// The tariff that the ticket gave. Its versions and its fuel are out of order.
+// A year's rates, with winter, summer and a season for flowers. Its versions and its fuel are out
+// of order.
 const year_round = """
   route FRA -> JFK from 2027-04-01 \{
     minimum 80.00
@@ -245,7 +233,8 @@ const year_round = """
   """
 
 test "check counts a route once, however many versions it has" with scenarios {
-  expect_check([year_round], CommandResult { stdout: "t has 2 routes and no problems\n" })
+  expect run_check(tariff_of([year_round]))
+    == CommandResult { stdout: "t has 2 routes and no problems\n" }
 }
 
 test "one tariff prices each side of every change of rates" with scenarios {
@@ -332,7 +321,7 @@ test "one tariff prices each side of every change of rates" with scenarios {
 
     """
 
-  expect_price([year_round], rows, CommandResult { stdout })
+  expect run_price(tariff_of([year_round]), rows.join("\n")) == CommandResult { stdout }
 }
 
 test "a bad date gets a reason, and so does a weight that only another version takes"
@@ -369,5 +358,6 @@ test "a bad date gets a reason, and so does a weight that only another version t
 
     """
 
-  expect_price([year_round], rows, CommandResult { exit_code: 3, stdout, stderr })
+  expect run_price(tariff_of([year_round]), rows.join("\n"))
+    == CommandResult { exit_code: 3, stdout, stderr }
 }

@@ -31,10 +31,11 @@ END
 sed 's/break 45/break 50/' good.tariff > gap.tariff
 
 expect_exit 0 "$PROGRAM" check good.tariff
-expect_text out 'no problems'
+expect_text out 'good.tariff has 1 route and no problems'
 
 expect_exit 1 "$PROGRAM" check gap.tariff
 expect_text err 'gap.tariff:7:3: gap'
+expect_text err 'gap.tariff has 1 problem'
 
 expect_exit 2 "$PROGRAM" check missing
 expect_text err 'no such file or folder'
