@@ -1,15 +1,9 @@
-import ./syntax { Lane }
-
-fn flowers() -> Shipment {
-  lane = Lane { origin: "FRA", destination: "JFK" }
-  Shipment { id: "A", lane, cargo: "perishable", weight: 30, volume: 0.24 }
-}
+import ./samples { flower_facts }
 
 fn number(whole: Int) -> Amount { :constant(Fraction.ratio(whole, 1)) }
 
 test "an amount is worked out exactly from the shipment's facts" {
-  shipment = flowers()
-  facts = Facts { shipment, weight: 40, freight: 184.50 }
+  facts = flower_facts()
   expect Quantity.all.map(each => Amount.quantity(each).value(facts).to_money())
     == [40, 30, 0.24, 184.50]
 
@@ -19,8 +13,7 @@ test "an amount is worked out exactly from the shipment's facts" {
 }
 
 test "what a condition rules out isn't worked out" {
-  shipment = flowers()
-  facts = Facts { shipment, weight: 40, freight: 184.50 }
+  facts = flower_facts()
   broken = Amount.reciprocal(number(0))
   is_dangerous = Condition.one_of(:cargo, ["dangerous"])
   expect Amount.choice(is_dangerous, broken, number(5)).value(facts).to_money() == 5

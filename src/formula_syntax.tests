@@ -1,8 +1,6 @@
 import big { Integer }
-import ./formula { Facts }
 import ./formula_model { Airport, Cargo, Formula, Operator, Question, Situation }
-import ./shipments { Shipment }
-import ./syntax { Lane }
+import ./samples { flower_facts }
 
 // Returns a formula's value for 40 kg of flowers, or the offset and message of its mistake.
 fn outcome(text: Str) -> Text {
@@ -10,11 +8,7 @@ fn outcome(text: Str) -> Text {
   amount = parse_amount(edit input, edit found) catch e { return "{e.at}: {e.message}" }
   expect input.is_at_end()
 
-  lane = Lane { origin: "FRA", destination: "JFK" }
-  shipment = Shipment { id: "A", lane, cargo: "perishable", weight: 30, volume: 0.24 }
-  value = amount.value(Facts { shipment, weight: 40, freight: 184.50 }) catch _ {
-    return "divides by 0"
-  }
+  value = amount.value(flower_facts()) catch _ { return "divides by 0" }
 
   (value.to_money() else panic("these are all small")).text()
 }
@@ -105,9 +99,7 @@ fn check_against_model(formula: Formula) {
   expect found.mentions.map(each => "{each.subject.name} {each.name.value}") == names_in(text)
   expect found.mentions.all(each => text[each.name.at..].starts_with(each.name.value))
 
-  lane = Lane { origin: "FRA", destination: "JFK" }
-  shipment = Shipment { id: "A", lane, cargo: "perishable", weight: 30, volume: 0.24 }
-  facts = Facts { shipment, weight: 40, freight: 184.50 }
+  facts = flower_facts()
   model = formula.value(situation) catch _ {
     expect amount.value(facts) fails _
     return

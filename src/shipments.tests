@@ -1,4 +1,5 @@
-const header = "id,origin,destination,cargo,weight_kg,volume_m3\n"
+import ./harness { header }
+import ./samples { LineBreak, RareBreak, all_line_breaks }
 
 fn reason_for(row: Str) -> Text {
   match read(header + row)[0].content {
@@ -103,12 +104,6 @@ expect read(header) == []
 
 const stray_quote =
   "this row runs over several lines and may hide shipments (look for a stray quote)"
-
-table LineBreak | text: Str {
-  lf            | "\n"
-  cr_lf         | "\r\n"
-  cr            | "\r"
-}
 
 const wide_header = "ref,id,origin,notes,destination,cargo,weight_kg,volume_m3,remarks"
 const wide_row = "x,A,FRA,,JFK,general,10,0,ok"
@@ -400,17 +395,8 @@ test "a byte-order mark doesn't hide a second header whose first heading is the 
   }
 }
 
-// All that Unicode counts as the end of a line, apart from CR and LF.
-table RareBreak       | text: Str  | code: Str {
-  vertical_tab        | "\u{b}"    | "U+000B"
-  form_feed           | "\u{c}"    | "U+000C"
-  next_line           | "\u{85}"   | "U+0085"
-  line_separator      | "\u{2028}" | "U+2028"
-  paragraph_separator | "\u{2029}" | "U+2029"
-}
-
-fn RareBreak.reason(self) -> Text {
-  "the header has the character {@code}, at which only some editors end a line "
+fn rare_break_reason(rare: RareBreak) -> Text {
+  "the header has the character {rare.code}, at which only some editors end a line "
     + "(use an ordinary line break)"
 }
 
@@ -421,7 +407,7 @@ test "however its lines end, each shipment in a file is read or the file is refu
   count: RowCount,
 ) {
   [headings, row] = export.file().lines() else panic("an export has one shipment")
-  ending = each(["\n", "\r\n", "\r"] + RareBreak.all.map(rare => rare.text))
+  ending = each(all_line_breaks())
   rows = read(headings + ending + "{row}{ending}".repeat(count)) catch e {
     expect e.line == 1 and not ending.has('\n')
     return
@@ -436,7 +422,7 @@ test "a rare line break is refused anywhere in the header, and allowed in other 
   for at in 0..=headings.size {
     expect read("\n{headings[..at]}{rare.text}{headings[at..]}\n") fails Unreadable {
       line: 2,
-      reason: rare.reason(),
+      reason: rare_break_reason(rare),
     }
   }
 

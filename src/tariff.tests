@@ -1,5 +1,6 @@
 import ./calendar_model { Span, Terms, dates }
 import ./formula_model { Formula, Question, wording }
+import ./samples { LineBreak, RareBreak, all_line_breaks }
 
 const settings = "currency EUR  divisor 6000 cm3 per kg  cargo general\n"
 
@@ -189,18 +190,7 @@ test "a comment that ends with a Unicode line separator doesn't hide the surchar
     == ["5:9: only some editors end a line at the character U+2028: use an ordinary line break"]
 }
 
-// All that Unicode counts as the end of a line. Every editor agrees on the ordinary ones.
-table Ending          | text: Str  | is_ordinary: Bool {
-  lf                  | "\n"       | true
-  cr_lf               | "\r\n"     | true
-  cr                  | "\r"       | true
-  vertical_tab        | "\u{b}"    | false
-  form_feed           | "\u{c}"    | false
-  next_line           | "\u{85}"   | false
-  line_separator      | "\u{2028}" | false
-  paragraph_separator | "\u{2029}" | false
-}
-
+type Ending = ordinary(LineBreak) | rare(RareBreak)
 data SurchargeLine { comment: Text?, ending: Ending }
 type SurchargeLines = List<SurchargeLine> where it.size <= 4
 
@@ -212,14 +202,16 @@ test "however lines end, a tariff has each surcharge that can be seen, or says w
     var shown = "surcharge \"Fee {at}\": 1"
     if line.comment is some(drawn) {
       var comment = copy drawn
-      for ending in Ending.all { comment = comment.replace(ending.text, "") }
+      for ending in all_line_breaks() { comment = comment.replace(ending, "") }
       shown += " #{comment}"
     }
 
-    text += shown + line.ending.text
-    if not line.ending.is_ordinary and unclear is none {
-      unclear = "{at + 5}:{shown.char_count() + 1}"
+    text += shown + match line.ending {
+      :ordinary(ending) => ending.text
+      :rare(ending) => ending.text
     }
+
+    if line.ending is :rare(_) and unclear is none { unclear = "{at + 5}:{shown.char_count() + 1}" }
   }
 
   tariff = read(text) catch rejected {
@@ -304,7 +296,7 @@ test "a character added to a name makes another name just when it can be seen" {
   route = with_route(["break 0 kg and over at 5"])
   for code in List.filled_by(0x100, at => at) + List.filled_by(0x100, at => 0x2800 + at) {
     char = Char.of(u32(code)) else panic("none of these is a surrogate")
-    if char == '"' or Ending.all.any(ending => ending.text == "{char}") { continue }
+    if char == '"' or all_line_breaks().has("{char}") { continue }
 
     is_seen = not (code is 0..=0x20 | 0x7f..=0xa0 | 0xad | 0x2800)
     is_space = code is 0x09 | 0x20 | 0xa0
