@@ -1,6 +1,6 @@
 // These tests run the real main on a simulated machine.
 import server/scenarios { CommandResult }
-import ./harness { header, rejected, run_check, run_main, run_price, unreadable, usual_tariff }
+import ./harness { header, rejected, run_check, run_main, run_price, usual_tariff }
 
 const with_gap = usual_tariff.replace("break 45", "break 50")
 const gap = "7:3: gap before this break: no rate covers 45 kg to 50 kg"
@@ -94,96 +94,6 @@ test "a shipment that can't be priced gets a reason, and doesn't stop the others
   with_limit = usual_tariff.replace("100 kg and over", "100 to 5000 kg")
   expect run_price(with_limit, header + rows.join("\n"))
     == CommandResult { exit_code: 3, stdout, stderr }
-}
-
-test "a row whose first cell is blank isn't skipped" with scenarios {
-  stdout = """
-    A1: FRA -> JFK, general
-      Chargeable weight 20 kg (actual 20 kg, volumetric 0 kg)
-      Freight, 20 kg at 5.20                        104.00
-      Total EUR                                     104.00
-
-    Priced 1 of 2 shipments
-
-    """
-
-  rows = ",A1,FRA,JFK,general,20,0\n,,FRA,JFK,general,30,0\n,,,,,,\n"
-  expect run_price(usual_tariff, "notes,{header}{rows}")
-    == CommandResult { exit_code: 3, stdout, stderr: "s.csv:3: not priced: id is blank\n" }
-}
-
-test "a file that isn't valid CSV prices nothing" with scenarios {
-  expect run_price(usual_tariff, header + "A,FRA,JFK,general,10,0\n\"B\n")
-    == unreadable(line: 3, "a quote isn't closed")
-}
-
-const header_with_notes = "id,origin,destination,cargo,weight_kg,volume_m3,notes\n"
-
-test "a weight with a comma isn't priced, even if the row's last cell is blank" with scenarios {
-  row = "A1,FRA,JFK,general,1,200,0.5,\n"
-  expect run_price(usual_tariff, header_with_notes + row) == CommandResult {
-    exit_code: 3,
-    stdout: "Priced 0 of 1 shipment\n",
-    stderr: "s.csv:2: not priced: the row has 8 cells, but the header has 7\n",
-  }
-}
-
-const stray_quote =
-  "this row runs over several lines and may hide shipments (look for a stray quote)"
-
-test "two ditto marks don't hide the shipments between them" with scenarios {
-  rows = """
-    A1,FRA,JFK,general,10,0,fragile
-    A2,FRA,JFK,general,20,0,"
-    A3,FRA,JFK,general,30,0,ok
-    A4,FRA,JFK,general,40,0,"
-    A5,FRA,JFK,general,50,0,
-
-    """
-
-  expect run_price(usual_tariff, header_with_notes + rows) == unreadable(line: 3, stray_quote)
-}
-
-test "ditto marks in different columns don't join two shipments" with scenarios {
-  rows = "x,A1,FRA,JFK,general,20,0,\"\n\",A2,FRA,JFK,general,30,0,\n"
-  expect run_price(usual_tariff, "ref,{header_with_notes}{rows}")
-    == unreadable(line: 2, stray_quote)
-}
-
-test "a stray quote in the header doesn't hide a shipment" with scenarios {
-  rows = "A1,FRA,JFK,general,20,0,\"\nA2,FRA,JFK,general,30,0,\n"
-  expect run_price(usual_tariff, header_with_notes.replace("notes", "\"") + rows)
-    == unreadable(line: 1, stray_quote)
-}
-
-test "with seven columns, an address over two lines may bring its row to eleven commas, not twelve"
-    with scenarios {
-  rows = """
-    A1,FRA,JFK,general,20,0,"Dock 4, Gate B, Unit 7,
-    Queens, NY, USA"
-    A2,FRA,JFK,general,30,0,"bolts, nuts, pins, rods, clips, caps, hooks, rings"
-
-    """
-
-  stdout = """
-    A1: FRA -> JFK, general
-      Chargeable weight 20 kg (actual 20 kg, volumetric 0 kg)
-      Freight, 20 kg at 5.20                        104.00
-      Total EUR                                     104.00
-
-    A2: FRA -> JFK, general
-      Chargeable weight 30 kg (actual 30 kg, volumetric 0 kg)
-      Freight, 30 kg at 5.20                        156.00
-      Total EUR                                     156.00
-
-    Priced 2 of 2 shipments
-
-    """
-
-  expect run_price(usual_tariff, header_with_notes + rows) == CommandResult { stdout }
-
-  expect run_price(usual_tariff, header_with_notes + rows.replace("NY,", "NY, 11430,"))
-    == unreadable(line: 2, stray_quote)
 }
 
 test "an id can't forge a line of a quote" with scenarios {

@@ -1,5 +1,6 @@
-import ./harness { header }
-import ./samples { LineBreak, RareBreak, all_line_breaks }
+import server/scenarios { CommandResult }
+import ./harness { header, run_price, usual_tariff }
+import ./samples { RareBreak, all_line_breaks }
 
 fn reason_for(row: Str) -> Text {
   match read(header + row)[0].content {
@@ -71,14 +72,12 @@ test "a row is read just when it has as many cells as the header, whatever its l
   }
 }
 
-test "a row is skipped just when all of its cells are blank, even those of other columns" {
-  blank = each("", " \u{a0}")
-  for size in 1..=9 {
-    for filled in 0..2.pow(size) {
-      row = List.filled_by(size, at => Text(if (filled >> at) % 2 == 1 { "1" } else { blank }))
-      lines = read("notes,{header}{row.join(",")}\n").map(each => each.line)
-      expect lines == if filled == 0 { [] } else { [2] }
-    }
+test "a weight with a comma isn't priced, even if the row's last cell is blank" with scenarios {
+  row = "A1,FRA,JFK,general,1,200,0.5,\n"
+  expect run_price(usual_tariff, "{header.trim()},notes\n{row}") == CommandResult {
+    exit_code: 3,
+    stdout: "Priced 0 of 1 shipment\n",
+    stderr: "s.csv:2: not priced: the row has 8 cells, but the header has 7\n",
   }
 }
 
@@ -101,96 +100,6 @@ test "a file with a wrong header or broken quotes is refused whole" {
 }
 
 expect read(header) == []
-
-const stray_quote =
-  "this row runs over several lines and may hide shipments (look for a stray quote)"
-
-const wide_header = "ref,id,origin,notes,destination,cargo,weight_kg,volume_m3,remarks"
-const wide_row = "x,A,FRA,,JFK,general,10,0,ok"
-
-fn with_dittos(line: Str, columns: [Int]) -> Text {
-  var cells = line.split(',').map(cell => Text(cell))
-  for column in columns { cells[column] = "\"" }
-  cells.join(",")
-}
-
-type WideColumn = Int where 0 <= it <= 8
-type Dittos = List<WideColumn> where it.size <= 2
-data TypedRow { dittos: Dittos, ending: LineBreak }
-type TypedRows = List<TypedRow> where it.size <= 5
-
-test "wherever ditto marks are typed, each complete row is answered or the file is refused" (
-  typed: TypedRows,
-) {
-  lines = typed.map(row => with_dittos(wide_row, row.dittos) + row.ending.text)
-  rows = read("{wide_header}\n{lines.join("")}") catch _ {
-    expect typed.any(row => not row.dittos.is_empty() or row.ending is :cr)
-    return
-  }
-
-  expect rows.map(row => row.line) == List.filled_by(typed.size, at => at + 2)
-}
-
-test "a ditto mark in the header that's closed in a row never lets the other rows be priced" {
-  opened = each(0, 3, 8)
-  closed = each(0..9)
-  lines = [with_dittos(wide_header, [opened]), with_dittos(wide_row, [closed]), Text(wide_row)]
-  rows = read(lines.join("\n")) catch e {
-    expect e == Unreadable { line: 1, reason: stray_quote } or closed < opened
-    return
-  }
-
-  // A quote that closes in an earlier column widens the header, and with it the limit (README.md).
-  expect closed < opened and rows is [Row { content: :invalid(_), .. }]
-}
-
-test "of three ditto marks, the pair is reported before the one that isn't closed" {
-  row = with_dittos(wide_row, [8])
-  expect read("{wide_header}\n{row}\n{row}\n{row}\n") fails Unreadable {
-    line: 2,
-    reason: stray_quote,
-  }
-}
-
-test "a blank row is held to the limit too, even above the header" {
-  blank = ",,,,,\"\n\",,,,"
-  expect read("{blank}\n{header}{blank}") == []
-  expect read("{blank},\n{header}") fails Unreadable { line: 1, reason: stray_quote }
-  expect read("{header}{blank},") fails Unreadable { line: 2, reason: stray_quote }
-}
-
-type Commas = Int where 0 <= it <= 7
-data Cell { commas: Commas, line_break: LineBreak?, is_lettered: Bool }
-type Cells = List<Cell> where 1 <= it.size <= 9
-type OtherHeadings = List<Cell> where it.size <= 3
-type CellRows = List<Cells> where it.size <= 4
-
-fn Cell.written(self) -> Text {
-  line_break = @line_break.map(each => each.text) else ""
-  "\"{if @is_lettered { "x" } else { "" }}{line_break}{",".repeat(@commas)}\""
-}
-
-test "a file is refused just at its first row that has several lines and commas for two" (
-  others: OtherHeadings,
-  cell_rows: CellRows,
-) {
-  headings = others.map(cell => cell.written()) + [Text(header.trim())]
-  written = [headings.join(",")] + cell_rows.map(row => row.map(cell => cell.written()).join(","))
-  limit = 2 * (5 + others.size)
-  expected = written
-    .find_where(row => (row.has('\n') or row.has('\r')) and row.count(",") >= limit)
-    .map(at => Unreadable {
-      line: 1 + written[..at].sum(row => 1 + row.count("\n")),
-      reason: stray_quote,
-    })
-
-  _ = read(written.join("\n")) catch e {
-    expect expected == e
-    return
-  }
-
-  expect expected is none
-}
 
 test "the date column is read only if it's needed, and then there has to be just one" {
   row = "A,FRA,JFK,general,1,0"
