@@ -19,6 +19,7 @@ pub const usual_tariff = """
 
 pub const fuel = "surcharge \"Fuel\": 0.85 * weight\n"
 pub const header = "id,origin,destination,cargo,weight_kg,volume_m3\n"
+pub const usual_row = "A1,FRA,JFK,general,200,0"
 
 pub fn run_main(command: Str, tariff: Str = "", shipments: Str = "") -> CommandResult {
   var outcome: CommandResult? = none

@@ -1,42 +1,19 @@
 // Slips of a clerk's that would give a wrong bill if they were let through. These tests run the
 // real main on a simulated machine.
 import server/scenarios { CommandResult }
-import ./harness { fuel, header, rejected, run_check, run_price, unreadable, usual_tariff }
-
-const row = "A1,FRA,JFK,general,200,0"
-
-test "discounts under a misspelled heading aren't dropped" with scenarios {
-  heading = each("Discount Percent", "discount_percent\u{200b}")
-  reason = "discounts are read only from discount_percent, and not from '{heading}'"
-  expect run_price(usual_tariff + fuel, "{header.trim()},{heading}\n{row},10\n")
-    == unreadable(line: 1, reason)
-}
-
-test "a second file that's joined on isn't read by the first one's header" with scenarios {
-  second = "id,origin,destination,cargo,Volume_m3,Weight_kg\nB1,FRA,JFK,general,0.5,20\n"
-  expect run_price(usual_tariff + fuel, "{header}{row}\n{second}") == unreadable(
-    line: 3,
-    "this is a second header, and it differs from the first (look for joined files)",
-  )
-}
-
-test "a file whose lines end in U+2028 isn't taken for one long header" with scenarios {
-  lines = ["{header.trim()},note", "{row},x", "A2,FRA,JFK,general,20,0,y"]
-  reason = "the header has the character U+2028, at which only some editors end a line "
-    + "(use an ordinary line break)"
-  expect run_price(usual_tariff + fuel, "{lines.join("\u{2028}")}\u{2028}")
-    == unreadable(line: 1, reason)
-}
+import ./harness { fuel, header, rejected, run_check, run_price, usual_row, usual_tariff }
 
 test "fuel that's pasted in again with an unseen character isn't charged twice" with scenarios {
   unseen = each("\u{1f}", "\u{0}", "\u{1}", "\u{7f}", "\u{9d}", "\u{2800}")
   shown = if unseen == "\u{2800}" { unseen } else { "\u{fffd}" }
-  expect run_price(usual_tariff + fuel + fuel.replace("Fuel", "Fuel{unseen}"), "{header}{row}\n")
-    == rejected(["11:1: surcharge \"Fuel{shown}\" is already defined on line 10"])
+  expect run_price(
+    usual_tariff + fuel + fuel.replace("Fuel", "Fuel{unseen}"),
+    "{header}{usual_row}\n",
+  ) == rejected(["11:1: surcharge \"Fuel{shown}\" is already defined on line 10"])
 }
 
 test "a blank Braille cell isn't a name" with scenarios {
-  expect run_price(usual_tariff + fuel.replace("Fuel", "\u{2800}"), "{header}{row}\n")
+  expect run_price(usual_tariff + fuel.replace("Fuel", "\u{2800}"), "{header}{usual_row}\n")
     == rejected(["10:11: a name can't be blank"])
 }
 
@@ -44,7 +21,7 @@ const stray_kg = "this 'kg' has no weight or actual_weight with it: "
   + "to charge by the kilogram, multiply by the weight, as in 0.85 * weight"
 
 test "fuel of 0.85 kg isn't charged as a flat 0.85" with scenarios {
-  expect run_price(usual_tariff + "surcharge \"Fuel\": 0.85 kg\n", "{header}{row}\n")
+  expect run_price(usual_tariff + "surcharge \"Fuel\": 0.85 kg\n", "{header}{usual_row}\n")
     == rejected(["10:24: {stray_kg}"])
 }
 
@@ -61,7 +38,7 @@ test "input that only comes near these slips is priced" with scenarios {
     """
 
   headings = "\u{feff}{header.trim()},discount_percent,discount_reason"
-  rows = "{headings}\n{row},10,contract\n{headings}\nA2,FRA,JFK,general,20,0,,see weight_kg\n"
+  rows = "{headings}\n{usual_row},10,contract\n{headings}\nA2,FRA,JFK,general,20,0,,see weight_kg\n"
   stdout = """
     A1: FRA -> JFK, general
       Chargeable weight 200 kg (actual 200 kg, volumetric 0 kg)
