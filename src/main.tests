@@ -1,6 +1,6 @@
 // These tests run the real main on a simulated machine.
 import server/scenarios { CommandResult }
-import ./harness { header, rejected, run_check, run_main, run_price, usual_tariff }
+import ./harness { fuel, header, rejected, run_check, run_main, run_price, usual_row, usual_tariff }
 
 const with_gap = usual_tariff.replace("break 45", "break 50")
 const gap = "7:3: gap before this break: no rate covers 45 kg to 50 kg"
@@ -12,13 +12,6 @@ test "check accepts a good tariff, and points at a gap or an overlap" with scena
   expect run_check(usual_tariff) == CommandResult { stdout: "t has 1 route and no problems\n" }
   expect run_check(with_gap) == rejected([gap])
   expect run_check(with_overlap) == rejected([overlap])
-}
-
-test "check refuses two surcharges whose names differ only in the case of an umlaut"
-    with scenarios {
-  surcharges = "surcharge \"Zollgebühr\": 12\nsurcharge \"ZOLLGEBÜHR\": 12\n"
-  expect run_check(usual_tariff + surcharges)
-    == rejected([`11:1: surcharge "ZOLLGEBÜHR" is already defined on line 10`])
 }
 
 test "a missing file or a wrong command line exits with 2" with scenarios {
@@ -179,6 +172,41 @@ test "freight that's too large to hold refuses the shipment" with scenarios {
     stdout: "Priced 0 of 1 shipment\n",
     stderr: "s.csv:2: A not priced: its weight or its price is too large to work out\n",
   }
+}
+
+test "a kg with its weight, a discount_reason and a repeated header stop no quote" with scenarios {
+  surcharges = """
+    surcharge "Screening": 0.1 * max(weight, 45 kg)
+    surcharge "Handling": if weight < 100 kg then 20 else 35 when 10 kg < actual_weight
+    """
+
+  headings = "\u{feff}{header.trim()},discount_percent,discount_reason"
+  rows = "{headings}\n{usual_row},10,contract\n{headings}\nA2,FRA,JFK,general,20,0,,see weight_kg\n"
+  stdout = """
+    A1: FRA -> JFK, general
+      Chargeable weight 200 kg (actual 200 kg, volumetric 0 kg)
+      Freight, 200 kg at 3.40                       680.00
+      Discount, 10%                                 -68.00
+      Fuel                                          170.00
+      Screening                                      20.00
+      Handling                                       35.00
+      Total EUR                                     837.00
+
+    A2: FRA -> JFK, general
+      Chargeable weight 20 kg (actual 20 kg, volumetric 0 kg)
+      Freight, 20 kg at 5.20                        104.00
+      Fuel                                           17.00
+      Screening                                       4.50
+      Handling                                       20.00
+      Total EUR                                     145.50
+
+    Priced 2 of 3 shipments
+
+    """
+
+  stderr = "s.csv:3: not priced: weight_kg 'weight_kg' isn't a number\n"
+  expect run_price(usual_tariff + fuel + surcharges, rows)
+    == CommandResult { exit_code: 3, stdout, stderr }
 }
 
 const example_tariff: Str = embed "../examples/winter.tariff"

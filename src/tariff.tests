@@ -1,21 +1,6 @@
 import ./calendar_model { Span, Terms, dates }
-import ./formula_model { Formula, Question, wording }
 import ./samples { LineBreak, RareBreak, all_line_breaks }
-
-const settings = "currency EUR  divisor 6000 cm3 per kg  cargo general\n"
-
-fn problems_in(text: Str) -> List<Text> {
-  _ = read(text) catch rejected {
-    return rejected.problems.map(each => "{each.line}:{each.column}: {each.message}")
-  }
-
-  []
-}
-
-// Returns a tariff with one route, in which the first of these lines is line 3.
-fn with_route(lines: [Str]) -> Text {
-  "{settings}route FRA -> JFK \{ minimum 75\n{lines.join("\n")}\n}"
-}
+import ./tariff_helpers { problems_in, settings, with_route }
 
 test "breaks may be written in any order" {
   tariff = read(with_route(["break 45 kg and over at 4", "break 0 to 45 kg at 5"]))
@@ -224,118 +209,6 @@ test "however lines end, a tariff has each surcharge that can be seen, or says w
   expect unclear is none
 }
 
-test "a surcharge that's pasted in again with a no-break space isn't charged twice" {
-  text = with_route([
-    "break 0 kg and over at 5",
-    "surcharge \"War risk\": 1",
-    "surcharge \"War\u{a0}risk\": 1",
-  ])
-
-  expect problems_in(text) == ["5:1: surcharge \"War\u{a0}risk\" is already defined on line 4"]
-}
-
-type Word = war | risk | warrisk
-
-table Space | text: Str {
-  plain     | " "
-  double    | "  "
-  tab       | "\t"
-  no_break  | "\u{a0}"
-  narrow    | "\u{202f}"
-}
-
-table Hidden       | text: Str {
-  nothing          | ""
-  soft_hyphen      | "\u{ad}"
-  zero_width_space | "\u{200b}"
-  direction_mark   | "\u{200e}"
-  byte_order_mark  | "\u{feff}"
-  null             | "\u{0}"
-  unit_separator   | "\u{1f}"
-  delete           | "\u{7f}"
-  high_control     | "\u{9d}"
-  blank_braille    | "\u{2800}"
-}
-
-// How a name was typed or pasted, which makes no difference to what a customer reads.
-data Typing { space: Space, hidden: Hidden, is_padded: Bool, is_in_capitals: Bool }
-type Words = List<Word> where it.size <= 3
-
-fn Typing.surcharge(self, words: [Word]) -> Text {
-  padding = if @is_padded { "{@space.text}{@hidden.text}" } else { "" }
-  name = words
-    .map(word => "{word.name[..2]}{@hidden.text}{word.name[2..]}")
-    .join("{@space.text}{@hidden.text}")
-  "surcharge \"{padding}{if @is_in_capitals { name.upper_ascii() } else { name }}{padding}\": 1"
-}
-
-test "surcharges are accepted just when their names have words, and the words differ" (
-  first: Words,
-  other: Words,
-  typings: [Typing; 2],
-) {
-  second = each(first, other)
-  problems = problems_in(with_route([
-    "break 0 kg and over at 5",
-    typings[0].surcharge(first),
-    typings[1].surcharge(second),
-  ]))
-
-  if first.is_empty() or second.is_empty() {
-    expect problems == ["{if first.is_empty() { 4 } else { 5 }}:11: a name can't be blank"]
-  } else if first == second {
-    expect problems is [problem]
-      and problem.starts_with("5:1: ")
-      and problem.ends_with("is already defined on line 4")
-  } else {
-    expect problems == []
-  }
-}
-
-test "a character added to a name makes another name just when it can be seen" {
-  route = with_route(["break 0 kg and over at 5"])
-  for code in List.filled_by(0x100, at => at) + List.filled_by(0x100, at => 0x2800 + at) {
-    char = Char.of(u32(code)) else panic("none of these is a surrogate")
-    if char == '"' or all_line_breaks().has("{char}") { continue }
-
-    is_seen = not (code is 0..=0x20 | 0x7f..=0xa0 | 0xad | 0x2800)
-    is_space = code is 0x09 | 0x20 | 0xa0
-    expect problems_in("{route}\nsurcharge \"{char}\": 1")
-      == if is_seen { [] } else { ["5:11: a name can't be blank"] }
-
-    for (name, is_other) in [
-      ("{char}Fuel", is_seen),
-      ("Fu{char}el", is_seen or is_space),
-      ("Fuel {char}", is_seen),
-    ] {
-      problems = problems_in("{route}\nsurcharge \"Fuel\": 1\nsurcharge \"{name}\": 1")
-      expect problems.map(problem => problem.ends_with("is already defined on line 5"))
-        == if is_other { [] } else { [true] }
-    }
-  }
-}
-
-test "case doesn't tell names apart outside ASCII, and nor does the way an accent was typed" {
-  (first, second) = each(
-    ("Zollgebühr", "ZOLLGEBÜHR"),
-    ("Sûreté", "SÛRETÉ"),
-    ("Opłata", "OPŁATA"),
-    ("Сбор", "СБОР"),
-    ("Τέλος", "ΤΈΛΟΣ"),
-    ("Zollgebühr", "ZOLLGEBU\u{308}HR"),
-  )
-
-  route = with_route(["break 0 kg and over at 5"])
-  expect problems_in("{route}\nsurcharge \"{first}\": 12\nsurcharge \"{second}\": 12")
-    == ["6:1: surcharge \"{second}\" is already defined on line 5"]
-}
-
-test "names that differ in an accent or in a character outside ASCII are both accepted" {
-  (first, second) = each(("Zollgebühr", "Zollgebuhr"), ("Сбор", "Сыр"), ("X-ray", "X\u{2011}ray"))
-  route = with_route(["break 0 kg and over at 5"])
-  expect problems_in("{route}\nsurcharge \"{first}\": 12\nsurcharge \"{second}\": 12") == []
-}
-
 data DrawnVersion { is_return: Bool, terms: Terms }
 type DrawnVersions = List<DrawnVersion> where 1 <= it.size <= 6
 
@@ -431,64 +304,4 @@ test "a gap is reported once, and only if no period of that name covers it" {
     check_fees([fees, [], []])
     check_fees([[], [], fees])
   }
-}
-
-const stray_kg = "this 'kg' has no weight or actual_weight with it: "
-  + "to charge by the kilogram, multiply by the weight, as in 0.85 * weight"
-
-// Every airport starts a route and ends one, so any drawn condition is valid. The surcharge's
-// formulas are line 3.
-fn with_formulas(formulas: Str, is_tariff_wide: Bool = true) -> Text {
-  route = "\{ minimum 0 break 0 kg and over at 1"
-  (before, after) = if is_tariff_wide { ("}", "") } else { ("", "}") }
-  "{settings.trim()}, perishable, dangerous route FRA -> JFK {route} } route JFK -> NBO {route} }\n"
-    + "route NBO -> FRA {route} {before} surcharge \"Fee\":\n{formulas}\n{after}"
-}
-
-test "drawn formulas are refused at just the model's kg, and accepted once that's corrected" (
-  amount: Formula,
-  condition: Question?,
-  is_tariff_wide: Bool,
-) {
-  written = wording(amount, condition)
-  offsets =
-    List.filled_by(written.text.size, at => at).filter(at => written.text[at..].starts_with("kg"))
-  expect offsets.size == written.kgs.size
-
-  var expected = List<Text>()
-  for at, kg in written.kgs {
-    if kg is :reported { expected.push("3:{offsets[at] + 1}: {stray_kg}") }
-  }
-
-  expect problems_in(with_formulas(written.text, is_tariff_wide)) == expected
-  expect problems_in(with_formulas(written.corrected(), is_tariff_wide)) == []
-}
-
-test "each comparison and each amount needs a weight of its own for its kg" {
-  // A ^ marks each kg that's reported.
-  marked = each(
-    "0.1 * max(weight, 45 kg)",
-    "if weight < 100 kg then 20 else 35 when 10 kg < actual_weight",
-    "0.1 * weight + 0.85 kg",
-    "if volume > 1 then weight else 45 kg",
-    "1 when (if volume > 1 then weight else 0) > 45 kg",
-    "max(25, 0.85 ^kg)",
-    "0.85^kg + 1 kg",
-    "if weight < 100 kg then 0.85 ^kg else 35",
-    "0.85 ^kg when weight > 100 kg",
-    "weight when volume > 100 ^kg",
-    "if freight > 100 ^kg then weight else 0",
-    "1 when (if weight > 1 then 2 else 3) > 2 ^kg",
-    "max(1 ^kg, if volume > 2 ^kg then 3 kg else 4) when 5 ^kg < 6 kg",
-  )
-
-  marks = List.filled_by(marked.size, at => at).filter(at => marked[at] == '^')
-  expect problems_in(with_formulas(marked.replace("^", "")))
-    == marks.map(at => "3:{at + 1 - marked[..at].count("^")}: {stray_kg}")
-}
-
-test "a kg that has no weight doesn't keep a gap from being reported" {
-  text = with_route([`surcharge "Fuel": 0.85 kg`, "break 5 kg and over at 5"])
-  expect problems_in(text)
-    == ["3:24: {stray_kg}", "4:1: gap before this break: no rate covers 0 kg to 5 kg"]
 }
