@@ -308,3 +308,38 @@ test "a quote says when the minimum limited its discount, and surcharges see the
   expect run_price(low_minimum + `surcharge "Security": 10% of freight`, rows)
     == CommandResult { stdout }
 }
+
+test "half off a freight of 104.00 stops at a minimum of 75.00" with scenarios {
+  rows = """
+    id,origin,destination,cargo,weight_kg,volume_m3,discount_percent
+    A1,FRA,JFK,general,20,0,50
+    A2,FRA,JFK,general,2,0,10
+    """
+
+  stdout = """
+    A1: FRA -> JFK, general
+      Chargeable weight 20 kg (actual 20 kg, volumetric 0 kg)
+      Discount is limited: the freight can't go below the minimum of 75.00
+      Freight, 20 kg at 5.20                        104.00
+      Discount, 50%                                 -29.00
+      Fuel                                           17.00
+      Security                                        7.50
+      Total EUR                                      99.50
+
+    A2: FRA -> JFK, general
+      Chargeable weight 2 kg (actual 2 kg, volumetric 0 kg)
+      Minimum applies: 2 kg at 5.20 = 10.40 is below it
+      Discount is limited: the freight can't go below the minimum of 75.00
+      Freight, minimum charge                        75.00
+      Discount, 10%                                   0.00
+      Fuel                                            1.70
+      Security                                        7.50
+      Total EUR                                      84.20
+
+    Priced 2 of 2 shipments
+
+    """
+
+  rates = usual_tariff + fuel + `surcharge "Security": 10% of freight`
+  expect run_price(rates, rows) == CommandResult { stdout }
+}

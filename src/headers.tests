@@ -1,4 +1,4 @@
-import server/scenarios
+import server/scenarios { CommandResult }
 import ./harness { fuel, header, run_price, unreadable, usual_row, usual_tariff }
 import ./samples { RareBreak, all_line_breaks }
 import ./shipments { Content, Row, Shipment, read }
@@ -120,6 +120,34 @@ test "a second file that's joined on isn't read by the first one's header" with 
   second = "id,origin,destination,cargo,Volume_m3,Weight_kg\nB1,FRA,JFK,general,0.5,20\n"
   expect run_price(usual_tariff + fuel, "{header}{usual_row}\n{second}")
     == unreadable(line: 3, second_header)
+}
+
+test "a header that's repeated in another case gets a reason, and the rows around it are priced"
+    with scenarios {
+  rows = "\u{feff},,,,,,\r\n"
+    + "Cargo,Note, ID ,Origin,Destination,Volume_m3,Weight_kg\r\n"
+    + "General,x,A1,fra, jfk ,5E-05,20.0000\r\n"
+    + ",,,,,,\r\n"
+    + "\u{feff}cargo,note,id,origin,destination,volume_m3, weight_kg\r\n"
+    + "general,a\u{2028}b,A1,FRA,JFK,0.6,1.200\r\n"
+
+  stdout = """
+    A1: FRA -> JFK, general
+      Chargeable weight 20 kg (actual 20 kg, volumetric 0.009 kg)
+      Freight, 20 kg at 5.20                        104.00
+      Total EUR                                     104.00
+
+    A1: FRA -> JFK, general
+      Chargeable weight 100 kg (actual 1.2 kg, volumetric 100 kg)
+      Freight, 100 kg at 3.40                       340.00
+      Total EUR                                     340.00
+
+    Priced 2 of 3 shipments
+
+    """
+
+  stderr = "s.csv:5: not priced: weight_kg 'weight_kg' isn't a number\n"
+  expect run_price(usual_tariff, rows) == CommandResult { exit_code: 3, stdout, stderr }
 }
 
 table Field | heading: Str       | cell: Str {

@@ -14,6 +14,11 @@ test "check accepts a good tariff, and points at a gap or an overlap" with scena
   expect run_check(with_overlap) == rejected([overlap])
 }
 
+test "check points at a misspelled type of cargo in a condition" with scenarios {
+  expect run_check(usual_tariff + `surcharge "Cool chain": 8 when cargo is perishible`)
+    == rejected(["10:41: the tariff has no type of cargo named 'perishible'"])
+}
+
 test "a missing file or a wrong command line exits with 2" with scenarios {
   expect run_main("check x")
     == CommandResult { exit_code: 2, stderr: "tariff: x: no such file or folder\n" }
@@ -49,10 +54,64 @@ test "price itemizes each shipment, and says when a heavier break or the minimum
   expect run_price(usual_tariff, header + rows) == CommandResult { stdout }
 }
 
+test "a tie names no heavier break and no minimum, and a far heavier break can win" with scenarios {
+  rates = """
+    currency USD
+    divisor 5000 cm3 per kg
+    round weight up to 1 kg
+    cargo general
+    route FRA -> JFK \{
+      minimum 50.00
+      break 300 kg and over at 1.25
+      break 0 to 50 kg at 5.00
+      break 50 to 100 kg at 4.00
+      break 100 to 300 kg at 3.90
+    }
+    """
+
+  rows = """
+    id,origin,destination,cargo,weight_kg,volume_m3
+    A1,FRA,JFK,general,40,0
+    A2,FRA,JFK,general,40.001,0
+    A3,FRA,JFK,general,10,0.475
+    A4,FRA,JFK,general,10,0
+    """
+
+  stdout = """
+    A1: FRA -> JFK, general
+      Chargeable weight 40 kg (actual 40 kg, volumetric 0 kg)
+      Freight, 40 kg at 5.00                        200.00
+      Total USD                                     200.00
+
+    A2: FRA -> JFK, general
+      Chargeable weight 41 kg (actual 40.001 kg, volumetric 0 kg)
+      Heavier break is cheaper: 50 kg at 4.00 = 200.00, not 41 kg at 5.00 = 205.00
+      Freight, 50 kg at 4.00                        200.00
+      Total USD                                     200.00
+
+    A3: FRA -> JFK, general
+      Chargeable weight 95 kg (actual 10 kg, volumetric 95 kg)
+      Heavier break is cheaper: 300 kg at 1.25 = 375.00, not 95 kg at 4.00 = 380.00
+      Freight, 300 kg at 1.25                       375.00
+      Total USD                                     375.00
+
+    A4: FRA -> JFK, general
+      Chargeable weight 10 kg (actual 10 kg, volumetric 0 kg)
+      Freight, 10 kg at 5.00                         50.00
+      Total USD                                      50.00
+
+    Priced 4 of 4 shipments
+
+    """
+
+  expect run_price(rates, rows) == CommandResult { stdout }
+}
+
 test "a tariff with a gap or an overlap prices nothing, even at a weight that's clear of it"
     with scenarios {
-  expect run_price(with_gap, header + "A,FRA,JFK,general,10,0\n") == rejected([gap])
-  expect run_price(with_overlap, header + "A,FRA,JFK,general,10,0\n") == rejected([overlap])
+  shipments = header + "A,FRA,JFK,general,{each(10, 200)},0\n"
+  expect run_price(with_gap, shipments) == rejected([gap])
+  expect run_price(with_overlap, shipments) == rejected([overlap])
 }
 
 test "a shipment that can't be priced gets a reason, and doesn't stop the others" with scenarios {
@@ -147,6 +206,49 @@ test "surcharges come after the minimum, and use the shipment's own weight" with
   expect run_price(rates, header + rows) == CommandResult { stdout }
 }
 
+test "a quote lists the tariff-wide surcharges first, even one that comes to nothing"
+    with scenarios {
+  surcharges = """
+    surcharge "Handling": if weight > 100 kg then 20 else 35 + 5
+    surcharge "Cool chain": 8 * ceil(actual_weight / 50 kg) when cargo not in (general) and origin is fra
+    surcharge "Insurance": (3/4)% of freight
+    surcharge "Waived": 0
+    """
+
+  rows = """
+    id,origin,destination,cargo,weight_kg,volume_m3
+    A1,FRA,JFK,perishable,100.1,0
+    A2,FRA,JFK,general,50,0
+    """
+
+  stdout = """
+    A1: FRA -> JFK, perishable
+      Chargeable weight 100.5 kg (actual 100.1 kg, volumetric 0 kg)
+      Freight, 100.5 kg at 3.40                     341.70
+      Handling                                       20.00
+      Cool chain                                     24.00
+      Insurance                                       2.56
+      Waived                                          0.00
+      Customs                                        12.00
+      Total EUR                                     400.26
+
+    A2: FRA -> JFK, general
+      Chargeable weight 50 kg (actual 50 kg, volumetric 0 kg)
+      Freight, 50 kg at 4.10                        205.00
+      Handling                                       40.00
+      Insurance                                       1.54
+      Waived                                          0.00
+      Customs                                        12.00
+      Total EUR                                     258.54
+
+    Priced 2 of 2 shipments
+
+    """
+
+  rates = usual_tariff.replace("}", `surcharge "Customs": 12.00 }`) + surcharges
+  expect run_price(rates, rows) == CommandResult { stdout }
+}
+
 test "a surcharge that has no sensible amount refuses the shipment" with scenarios {
   (formula, reason) = each(
     ("1 / volume", `surcharge "X" divides by zero`),
@@ -163,6 +265,41 @@ test "a surcharge that has no sensible amount refuses the shipment" with scenari
     stdout: "Priced 0 of 1 shipment\n",
     stderr: "s.csv:2: A not priced: {reason}\n",
   }
+}
+
+test "a surcharge that refuses some shipments is still charged on the others" with scenarios {
+  surcharges = """
+    surcharge "Density": weight / volume / 100
+    surcharge "Heavy": weight - 30
+    """
+
+  rows = """
+    id,origin,destination,cargo,weight_kg,volume_m3
+    A1,FRA,JFK,general,20,0.1
+    A2,FRA,JFK,general,40,0
+    A3,FRA,JFK,general,50,0.25
+    """
+
+  stdout = """
+    A3: FRA -> JFK, general
+      Chargeable weight 50 kg (actual 50 kg, volumetric 41.667 kg)
+      Freight, 50 kg at 4.10                        205.00
+      Density                                         2.00
+      Heavy                                          20.00
+      Total EUR                                     227.00
+
+    Priced 1 of 3 shipments
+
+    """
+
+  stderr = """
+    s.csv:2: A1 not priced: surcharge "Heavy" comes to less than zero
+    s.csv:3: A2 not priced: surcharge "Density" divides by zero
+
+    """
+
+  expect run_price(usual_tariff + surcharges, rows)
+    == CommandResult { exit_code: 3, stdout, stderr }
 }
 
 test "freight that's too large to hold refuses the shipment" with scenarios {
