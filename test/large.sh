@@ -1,6 +1,7 @@
 #!/bin/sh
 # Runs a large tariff, a large file of shipments and extreme formulas through the built program.
 set -eu
+. "$(dirname "$0")/helpers.sh"
 
 # 17,576 routes, with 10 breaks each.
 awk 'BEGIN {
@@ -36,40 +37,30 @@ awk '{ cents = $NF; sub(/\./, "", cents) }
 
 # Ditto marks in the first and last rows would hide all of those between them.
 sed -e '2s/^S0/"/' -e '$s/^S[0-9]*/"/' large.csv > dittos.csv
-code=0
-"$PROGRAM" price large.tariff dittos.csv > out 2> err || code=$?
-test "$code" = 2
+expect_exit 2 "$PROGRAM" price large.tariff dittos.csv
 test ! -s out
 grep -q '^dittos.csv:2: this row runs over several lines' err
 
 # A second header after all of them, with two columns swapped.
 { cat large.csv; echo 'id,origin,destination,cargo,volume_m3,weight_kg'; } > joined.csv
-code=0
-"$PROGRAM" price large.tariff joined.csv > out 2> err || code=$?
-test "$code" = 2
+expect_exit 2 "$PROGRAM" price large.tariff joined.csv
 test ! -s out
 grep -q '^joined.csv:200002: this is a second header' err
 
 # Every line ends in a form feed, so the whole file is one header.
 tr '\n' '\f' < large.csv > feeds.csv
-code=0
-"$PROGRAM" price large.tariff feeds.csv > out 2> err || code=$?
-test "$code" = 2
+expect_exit 2 "$PROGRAM" price large.tariff feeds.csv
 test ! -s out
 grep -q '^feeds.csv:1: the header has the character U+000C' err
 
 # A kg with no weight in every route, and each is reported.
 sed 's/minimum 75/& surcharge "Screening": 0.1 kg/' large.tariff > kgs.tariff
-code=0
-"$PROGRAM" check kgs.tariff 2> err || code=$?
-test "$code" = 1
+expect_exit 1 "$PROGRAM" check kgs.tariff
 test "$(grep -c ":41: this 'kg' has no weight" err)" = 17576
 
 # A gap in every route, and each is reported.
 sed 's/break 100 to/break 101 to/' large.tariff > gaps.tariff
-code=0
-"$PROGRAM" check gaps.tariff 2> err || code=$?
-test "$code" = 1
+expect_exit 1 "$PROGRAM" check gaps.tariff
 test "$(grep -c ':3: gap before this break' err)" = 17576
 
 # The deepest formula that's allowed, and a very long one.
@@ -119,7 +110,5 @@ awk '/^  Total EUR/ { print $3 }' out | cmp - totals
 
 # Without the 15th, every month has a gap in its fuel.
 grep -v 'from ....-..-15' daily.tariff > missed.tariff
-code=0
-"$PROGRAM" check missed.tariff 2> err || code=$?
-test "$code" = 1
+expect_exit 1 "$PROGRAM" check missed.tariff
 test "$(grep -c 'gap before this surcharge: nothing covers ....-..-15 to ....-..-15$' err)" = 120
