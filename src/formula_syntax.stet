@@ -12,7 +12,8 @@
 //              | ( "min" | "max" ) "(" expression "," expression ")"
 import ./formula { Amount, Condition, Quantity, Relation, Subject }
 import ./fraction { Fraction }
-import ./tokens { Mistake, Placed, Tokens }
+import ./places { Mistake, Placed }
+import ./tokens { Tokens }
 
 // An airport or a type of cargo that a condition or a `for` names, which the tariff has to have.
 pub data Mention { subject: Subject, name: Placed<Text> }

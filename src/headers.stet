@@ -1,8 +1,8 @@
 // Finds the columns of a file of shipments by their headings, and refuses a header under which
 // shipments or their discounts would be misread.
 import unicode
+import ./characters { byte_order_mark, char_text, is_rare_line_break }
 import ./csv_rows { Unreadable }
-import ./tokens { char_text, is_rare_line_break }
 
 // These cases' names are the headings. A column with any other heading is ignored.
 pub type Column =
@@ -31,7 +31,7 @@ pub type Header { cells: List<Text>, positions: List<Size?> }
 pub fn read_header(cells: [Text], line: Size, needs_dates: Bool) -> Header fails Unreadable {
   claim if succeeds { (result.position(:date) is not none) == needs_dates }
 
-  check_no_rare_line_break(cells, line)
+  check_header_line_breaks(cells, line)
   positions =
     Column.all.map(column => find_column(column, need_for(column, needs_dates), cells, line))
   header = Header { cells, positions }
@@ -68,7 +68,7 @@ fn Heading.new(cell: Str) -> Heading { Heading { text: unicode.trim(cell) } }
 fn Heading.matches(self, name: Str) -> Bool { @text.equals_no_case_ascii(name) }
 
 // CSV doesn't end a row at a rare line break, so the shipments after one would pass for headings.
-fn check_no_rare_line_break(cells: [Text], line: Size) {
+fn check_header_line_breaks(cells: [Text], line: Size) {
   for char in cells.join(",").chars {
     if is_rare_line_break(char) {
       fail Unreadable {
@@ -121,8 +121,6 @@ fn Header.is_repeated_by(self, row: [Text]) -> Bool {
 
   true
 }
-
-const byte_order_mark = "\u{feff}"
 
 // A heading in a row at which a file may have been joined on. Such a file brings its byte-order
 // mark with it, at the start of its first cell.

@@ -1,8 +1,8 @@
 import server/scenarios { CommandResult }
 import ./harness { fuel, header, run_price, unreadable, usual_row, usual_tariff }
+import ./lanes { Lane }
 import ./samples { RareBreak, all_line_breaks }
 import ./shipments { Content, Row, Shipment, read }
-import ./syntax { Lane }
 
 test "columns are found in any order, and rows that share an id are each kept" (keys: [u8; 7]) {
   columns = [

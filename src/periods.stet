@@ -1,6 +1,6 @@
 // Days, and the periods that versions of a route and surcharges hold for.
 import time
-import ./tokens { Placed }
+import ./places { Placed }
 
 pub type Day = time.DayNumber       // Consecutive days have consecutive numbers.
 const earliest_day: Day = -719_528  // 0000-01-01

@@ -1,7 +1,7 @@
 // Values that the tests of several modules use.
 import ./formula { Facts }
+import ./lanes { Lane }
 import ./shipments { Shipment }
-import ./syntax { Lane }
 
 // The line breaks that every editor agrees on.
 pub table LineBreak | text: Str {

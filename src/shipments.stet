@@ -2,8 +2,8 @@
 import unicode
 import ./csv_rows { RowReader, Unreadable }
 import ./headers { Column, Header, read_header }
+import ./lanes { Lane }
 import ./periods { Day, bad_day, read_day }
-import ./syntax { Lane }
 import ./units { CubicMeters, Kilograms, Percent, Percentage, Volume, Weight }
 
 pub data Shipment {

@@ -3,8 +3,10 @@
 import ./breaks { Break }
 import ./formula { Surcharge }
 import ./formula_syntax { Findings, Mention, parse_amount, parse_condition }
+import ./lanes { Lane }
 import ./periods { Day, Period }
-import ./tokens { Mistake, Placed, Tokens, check_line_breaks }
+import ./places { Mistake, Placed }
+import ./tokens { Tokens, check_tariff_line_breaks }
 import ./units { Charge, Kilograms, Money, PerKilogram, Weight }
 import ./versions { Scope }
 import ./weighing { Divisor, Step }
@@ -18,10 +20,6 @@ pub data Definitions {
   routes: List<RouteDefinition> = [],
   surcharges: List<SurchargeDefinition> = [],
 }
-
-pub data Lane { origin: Text, destination: Text }
-
-pub fn Lane.text(self) -> Text { "{@origin} -> {@destination}" }
 
 // One version of a route. `mentions` has the types of cargo after its `for`.
 pub data RouteDefinition {
@@ -42,7 +40,7 @@ pub data SurchargeDefinition {
 }
 
 pub fn parse(text: Str) -> Definitions fails Mistake {
-  check_line_breaks(text)
+  check_tariff_line_breaks(text)
 
   var input = Tokens.new(text), definitions = Definitions {}
   while not input.is_at_end() {

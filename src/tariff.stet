@@ -1,12 +1,14 @@
 // Checks a tariff's definitions, and makes a Tariff of them only if nothing is wrong.
 import scan
 import ./breaks { Break, Fault, Ladder, fits, is_seamless }
+import ./characters { byte_order_mark }
 import ./formula { Surcharge }
 import ./formula_syntax { Mention }
+import ./lanes { Lane }
 import ./names { name_key }
 import ./periods { Day, Period, day_text, find_gaps, is_left_out }
-import ./syntax { Definitions, Lane, RouteDefinition, SurchargeDefinition }
-import ./tokens { Mistake, Placed }
+import ./places { Mistake, Placed }
+import ./syntax { Definitions, RouteDefinition, SurchargeDefinition }
 import ./units { Weight, weight_text }
 import ./versions { Scope, Version, clash, have_no_clash }
 import ./weighing { Scale, Step }
@@ -85,7 +87,7 @@ pub fn read(file: Str) -> Tariff fails Rejected {
 // Drops a byte-order mark, and ends every line with LF. An editor shows a lone CR as the end of a
 // line, so a comment that ran on past one would hide definitions that the clerk can see.
 fn plain_text(file: Str) -> Text {
-  file.trim_prefix("\u{feff}").replace("\r\n", "\n").replace("\r", "\n")
+  file.trim_prefix(byte_order_mark).replace("\r\n", "\n").replace("\r", "\n")
 }
 
 // Collects mistakes, so that one run reports them all. A method that returns none has noted why.

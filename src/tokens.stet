@@ -2,13 +2,11 @@
 // runs from # to the end of its line.
 import scan
 import unicode
+import ./characters { char_text, is_rare_line_break }
 import ./names { name_key }
 import ./periods { Day, bad_day, read_day }
+import ./places { Mistake, Placed }
 import ./units
-
-// Something wrong in a tariff file. Here and in Placed, `at` is a byte offset in that file.
-pub data Mistake { at: Size, message: Text }
-pub data Placed<T> { at: Size, value: T }
 
 pub type Tokens { scanner: scan.Scanner }
 
@@ -22,14 +20,9 @@ pub fn Tokens.new(text: Str) -> Tokens {
   Tokens { scanner: scan.new(text, scan.Comments { line: "#" }) }
 }
 
-// Only some editors end a line at these characters.
-pub fn is_rare_line_break(char: Char) -> Bool {
-  char is '\u{b}' | '\u{c}' | '\u{85}' | '\u{2028}' | '\u{2029}'
-}
-
 // There's no telling whether the clerk sees what follows a rare line break as a definition or as
 // the rest of a comment.
-pub fn check_line_breaks(text: Str) fails Mistake {
+pub fn check_tariff_line_breaks(text: Str) fails Mistake {
   for (at, char) in unicode.char_indices(text) {
     if is_rare_line_break(char) {
       fail Mistake {
@@ -38,10 +31,6 @@ pub fn check_line_breaks(text: Str) fails Mistake {
       }
     }
   }
-}
-
-pub fn char_text(char: Char) -> Text {
-  if char is '!'..='~' { "'{char}'" } else { "the character U+{Int(char).hex(4).upper_ascii()}" }
 }
 
 // Returns the offset at which the next token starts.
