@@ -21,16 +21,16 @@ pub spec fn is_seamless(breaks: [Break]) -> Bool {
     and every i in 1..breaks.size { breaks[i - 1].end == breaks[i].start }
 }
 
-// `at` is the position of the break at fault, and `other` is that of the break it runs into.
+// `index` is the position of the break at fault, and `other` is that of the break it runs into.
 pub type Fault =
-  | gap(at: Size, start: Weight, end: Weight)
-  | overlap(at: Size, other: Size, start: Weight, end: Weight?)
+  | gap(index: Size, start: Weight, end: Weight)
+  | overlap(index: Size, other: Size, start: Weight, end: Weight?)
 
 pub data Faults { list: List<Fault> }
 
 pub spec fn Fault.culprit(self) -> Size {
   match self {
-    :gap(at, _, _) | :overlap(at, _, _, _) => at
+    :gap(index, _, _) | :overlap(index, _, _, _) => index
   }
 }
 
@@ -48,30 +48,30 @@ spec fn Break.reaches(self, end: Weight?) -> Bool {
 
 // The break at this position starts at 0 kg and is the first, or starts just where those before it
 // leave off. Every other break is at fault.
-pub spec fn fits(breaks: [Break], at: Int) -> Bool {
-  0 <= at < breaks.size
-    and (every i in 0..at { breaks[i].ends_by(breaks[at].start) })
-    and (breaks[at].start == 0 or any i in 0..at { breaks[i].end == breaks[at].start })
+pub spec fn fits(breaks: [Break], index: Int) -> Bool {
+  0 <= index < breaks.size
+    and (every i in 0..index { breaks[i].ends_by(breaks[index].start) })
+    and (breaks[index].start == 0 or any i in 0..index { breaks[i].end == breaks[index].start })
 }
 
 // Whether a fault is really there, with just these weights and these breaks.
 pub spec fn Fault.is_true_of(self, breaks: [Break]) -> Bool {
   match self {
-    :gap(at, start, end) => {
-      at < breaks.size
+    :gap(index, start, end) => {
+      index < breaks.size
         and start < end
-        and end == breaks[at].start
-        and (every i in 0..at { breaks[i].ends_by(start) })
-        and (start == 0 or any i in 0..at { breaks[i].end == start })
+        and end == breaks[index].start
+        and (every i in 0..index { breaks[i].ends_by(start) })
+        and (start == 0 or any i in 0..index { breaks[i].end == start })
     }
-    :overlap(at, other, start, end) => {
-      other < at < breaks.size
-        and start == breaks[at].start
+    :overlap(index, other, start, end) => {
+      other < index < breaks.size
+        and start == breaks[index].start
         and breaks[other].covers(start)
-        and breaks[at].reaches(end)
+        and breaks[index].reaches(end)
         and breaks[other].reaches(end)
-        and (end == breaks[at].end or end == breaks[other].end)
-        and every i in 0..at { breaks[other].reaches(breaks[i].end) }
+        and (end == breaks[index].end or end == breaks[other].end)
+        and every i in 0..index { breaks[other].reaches(breaks[i].end) }
     }
   }
 }
@@ -79,8 +79,8 @@ pub spec fn Fault.is_true_of(self, breaks: [Break]) -> Bool {
 // Each break at fault is listed once, with what's wrong with it, and no other is.
 pub spec fn are_faults_of(faults: [Fault], breaks: [Break]) -> Bool {
   (every fault in faults { fault.is_true_of(breaks) })
-    and (every at in 0..breaks.size {
-      fits(breaks, at) or any fault in faults { fault.culprit() == at }
+    and (every index in 0..breaks.size {
+      fits(breaks, index) or any fault in faults { fault.culprit() == index }
     })
     and every j in 0..faults.size {
       every i in 0..j { faults[i].culprit() < faults[j].culprit() }
@@ -93,7 +93,7 @@ pub fn Ladder.of(take breaks: List<Break>) -> Ladder fails Faults {
   claim succeeds == is_seamless(old breaks)
   claim if succeeds { result.breaks == old breaks }
   claim if succeeds {
-    every at in 0..result.breaks.size { fits(old breaks, at) }
+    every index in 0..result.breaks.size { fits(old breaks, index) }
   }
 
   claim if fails Faults { list } { list.size > 0 and are_faults_of(list, old breaks) }
@@ -112,15 +112,20 @@ fn find_faults(breaks: [Break]) -> List<Fault> {
   claim are_faults_of(result, breaks)
 
   var faults = List<Fault>(), reach: Weight? = 0, furthest: Size = 0
-  for at, next in breaks {
+  for index, next in breaks {
     // Until there's a fault, the breaks so far are seamless.
-    invariant faults.is_empty() == is_seamless(breaks[..at])
+    invariant faults.is_empty() == is_seamless(breaks[..index])
 
     // `reach` is the end of the break at `furthest`, and none of the breaks so far goes past it.
-    invariant if at == 0 { reach == 0 } else { furthest < at and reach == breaks[furthest].end }
-    invariant every i in 0..at { breaks[furthest].reaches(breaks[i].end) }
-    invariant every fault in faults { fault.culprit() < at and fault.is_true_of(breaks) }
-    invariant every i in 0..at {
+    invariant if index == 0 {
+      reach == 0
+    } else {
+      furthest < index and reach == breaks[furthest].end
+    }
+
+    invariant every i in 0..index { breaks[furthest].reaches(breaks[i].end) }
+    invariant every fault in faults { fault.culprit() < index and fault.is_true_of(breaks) }
+    invariant every i in 0..index {
       fits(breaks, i) or any fault in faults { fault.culprit() == i }
     }
 
@@ -129,15 +134,15 @@ fn find_faults(breaks: [Break]) -> List<Fault> {
     }
 
     if reach is some(covered) and covered <= next.start {
-      if covered < next.start { faults.push(:gap(at, covered, next.start)) }
+      if covered < next.start { faults.push(:gap(index, covered, next.start)) }
     } else {
       shared_end = if ends_before(reach, next.end) { reach } else { next.end }
-      faults.push(:overlap(at, furthest, next.start, shared_end))
+      faults.push(:overlap(index, furthest, next.start, shared_end))
     }
 
     if ends_before(reach, next.end) {
       reach = next.end
-      furthest = at
+      furthest = index
     }
   }
 
@@ -160,8 +165,8 @@ pub proof fn every_overlap_is_listed(
   require is_in_order(breaks), are_faults_of(faults, breaks), earlier < later < breaks.size
   require breaks[earlier].covers(weight), breaks[later].covers(weight)
   claim any fault in faults {
-    fault is :overlap(at, _, start, end)
-      and at == later
+    fault is :overlap(index, _, start, end)
+      and index == later
       and start <= weight
       and (end is not some(limit) or weight < limit)
   }
@@ -174,7 +179,7 @@ pub proof fn every_gap_is_listed(faults: [Fault], breaks: [Break], weight: Weigh
   require every each in breaks { not each.covers(weight) }
   require weight < breaks[above].start, every i in 0..above { breaks[i].start <= weight }
   claim any fault in faults {
-    fault is :gap(at, start, end) and at == above and start <= weight < end
+    fault is :gap(index, start, end) and index == above and start <= weight < end
   }
 }
 
@@ -185,10 +190,10 @@ pub proof fn no_fault_is_made_up(fault: Fault, breaks: [Break], weight: Weight) 
     every each in breaks { not each.covers(weight) }
   }
 
-  claim if fault is :overlap(at, other, start, end)
+  claim if fault is :overlap(index, other, start, end)
       and start <= weight
       and (end is not some(limit) or weight < limit) {
-    at != other and breaks[at].covers(weight) and breaks[other].covers(weight)
+    index != other and breaks[index].covers(weight) and breaks[other].covers(weight)
   }
 }
 
@@ -212,13 +217,13 @@ pub proof fn count_rates(breaks: [Break], weight: Weight) {
 
 // Returns the position of the break that covers a weight, or none if it's over the route's limit.
 pub fn Ladder.find(self, weight: Weight) -> Size? {
-  claim if result is some(at) { at < @breaks.size and @breaks[at].covers(weight) }
+  claim if result is some(index) { index < @breaks.size and @breaks[index].covers(weight) }
 
   // The harm of a gap: no weight under the limit is left without a rate.
   claim (result is none) == (@limit() is some(limit) and weight >= limit)
 
-  for at, each in @breaks {
-    if each.covers(weight) { return at }
+  for index, each in @breaks {
+    if each.covers(weight) { return index }
   }
 
   none

@@ -61,8 +61,8 @@ pub fn Amount.value(self, facts: Facts) -> Fraction fails DivisionByZero {
     :quantity(quantity) => facts.quantity(quantity)
     :sum(terms) => {
       var sum = Fraction.ratio(0, 1)
-      for at, term in terms {
-        invariant meaning.sum_of(terms[..at].map(each => meaning.amount(each, facts)))
+      for index, term in terms {
+        invariant meaning.sum_of(terms[..index].map(each => meaning.amount(each, facts)))
             is some(exact)
           and sum.is_worth(exact)
 
@@ -73,8 +73,8 @@ pub fn Amount.value(self, facts: Facts) -> Fraction fails DivisionByZero {
     }
     :product(factors) => {
       var product = Fraction.ratio(1, 1)
-      for at, factor in factors {
-        invariant meaning.product_of(factors[..at].map(each => meaning.amount(each, facts)))
+      for index, factor in factors {
+        invariant meaning.product_of(factors[..index].map(each => meaning.amount(each, facts)))
             is some(exact)
           and product.is_worth(exact)
 

@@ -77,12 +77,12 @@ pub fn price(ladder: Ladder, minimum: Charge, weight: Weight) -> Freight {
 
   claim never panics
 
-  at = ladder.find(weight) else fail OverLimit {
+  index = ladder.find(weight) else fail OverLimit {
     weight,
     limit: ladder.limit() else panic("only a limit leaves a weight out"),
   }
 
-  own = offer(weight, ladder.breaks[at].rate) else fail TooLarge {}
+  own = offer(weight, ladder.breaks[index].rate) else fail TooLarge {}
   heavier = cheapest_heavier(ladder, own)
   Freight { own, heavier, charge: max((heavier else own).price, minimum) }
 }

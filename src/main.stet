@@ -73,8 +73,8 @@ fn answer_all(checked: Tariff, file_name: Str, rows: [Row]) -> Int {
   claim complain.calls.size == result and Console.print.calls.size == rows.size - result
 
   var unpriced = 0
-  for at, row in rows {
-    invariant complain.calls.size == unpriced and Console.print.calls.size == at - unpriced
+  for index, row in rows {
+    invariant complain.calls.size == unpriced and Console.print.calls.size == index - unpriced
 
     match answer(checked, row) {
       :quote(text) => Console.print(text)

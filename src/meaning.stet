@@ -59,7 +59,7 @@ pub spec fn truth(condition: Condition, facts: Facts) -> Bool? {
 
 // The first part that settles an `and` or an `or`. What follows it doesn't count.
 pub spec fn first_other_than(usual: Bool, parts: [Bool?]) -> Bool? {
-  if parts.find_where(each => each != usual) is some(at) { parts[at] } else { usual }
+  if parts.find_where(each => each != usual) is some(index) { parts[index] } else { usual }
 }
 
 pub spec fn sum_of(terms: [Ratio?]) -> Ratio? {

@@ -71,8 +71,8 @@ spec fn objection(surcharge: Surcharge, facts: Facts) -> Refusal? {
 }
 
 spec fn first_objection(surcharges: [Surcharge], facts: Facts) -> Refusal? {
-  at = try surcharges.find_where(each => objection(each, facts) is not none)
-  objection(surcharges[at], facts)
+  index = try surcharges.find_where(each => objection(each, facts) is not none)
+  objection(surcharges[index], facts)
 }
 
 spec fn version_for(rules: Tariff, shipment: Shipment) -> Version? {
@@ -224,10 +224,10 @@ fn itemize(surcharges: [Surcharge], facts: Facts) -> List<Item> {
   }
 
   var items = List<Item>()
-  for at, surcharge in surcharges {
+  for index, surcharge in surcharges {
     // The surcharges so far are all itemized, since none of them was a reason to refuse.
-    invariant are_itemized(items, surcharges[..at], facts)
-    invariant every each in surcharges[..at] { objection(each, facts) is none }
+    invariant are_itemized(items, surcharges[..index], facts)
+    invariant every each in surcharges[..index] { objection(each, facts) is none }
 
     name = surcharge.name
     due = exact_amount(surcharge, facts) catch _ { fail Refusal.division_by_zero(name) }
