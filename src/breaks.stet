@@ -10,7 +10,7 @@ pub fn Break.covers(self, weight: Weight) -> Bool {
   @start <= weight and (@end is not some(limit) or weight < limit)
 }
 
-// A route's breaks, from the lightest to the heaviest. Freight can only be priced from a Ladder,
+// A version's breaks, from the lightest to the heaviest. Freight can only be priced from a Ladder,
 // and there's no way to make one that has a gap or an overlap.
 pub type Ladder { pub readonly breaks: List<Break> }
   claim @breaks.size > 0 and is_seamless(@breaks)
@@ -215,7 +215,7 @@ pub proof fn count_rates(breaks: [Break], weight: Weight) {
   if breaks.size > 0 { count_rates(breaks[..breaks.size - 1], weight) }
 }
 
-// Returns the position of the break that covers a weight, or none if it's over the route's limit.
+// Returns the position of the break that covers a weight, or none if it's over the version's limit.
 pub fn Ladder.find(self, weight: Weight) -> Size? {
   claim if result is some(index) { index < @breaks.size and @breaks[index].covers(weight) }
 

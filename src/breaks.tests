@@ -7,7 +7,7 @@ test "a break includes its start and not its end" {
   expect ladder.find(1_000_000) == 2
 }
 
-test "the end of the heaviest break is the route's limit" {
+test "the end of the heaviest break is the version's limit" {
   ladder = Ladder.of([span(0, 45), span(45, 100)])
   expect ladder.find(99.999) == 1
   expect ladder.find(100) is none

@@ -17,12 +17,12 @@ pub data Definitions {
   divisors: List<Placed<Divisor>> = [],
   steps: List<Placed<Step>> = [],
   cargo_types: List<Placed<Text>> = [],
-  routes: List<RouteDefinition> = [],
+  versions: List<VersionDefinition> = [],
   surcharges: List<SurchargeDefinition> = [],
 }
 
 // One version of a route. `mentions` has the types of cargo after its `for`.
-pub data RouteDefinition {
+pub data VersionDefinition {
   at: Size,
   lane: Lane,
   scope: Scope,
@@ -55,7 +55,7 @@ pub fn parse(text: Str) -> Definitions fails Mistake {
     } else if input.eat("cargo") {
       definitions.cargo_types.append(parse_cargo_types(edit input))
     } else if input.eat("route") {
-      definitions.routes.push(parse_route(edit input, at))
+      definitions.versions.push(parse_version(edit input, at))
     } else if input.eat("surcharge") {
       definitions.surcharges.push(parse_surcharge(edit input, at))
     } else {
@@ -105,7 +105,7 @@ fn parse_period(edit input: Tokens) -> Period {
 }
 
 // route FRA -> JFK for perishable, flowers from 2027-02-01 until 2027-04-30 { … }
-fn parse_route(edit input: Tokens, route_at: Size) -> RouteDefinition {
+fn parse_version(edit input: Tokens, version_at: Size) -> VersionDefinition {
   origin = input.airport().value
   input.demand("->")
   destination = input.airport().value
@@ -118,8 +118,8 @@ fn parse_route(edit input: Tokens, route_at: Size) -> RouteDefinition {
   period = parse_period(edit input)
   input.demand("\{")
 
-  var route = RouteDefinition {
-    at: route_at,
+  var version = VersionDefinition {
+    at: version_at,
     lane: Lane { origin, destination },
     scope: Scope { cargo_types: cargo_types.map(name => name.value), period },
     mentions: cargo_types.map(name => Mention { subject: :cargo, name }),
@@ -128,17 +128,17 @@ fn parse_route(edit input: Tokens, route_at: Size) -> RouteDefinition {
   while not input.eat("}") {
     at = input.here()
     if input.eat("minimum") {
-      route.minimums.push(Placed { at, value: input.number<Money>("an amount, such as 75.00") })
+      version.minimums.push(Placed { at, value: input.number<Money>("an amount, such as 75.00") })
     } else if input.eat("break") {
-      route.breaks.push(Placed { at, value: parse_break(edit input, at) })
+      version.breaks.push(Placed { at, value: parse_break(edit input, at) })
     } else if input.eat("surcharge") {
-      route.surcharges.push(parse_surcharge(edit input, at))
+      version.surcharges.push(parse_surcharge(edit input, at))
     } else {
       fail input.expected("'minimum', 'break', 'surcharge' or '}'")
     }
   }
 
-  route
+  version
 }
 
 // break 45 to 100 kg at 4.10

@@ -18,10 +18,10 @@ test "each kind of definition is read" {
   expect definitions.steps.map(each => each.value) == [1]
   expect definitions.cargo_types.map(each => each.value) == ["general", "live_animals"]
 
-  [route] = definitions.routes else panic("there's one route")
-  expect route.lane.text() == "FRA -> JFK"
-  expect route.minimums.map(each => each.value) == [75]
-  expect route.breaks.map(each => each.value)
+  [version] = definitions.versions else panic("there's one version")
+  expect version.lane.text() == "FRA -> JFK"
+  expect version.minimums.map(each => each.value) == [75]
+  expect version.breaks.map(each => each.value)
     == [Break { start: 0, end: 45, rate: 5.2 }, Break { start: 45, end: none, rate: 4.1025 }]
 }
 
@@ -153,6 +153,6 @@ test "for, from and until come in that order, and are still names for types of c
     == "34: expected '\{', but found 'from'"
   expect mistake_in("{route} from 2027-04-01 for flowers \{}")
     == "33: expected '\{', but found 'for'"
-  expect parse("{route} for for, from, until until 2027-04-01 \{}").routes[0].scope.cargo_types
+  expect parse("{route} for for, from, until until 2027-04-01 \{}").versions[0].scope.cargo_types
     == ["for", "from", "until"]
 }

@@ -8,7 +8,7 @@ import ./lanes { Lane }
 import ./names { name_key }
 import ./periods { Day, Period, day_text, find_gaps, is_left_out }
 import ./places { Mistake, Placed }
-import ./syntax { Definitions, RouteDefinition, SurchargeDefinition }
+import ./syntax { Definitions, VersionDefinition, SurchargeDefinition }
 import ./units { Weight, weight_text }
 import ./versions { Scope, Version, clash, have_no_clash }
 import ./weighing { Scale, Step }
@@ -52,10 +52,10 @@ pub fn read(file: Str) -> Tariff fails Rejected {
     syntax.parse(plain_text(file)) returns written and result.is_as_written(written)
   }
 
-  // The harm: a tariff is accepted though one of its routes has a gap or an overlap.
+  // The harm: a tariff is accepted though one of its versions has a gap or an overlap.
   claim if succeeds {
     syntax.parse(plain_text(file)) returns written
-      and every route in written.routes { has_no_gap_or_overlap(route) }
+      and every version in written.versions { has_no_gap_or_overlap(version) }
   }
 
   // The harm: a tariff is accepted though a surcharge would go unbilled between two of its periods.
@@ -63,11 +63,11 @@ pub fn read(file: Str) -> Tariff fails Rejected {
     syntax.parse(plain_text(file)) returns written and has_no_day_left_out(written)
   }
 
-  // Each gap and overlap, in every route, is reported at the line and column of the break at fault.
+  // Each gap and overlap, in any version, is reported at the line and column of its break.
   claim if fails rejected and syntax.parse(plain_text(file)) returns written {
-    every route in written.routes {
+    every version in written.versions {
       every at: Size {
-        if is_faulty_break_at(route, at) {
+        if is_faulty_break_at(version, at) {
           rejected.reports(scan.LineIndex.new(plain_text(file)).position(at))
         }
       }
@@ -114,16 +114,16 @@ fn Checker.rejection(self) -> Rejected {
 fn Checker.tariff(edit self, definitions: Definitions) -> Tariff? {
   claim (result is not none) == (old @mistakes.size == 0 and is_sound(definitions))
   claim if result is some(made) { made.is_as_written(definitions) }
-  claim every route in definitions.routes { @has_noted_faults(route) }
+  claim every version in definitions.versions { @has_noted_faults(version) }
   claim if result is not none {
-    every route in definitions.routes { has_no_gap_or_overlap(route) }
+    every version in definitions.versions { has_no_gap_or_overlap(version) }
   }
 
   currency = @single("the currency", definitions.currencies)
   divisor = @single("the divisor", definitions.divisors)
   step = @single("the rounding of weights", definitions.steps) else usual_step
   cargo_types = @cargo_types(definitions.cargo_types)
-  routes = @routes(definitions.routes)
+  routes = @routes(definitions.versions)
   @check_surcharge_names(definitions)
   @check_mentions(definitions, cargo_types)
   @check_kgs(definitions)
@@ -133,27 +133,27 @@ fn Checker.tariff(edit self, definitions: Definitions) -> Tariff? {
   if currency is none { @note_missing("currency", "currency EUR") }
   if divisor is none { @note_missing("divisor", "divisor 6000 cm3 per kg") }
   if cargo_types.is_empty() { @note_missing("types of cargo", "cargo general, perishable") }
-  if definitions.routes.is_empty() { @note_missing("routes", "route FRA -> JFK \{ ... }") }
+  if definitions.versions.is_empty() { @note_missing("routes", "route FRA -> JFK \{ ... }") }
 
   // Between them, the checks above leave out no part of being sound.
   prove @mistakes.is_empty() == (old @mistakes.size == 0 and is_sound(definitions))
   if not @mistakes.is_empty() { return none }
 
-  prove every route in definitions.routes { has_no_gap_or_overlap(route) } by {
-    prove every version in routes[route.lane] {
-      if is_made_from(version, route) { has_no_gap_or_overlap(route) }
+  prove every version in definitions.versions { has_no_gap_or_overlap(version) } by {
+    prove every made in routes[version.lane] {
+      if is_made_from(made, version) { has_no_gap_or_overlap(version) }
     } by {
-      if is_made_from(version, route) { route_has_no_gap_or_overlap(version, route) }
+      if is_made_from(made, version) { version_has_no_gap_or_overlap(made, version) }
     }
   }
 
-  prove every route in definitions.routes {
+  prove every version in definitions.versions {
     are_each_once(
       definitions.surcharges.map(each => each.surcharge)
-        + route.surcharges.map(each => each.surcharge)
+        + version.surcharges.map(each => each.surcharge)
     )
   } by {
-    named_apart_are_each_once(definitions.surcharges, route.surcharges)
+    named_apart_are_each_once(definitions.surcharges, version.surcharges)
   }
 
   Tariff {
@@ -169,12 +169,12 @@ fn Checker.tariff(edit self, definitions: Definitions) -> Tariff? {
 fn has_dates(definitions: Definitions) -> Bool {
   claim result == has_any_date(definitions)
 
-  definitions.routes.any(route => route.scope.period.has_date())
+  definitions.versions.any(version => version.scope.period.has_date())
     or all_surcharges(definitions).any(each => each.surcharge.period.has_date())
 }
 
 fn all_surcharges(definitions: Definitions) -> List<SurchargeDefinition> {
-  definitions.surcharges + definitions.routes.flat_map(route => route.surcharges)
+  definitions.surcharges + definitions.versions.flat_map(version => version.surcharges)
 }
 
 fn Checker.note_missing(edit self, what: Str, example: Str) {
@@ -215,7 +215,7 @@ fn Checker.cargo_types(edit self, names: [Placed<Text>]) -> Set<Text> {
   Set.of(offsets.keys())
 }
 
-fn Checker.routes(edit self, definitions: [RouteDefinition]) -> Map<Lane, List<Version>> {
+fn Checker.routes(edit self, definitions: [VersionDefinition]) -> Map<Lane, List<Version>> {
   claim (@mistakes.size == old @mistakes.size) == are_sound(definitions)
   claim (old @mistakes).is_prefix_of(@mistakes)
   claim if @mistakes.size == old @mistakes.size { are_as_written(result, definitions) }
@@ -257,7 +257,7 @@ fn Checker.routes(edit self, definitions: [RouteDefinition]) -> Map<Lane, List<V
   routes
 }
 
-fn Checker.version(edit self, definition: RouteDefinition) -> Version? {
+fn Checker.version(edit self, definition: VersionDefinition) -> Version? {
   claim (@mistakes.size == old @mistakes.size) == is_complete(definition)
   claim (old @mistakes).is_prefix_of(@mistakes)
   claim if @mistakes.size == old @mistakes.size {
@@ -335,7 +335,7 @@ fn Checker.check_surcharge_names(edit self, definitions: Definitions) {
   claim (old @mistakes).is_prefix_of(@mistakes)
 
   tariff_wide = @check_together(definitions.surcharges, Map())
-  for route in definitions.routes { _ = @check_together(route.surcharges, tariff_wide) }
+  for version in definitions.versions { _ = @check_together(version.surcharges, tariff_wide) }
 }
 
 // Checks the tariff-wide surcharges, or those of one version.
@@ -422,10 +422,10 @@ fn Checker.check_mentions(edit self, definitions: Definitions, cargo_types: Set<
   claim (@mistakes.size == old @mistakes.size) == has_no_misspelling(definitions)
   claim (old @mistakes).is_prefix_of(@mistakes)
 
-  origins = Set.of(definitions.routes.map(route => route.lane.origin))
-  destinations = Set.of(definitions.routes.map(route => route.lane.destination))
+  origins = Set.of(definitions.versions.map(version => version.lane.origin))
+  destinations = Set.of(definitions.versions.map(version => version.lane.destination))
   mentions = all_surcharges(definitions).flat_map(surcharge => surcharge.mentions)
-    + definitions.routes.flat_map(route => route.mentions)
+    + definitions.versions.flat_map(version => version.mentions)
   for index, mention in mentions {
     invariant (old @mistakes).is_prefix_of(@mistakes)
     invariant (@mistakes.size == old @mistakes.size)

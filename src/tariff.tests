@@ -111,7 +111,7 @@ type Small = Int where 0 <= it <= 6
 
 // A break with a width of 0 has no end. It starts a line, or follows what was written before it.
 data Drawn { start: Small, width: Small, indent: Small, is_on_new_line: Bool }
-type DrawnRoute = List<Drawn> where 1 <= it.size <= 6
+type DrawnBreaks = List<Drawn> where 1 <= it.size <= 6
 
 // A break as the clerk sees it. Its end is `endless` if it has none.
 data Written { line: Int, column: Int, start: Int, end: Int }
@@ -122,9 +122,9 @@ fn range(start: Int, end: Int) -> Text {
 }
 
 // Says what's wrong at one break, from the breaks that are lighter, or as light and earlier.
-fn model_problem(route: [Written], at: Size) -> Text? {
-  this = route[at]
-  lighter = route.filter(
+fn model_problem(breaks: [Written], at: Size) -> Text? {
+  this = breaks[at]
+  lighter = breaks.filter(
     each => (each.start, each.line, each.column) < (this.start, this.line, this.column)
   )
   reach = lighter.map(each => each.end).max() else 0
@@ -139,13 +139,13 @@ fn model_problem(route: [Written], at: Size) -> Text? {
   "{place}: overlap with the break on line {other.line}: both cover {range(this.start, min(reach, this.end))}"
 }
 
-test "any breaks, on any routes, have just the model's problems" (routes: [DrawnRoute; 3]) {
+test "any breaks, on any routes, have just the model's problems" (versions: [DrawnBreaks; 3]) {
   var lines: List<Text> = [settings.trim()], expected = List<Text>()
-  for number, route in routes {
+  for number, breaks in versions {
     // The é is two bytes and one column.
     lines.push("route FRA -> {["JFK", "NBO", "ORD"][number]} \{ minimum 0 surcharge \"Café\": 1 ")
     var written = List<Written>()
-    for drawn in route {
+    for drawn in breaks {
       if drawn.is_on_new_line { lines.push("") }
       end = if drawn.width == 0 { endless } else { drawn.start + drawn.width }
       line = lines.size

@@ -3,7 +3,7 @@ part of tariff
 
 // A version has the scope, the minimum and the surcharges that were written for it, and the same
 // breaks, each with its weights and its rate.
-spec fn is_made_from(version: Version, written: RouteDefinition) -> Bool {
+spec fn is_made_from(version: Version, written: VersionDefinition) -> Bool {
   version.scope == written.scope
     and written.minimums.size == 1
     and version.minimum == written.minimums[0].value
@@ -12,7 +12,7 @@ spec fn is_made_from(version: Version, written: RouteDefinition) -> Bool {
 }
 
 // There's a route and a version for each that was written, and no other.
-spec fn are_as_written(routes: Map<Lane, List<Version>>, written: [RouteDefinition]) -> Bool {
+spec fn are_as_written(routes: Map<Lane, List<Version>>, written: [VersionDefinition]) -> Bool {
   (every each in written {
     routes.get(each.lane) is some(route) and any version in route { is_made_from(version, each) }
   })
@@ -24,7 +24,7 @@ spec fn are_as_written(routes: Map<Lane, List<Version>>, written: [RouteDefiniti
 }
 
 spec fn Tariff.is_as_written(self, written: Definitions) -> Bool {
-  are_as_written(@routes, written.routes)
+  are_as_written(@routes, written.versions)
     and @surcharges == written.surcharges.map(each => each.surcharge)
     and @has_dates == has_any_date(written)
     and written.currencies.map(each => each.value) == [@currency]
@@ -39,21 +39,21 @@ spec fn Tariff.is_as_written(self, written: Definitions) -> Bool {
 
 spec fn has_any_date(written: Definitions) -> Bool {
   (any each in written.surcharges { each.surcharge.period != Period {} })
-    or any route in written.routes {
-      route.scope.period != Period {}
-        or any each in route.surcharges { each.surcharge.period != Period {} }
+    or any version in written.versions {
+      version.scope.period != Period {}
+        or any each in version.surcharges { each.surcharge.period != Period {} }
     }
 }
 
 // No weight has two rates, and none that's below a break has no rate.
-spec fn has_no_gap_or_overlap(route: RouteDefinition) -> Bool {
+spec fn has_no_gap_or_overlap(version: VersionDefinition) -> Bool {
   every weight: Weight {
-    rates = route.breaks.count(each => each.value.covers(weight))
-    rates == 1 or (rates == 0 and every each in route.breaks { each.value.start <= weight })
+    rates = version.breaks.count(each => each.value.covers(weight))
+    rates == 1 or (rates == 0 and every each in version.breaks { each.value.start <= weight })
   }
 }
 
-proof fn route_has_no_gap_or_overlap(version: Version, written: RouteDefinition) {
+proof fn version_has_no_gap_or_overlap(version: Version, written: VersionDefinition) {
   require is_made_from(version, written)
   claim has_no_gap_or_overlap(written)
 
@@ -67,14 +67,14 @@ proof fn route_has_no_gap_or_overlap(version: Version, written: RouteDefinition)
   }
 }
 
-// A route's breaks from the lightest, and in the order of the file where two start together.
-spec fn by_weight(route: RouteDefinition) -> [Placed<Break>] {
-  route.breaks.sorted_by(each => each.value.start)
+// A version's breaks from the lightest, and in the order of the file where two start together.
+spec fn by_weight(version: VersionDefinition) -> [Placed<Break>] {
+  version.breaks.sorted_by(each => each.value.start)
 }
 
 // Whether the break that's written at this offset follows a gap, or runs into another.
-spec fn is_faulty_break_at(route: RouteDefinition, at: Size) -> Bool {
-  sorted = by_weight(route)
+spec fn is_faulty_break_at(version: VersionDefinition, at: Size) -> Bool {
+  sorted = by_weight(version)
   any index in 0..sorted.size {
     sorted[index].at == at and not fits(sorted.map(each => each.value), index)
   }
@@ -84,10 +84,10 @@ spec fn Checker.has_noted(self, at: Size) -> Bool {
   any mistake in @mistakes { mistake.at == at }
 }
 
-// Every gap and overlap in a route has been noted at the break at fault.
-spec fn Checker.has_noted_faults(self, route: RouteDefinition) -> Bool {
+// Every gap and overlap in a version has been noted at the break at fault.
+spec fn Checker.has_noted_faults(self, version: VersionDefinition) -> Bool {
   every at: Size {
-    if is_faulty_break_at(route, at) { @has_noted(at) }
+    if is_faulty_break_at(version, at) { @has_noted(at) }
   }
 }
 
@@ -105,8 +105,8 @@ spec fn is_sound(written: Definitions) -> Bool {
     and written.steps.size <= 1
     and written.cargo_types.size > 0
     and has_no_repeat(written.cargo_types.map(each => each.value))
-    and written.routes.size > 0
-    and are_sound(written.routes)
+    and written.versions.size > 0
+    and are_sound(written.versions)
     and has_no_surcharge_twice(written)
     and has_no_day_left_out(written)
     and has_no_misspelling(written)
@@ -119,23 +119,23 @@ spec fn has_no_repeat(names: [Text]) -> Bool {
   }
 }
 
-spec fn are_sound(routes: [RouteDefinition]) -> Bool {
-  every j in 0..routes.size {
-    is_complete(routes[j]) and every i in 0..j {
-      routes[i].lane != routes[j].lane or not clash(routes[i].scope, routes[j].scope)
+spec fn are_sound(versions: [VersionDefinition]) -> Bool {
+  every j in 0..versions.size {
+    is_complete(versions[j]) and every i in 0..j {
+      versions[i].lane != versions[j].lane or not clash(versions[i].scope, versions[j].scope)
     }
   }
 }
 
-spec fn is_complete(route: RouteDefinition) -> Bool {
-  route.minimums.size == 1
-    and route.breaks.size > 0
-    and is_seamless(by_weight(route).map(each => each.value))
+spec fn is_complete(version: VersionDefinition) -> Bool {
+  version.minimums.size == 1
+    and version.breaks.size > 0
+    and is_seamless(by_weight(version).map(each => each.value))
 }
 
 spec fn has_no_surcharge_twice(written: Definitions) -> Bool {
-  are_named_apart(written.surcharges) and every route in written.routes {
-    are_named_apart(route.surcharges) and share_no_name(route.surcharges, written.surcharges)
+  are_named_apart(written.surcharges) and every version in written.versions {
+    are_named_apart(version.surcharges) and share_no_name(version.surcharges, written.surcharges)
   }
 }
 
@@ -187,7 +187,7 @@ proof fn named_apart_are_each_once(tariff_wide: [SurchargeDefinition], own: [Sur
 
 spec fn has_no_day_left_out(written: Definitions) -> Bool {
   leave_no_day_out(written.surcharges)
-    and every route in written.routes { leave_no_day_out(route.surcharges) }
+    and every version in written.versions { leave_no_day_out(version.surcharges) }
 }
 
 // Each day between two periods of a name is in some period of that name.
@@ -219,11 +219,12 @@ proof fn gaps_are_in_namesakes(namesakes: Namesakes, surcharges: [SurchargeDefin
 }
 
 spec fn has_no_misspelling(written: Definitions) -> Bool {
-  (every surcharge in written.surcharges + written.routes.flat_map(route => route.surcharges) {
+  (every surcharge in written.surcharges
+      + written.versions.flat_map(version => version.surcharges) {
     every mention in surcharge.mentions { is_defined(mention, written) }
   })
-    and every route in written.routes {
-      every mention in route.mentions { is_defined(mention, written) }
+    and every version in written.versions {
+      every mention in version.mentions { is_defined(mention, written) }
     }
 }
 
@@ -231,13 +232,13 @@ spec fn is_defined(mention: Mention, written: Definitions) -> Bool {
   name = mention.name.value
   match mention.subject {
     :cargo => any each in written.cargo_types { each.value == name }
-    :origin => any route in written.routes { route.lane.origin == name }
-    :destination => any route in written.routes { route.lane.destination == name }
+    :origin => any version in written.versions { version.lane.origin == name }
+    :destination => any version in written.versions { version.lane.destination == name }
   }
 }
 
 spec fn has_no_stray_kg(written: Definitions) -> Bool {
-  every surcharge in written.surcharges + written.routes.flat_map(route => route.surcharges) {
+  every surcharge in written.surcharges + written.versions.flat_map(version => version.surcharges) {
     surcharge.stray_kgs.size == 0
   }
 }

@@ -1,4 +1,5 @@
-// The versions of a route, and the choice of the one that prices a shipment.
+// The versions of a route, and the choice of the one that prices a shipment. A route is all
+// the versions that share a lane, and each `route` block in a tariff is one version.
 import ./breaks { Ladder }
 import ./formula { Surcharge }
 import ./periods { Day, Period }
