@@ -1,0 +1,103 @@
+// Checks that surcharges of one name have periods that meet, and that no `kg` lacks a weight.
+part of tariff
+
+// The periods of each surcharge's name, in the order of the file.
+type Namesakes = Map<Text, List<Placed<Period>>>
+
+// A name that's there twice on one day would be charged twice, and on a day that's missed between
+// its periods it would go unbilled.
+fn Checker.check_surcharge_names(edit self, definitions: Definitions) {
+  claim (@mistakes.size == old @mistakes.size)
+    == (has_no_surcharge_twice(definitions) and has_no_day_left_out(definitions))
+  claim (old @mistakes).is_prefix_of(@mistakes)
+
+  tariff_wide = @check_together(definitions.surcharges, Map())
+  for version in definitions.versions { _ = @check_together(version.surcharges, tariff_wide) }
+}
+
+// Checks the tariff-wide surcharges, or those of one version.
+fn Checker.check_together(
+  edit self,
+  surcharges: [SurchargeDefinition],
+  taken: Namesakes,
+) -> Namesakes {
+  claim (@mistakes.size == old @mistakes.size)
+    == (are_named_apart(surcharges)
+      and leave_no_day_out(surcharges)
+      and every each in surcharges { not is_named_in(each, taken) })
+  claim every each in surcharges { is_named_in(each, result) }
+  claim every key, _ in result {
+    any each in surcharges { key_of(each) == key }
+  }
+
+  claim (old @mistakes).is_prefix_of(@mistakes)
+
+  namesakes = @check_repeats(surcharges, taken)
+  @check_gaps(namesakes)
+  proof gaps_are_in_namesakes(namesakes, surcharges)
+  namesakes
+}
+
+// A name in `taken` can't be used at all, whatever the periods.
+fn Checker.check_repeats(
+  edit self,
+  surcharges: [SurchargeDefinition],
+  taken: Namesakes,
+) -> Namesakes {
+  claim (@mistakes.size == old @mistakes.size)
+    == (are_named_apart(surcharges) and every each in surcharges { not is_named_in(each, taken) })
+  claim are_periods_of(result, surcharges)
+  claim (old @mistakes).is_prefix_of(@mistakes)
+
+  var namesakes: Namesakes = Map()
+  for index, next in surcharges {
+    invariant (@mistakes.size == old @mistakes.size)
+      == (are_named_apart(surcharges[..index])
+        and every each in surcharges[..index] { not is_named_in(each, taken) })
+    invariant are_periods_of(namesakes, surcharges[..index])
+
+    key = name_key(next.surcharge.name)
+    prove key_of(next) == key
+    period = next.surcharge.period
+    edit earlier = namesakes.get_or_insert(key, [])
+    repeated = if taken.get(key) is some(tariff_wide) {
+      some(tariff_wide[0])
+    } else {
+      earlier.first_where(each => each.value.shares_a_day_with(period))
+    }
+
+    if repeated is some(first) {
+      @note_repeat("surcharge \"{next.surcharge.name}\"", next.at, first.at)
+    }
+
+    earlier.push(Placed { at: next.at, value: period })
+  }
+
+  namesakes
+}
+
+fn Checker.check_gaps(edit self, namesakes: Namesakes) {
+  claim (@mistakes.size == old @mistakes.size) == have_no_gap(namesakes)
+  claim (old @mistakes).is_prefix_of(@mistakes)
+
+  for _, periods in namesakes {
+    for gap in find_gaps(periods) {
+      days = "{day_text(gap.first)} to {day_text(gap.last)}"
+      @note(gap.at, "gap before this surcharge: nothing covers {days}")
+    }
+  }
+}
+
+// The parser finds these. They're reported here, so that they don't hide a tariff's other problems.
+fn Checker.check_kgs(edit self, definitions: Definitions) {
+  claim (@mistakes.size == old @mistakes.size) == has_no_stray_kg(definitions)
+  claim (old @mistakes).is_prefix_of(@mistakes)
+
+  for at in all_surcharges(definitions).flat_map(surcharge => surcharge.stray_kgs) {
+    @note(
+      at,
+      "this 'kg' has no weight or actual_weight with it: "
+        + "to charge by the kilogram, multiply by the weight, as in 0.85 * weight",
+    )
+  }
+}
