@@ -17,7 +17,7 @@ fn Checker.tariff(edit self, definitions: Definitions) -> Tariff? {
   step = @single("the rounding of weights", definitions.steps) else usual_step
   cargo_types = @cargo_types(definitions.cargo_types)
   routes = @routes(definitions.versions)
-  @check_surcharge_names(definitions)
+  @check_surcharge_periods_meet(definitions)
   @check_mentions(definitions, cargo_types)
   @check_kgs(definitions)
 

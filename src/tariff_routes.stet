@@ -63,10 +63,31 @@ fn Checker.version(edit self, definition: VersionDefinition) -> Version? {
     return none
   }
 
+  ladder = try @check_breaks_meet(definition)
+  Version {
+    scope: definition.scope,
+    minimum: try minimum,
+    ladder,
+    surcharges: definition.surcharges.map(each => each.surcharge),
+  }
+}
+
+// Notes each gap and overlap between a version's breaks, or else returns them as a Ladder.
+fn Checker.check_breaks_meet(edit self, definition: VersionDefinition) -> Ladder? {
+  require definition.breaks.size > 0
+  claim (result is not none) == is_seamless(by_weight(definition).map(each => each.value))
+  claim (result is not none) == (@mistakes.size == old @mistakes.size)
+  claim (old @mistakes).is_prefix_of(@mistakes)
+  claim if result is some(ladder) {
+    is_permutation(ladder.breaks, definition.breaks.map(each => each.value))
+  }
+
+  claim @has_noted_faults(definition)
+
   // Breaks may be written in any order. Of two with the same start, the later one is at fault.
   sorted = definition.breaks.sorted_by(each => each.value.start)
   prove identical(sorted, by_weight(definition))
-  ladder = Ladder.of(sorted.map(each => each.value)) catch faults {
+  Ladder.of(sorted.map(each => each.value)) catch faults {
     for index, fault in faults.list {
       invariant (old @mistakes).is_prefix_of(@mistakes)
         and @mistakes.size >= old @mistakes.size + index
@@ -75,14 +96,7 @@ fn Checker.version(edit self, definition: VersionDefinition) -> Version? {
       @note_fault(fault, sorted)
     }
 
-    return none
-  }
-
-  Version {
-    scope: definition.scope,
-    minimum: try minimum,
-    ladder,
-    surcharges: definition.surcharges.map(each => each.surcharge),
+    none
   }
 }
 

@@ -6,17 +6,19 @@ type Namesakes = Map<Text, List<Placed<Period>>>
 
 // A name that's there twice on one day would be charged twice, and on a day that's missed between
 // its periods it would go unbilled.
-fn Checker.check_surcharge_names(edit self, definitions: Definitions) {
+fn Checker.check_surcharge_periods_meet(edit self, definitions: Definitions) {
   claim (@mistakes.size == old @mistakes.size)
     == (has_no_surcharge_twice(definitions) and has_no_day_left_out(definitions))
   claim (old @mistakes).is_prefix_of(@mistakes)
 
-  tariff_wide = @check_together(definitions.surcharges, Map())
-  for version in definitions.versions { _ = @check_together(version.surcharges, tariff_wide) }
+  tariff_wide = @check_periods_meet_in_group(definitions.surcharges, taken: Map())
+  for version in definitions.versions {
+    _ = @check_periods_meet_in_group(version.surcharges, taken: tariff_wide)
+  }
 }
 
-// Checks the tariff-wide surcharges, or those of one version.
-fn Checker.check_together(
+// A group is the tariff-wide surcharges, or those of one version. Returns each name's periods.
+fn Checker.check_periods_meet_in_group(
   edit self,
   surcharges: [SurchargeDefinition],
   taken: Namesakes,
@@ -32,14 +34,15 @@ fn Checker.check_together(
 
   claim (old @mistakes).is_prefix_of(@mistakes)
 
-  namesakes = @check_repeats(surcharges, taken)
-  @check_gaps(namesakes)
-  proof gaps_are_in_namesakes(namesakes, surcharges)
+  namesakes = @check_no_name_twice(surcharges, taken)
+  @check_no_day_left_out(namesakes)
+  proof days_left_out_are_in_namesakes(namesakes, surcharges)
   namesakes
 }
 
-// A name in `taken` can't be used at all, whatever the periods.
-fn Checker.check_repeats(
+// Notes each surcharge that shares a day with an earlier one of its name, and returns each name's
+// periods. A name in `taken` can't be used at all, whatever the periods.
+fn Checker.check_no_name_twice(
   edit self,
   surcharges: [SurchargeDefinition],
   taken: Namesakes,
@@ -76,8 +79,8 @@ fn Checker.check_repeats(
   namesakes
 }
 
-fn Checker.check_gaps(edit self, namesakes: Namesakes) {
-  claim (@mistakes.size == old @mistakes.size) == have_no_gap(namesakes)
+fn Checker.check_no_day_left_out(edit self, namesakes: Namesakes) {
+  claim (@mistakes.size == old @mistakes.size) == have_no_day_left_out(namesakes)
   claim (old @mistakes).is_prefix_of(@mistakes)
 
   for _, periods in namesakes {

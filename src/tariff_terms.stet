@@ -207,15 +207,15 @@ spec fn leave_no_day_out(surcharges: [SurchargeDefinition]) -> Bool {
   }
 }
 
-spec fn have_no_gap(namesakes: Namesakes) -> Bool {
+spec fn have_no_day_left_out(namesakes: Namesakes) -> Bool {
   every _, periods in namesakes {
     every day: Day { not is_left_out(day, periods) }
   }
 }
 
-proof fn gaps_are_in_namesakes(namesakes: Namesakes, surcharges: [SurchargeDefinition]) {
+proof fn days_left_out_are_in_namesakes(namesakes: Namesakes, surcharges: [SurchargeDefinition]) {
   require are_periods_of(namesakes, surcharges)
-  claim have_no_gap(namesakes) == leave_no_day_out(surcharges)
+  claim have_no_day_left_out(namesakes) == leave_no_day_out(surcharges)
 }
 
 spec fn has_no_misspelling(written: Definitions) -> Bool {
