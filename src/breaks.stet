@@ -197,13 +197,8 @@ pub proof fn no_fault_is_made_up(fault: Fault, breaks: [Break], weight: Weight) 
   }
 }
 
-// The harm of an overlap: no weight has two rates.
-pub proof fn no_weight_has_two_rates(ladder: Ladder, weight: Weight, lighter: Size, heavier: Size) {
-  require lighter < heavier < ladder.breaks.size
-  claim not (ladder.breaks[lighter].covers(weight) and ladder.breaks[heavier].covers(weight))
-}
-
-// Seamless breaks give a weight one rate, unless it's past the end of them all.
+// The harm of an overlap: no weight has two rates. Seamless breaks give a weight just one, unless
+// it's past the end of them all.
 pub proof fn count_rates(breaks: [Break], weight: Weight) {
   require is_seamless(breaks)
   claim breaks.count(each => each.covers(weight))
