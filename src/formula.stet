@@ -13,6 +13,7 @@ pub type Subject = cargo | origin | destination
 // A chain such as a + b - c is one list, so that a long chain doesn't make a deep tree.
 pub type Amount =
   | constant(Fraction)
+  | kilograms(Fraction, kg_at: Size)  // a constant with `kg` after it, for stray_kgs.stet to judge
   | quantity(Quantity)
   | sum(List<Amount>)
   | product(List<Amount>)
@@ -57,7 +58,7 @@ pub fn Amount.value(self, facts: Facts) -> Fraction fails DivisionByZero {
   }
 
   match self {
-    :constant(number) => number
+    :constant(number) | :kilograms(number, _) => number
     :quantity(quantity) => facts.quantity(quantity)
     :sum(terms) => {
       var sum = Fraction.ratio(0, 1)

@@ -18,33 +18,11 @@ import ./tokens { Tokens }
 // An airport or a type of cargo that a condition or a `for` names, which the tariff has to have.
 pub data Mention { subject: Subject, name: Placed<Text> }
 
-// What the parser notes in a surcharge's formulas, for tariff.stet to check or report.
-pub type Findings {
-  pub readonly mentions: List<Mention> = [],
-  pub readonly stray_kgs: List<Size> = [],  // the offset of each `kg` to report
-  unjudged: List<WeightWord> = [],          // in the amounts and comparisons that are being read
+pub fn parse_amount(edit input: Tokens, edit found: List<Mention>) -> Amount fails Mistake {
+  outermost(edit input, edit found).amount()
 }
 
-// `weight` stands for actual_weight too.
-type WeightWord = weight | kg(at: Size)
-
-pub fn Findings.new() -> Findings { Findings {} }
-
-// Judges a comparison or a surcharge's amount, whose words start at `first`. With no weight among
-// them, 0.85 kg would be a flat 0.85. The words are then dropped, so that those in the condition of
-// an `if` don't count for what's around it.
-fn Findings.judge_kgs(edit self, first: Size) {
-  words = @unjudged.split_off(first)
-  if not words.has(:weight) and words is [:kg(at), ..] { @stray_kgs.push(at) }
-}
-
-pub fn parse_amount(edit input: Tokens, edit found: Findings) -> Amount fails Mistake {
-  amount = outermost(edit input, edit found).amount()
-  found.judge_kgs(first: 0)
-  amount
-}
-
-pub fn parse_condition(edit input: Tokens, edit found: Findings) -> Condition fails Mistake {
+pub fn parse_condition(edit input: Tokens, edit found: List<Mention>) -> Condition fails Mistake {
   outermost(edit input, edit found).condition()
 }
 
@@ -66,14 +44,14 @@ fn Term.condition(take self) -> Condition {
   }
 }
 
-fn outermost(edit input: Tokens, edit found: Findings) -> Term {
+fn outermost(edit input: Tokens, edit found: List<Mention>) -> Term {
   at = input.here()
   expression(edit input, edit found) catch TooDeep {} {
     fail Mistake { at, message: "this formula is nested too deeply" }
   }
 }
 
-fn expression(edit input: Tokens, edit found: Findings) -> Term {
+fn expression(edit input: Tokens, edit found: List<Mention>) -> Term {
   max_depth 500  // Every recursion passes through here, and this keeps it within the stack.
 
   at = input.here()
@@ -87,7 +65,7 @@ fn expression(edit input: Tokens, edit found: Findings) -> Term {
   Term { at, kind: :amount(:choice(condition, if_so, otherwise)) }
 }
 
-fn either(edit input: Tokens, edit found: Findings) -> Term {
+fn either(edit input: Tokens, edit found: List<Mention>) -> Term {
   first = both(edit input, edit found)
   if not input.is_next("or") { return first }
 
@@ -97,7 +75,7 @@ fn either(edit input: Tokens, edit found: Findings) -> Term {
   Term { at, kind: :condition(:any_of(parts)) }
 }
 
-fn both(edit input: Tokens, edit found: Findings) -> Term {
+fn both(edit input: Tokens, edit found: List<Mention>) -> Term {
   first = negation(edit input, edit found)
   if not input.is_next("and") { return first }
 
@@ -107,14 +85,14 @@ fn both(edit input: Tokens, edit found: Findings) -> Term {
   Term { at, kind: :condition(:all_of(parts)) }
 }
 
-fn negation(edit input: Tokens, edit found: Findings) -> Term {
+fn negation(edit input: Tokens, edit found: List<Mention>) -> Term {
   at = input.here()
   if not input.eat("not") { return single_test(edit input, edit found) }
 
   Term { at, kind: :condition(:opposite(single_test(edit input, edit found).condition())) }
 }
 
-fn single_test(edit input: Tokens, edit found: Findings) -> Term {
+fn single_test(edit input: Tokens, edit found: List<Mention>) -> Term {
   at = input.here()
   for subject in Subject.all {
     if input.eat(subject.name) {
@@ -122,13 +100,11 @@ fn single_test(edit input: Tokens, edit found: Findings) -> Term {
     }
   }
 
-  first_word = found.unjudged.size
   left = sum(edit input, edit found)
   for relation in Relation.all {
     if input.eat(relation.symbol) {
       comparison =
         Condition.comparison(left.amount(), relation, sum(edit input, edit found).amount())
-      found.judge_kgs(first_word)
       return Term { at, kind: :condition(comparison) }
     }
   }
@@ -136,7 +112,7 @@ fn single_test(edit input: Tokens, edit found: Findings) -> Term {
   left
 }
 
-fn membership(edit input: Tokens, edit found: Findings, subject: Subject) -> Condition {
+fn membership(edit input: Tokens, edit found: List<Mention>, subject: Subject) -> Condition {
   is_single = input.eat("is")
   is_negated = input.eat("not")
   if not is_single {
@@ -148,7 +124,7 @@ fn membership(edit input: Tokens, edit found: Findings, subject: Subject) -> Con
   loop {
     name = if subject is :cargo { input.cargo_type() } else { input.airport() }
     names.push(name.value)
-    found.mentions.push(Mention { subject, name })
+    found.push(Mention { subject, name })
     if is_single or not input.eat(",") { break }
   }
 
@@ -156,7 +132,7 @@ fn membership(edit input: Tokens, edit found: Findings, subject: Subject) -> Con
   if is_negated { :opposite(:one_of(subject, names)) } else { :one_of(subject, names) }
 }
 
-fn sum(edit input: Tokens, edit found: Findings) -> Term {
+fn sum(edit input: Tokens, edit found: List<Mention>) -> Term {
   first = product(edit input, edit found)
   if not input.is_next("+") and not input.is_next("-") { return first }
 
@@ -173,7 +149,7 @@ fn sum(edit input: Tokens, edit found: Findings) -> Term {
   }
 }
 
-fn product(edit input: Tokens, edit found: Findings) -> Term {
+fn product(edit input: Tokens, edit found: List<Mention>) -> Term {
   first = factor(edit input, edit found)
   if not input.is_next("*") and not input.is_next("/") { return first }
 
@@ -190,7 +166,7 @@ fn product(edit input: Tokens, edit found: Findings) -> Term {
   }
 }
 
-fn factor(edit input: Tokens, edit found: Findings) -> Term {
+fn factor(edit input: Tokens, edit found: List<Mention>) -> Term {
   first = operand(edit input, edit found)
   if not input.eat("%") { return first }
 
@@ -203,7 +179,7 @@ fn factor(edit input: Tokens, edit found: Findings) -> Term {
 }
 
 // A clerk means 3/4% as three quarters of a percent, which isn't 3 divided by a percentage.
-fn divisor(edit input: Tokens, edit found: Findings) -> Amount {
+fn divisor(edit input: Tokens, edit found: List<Mention>) -> Amount {
   term = operand(edit input, edit found)
   if input.is_next("%") {
     fail Mistake {
@@ -218,20 +194,16 @@ fn divisor(edit input: Tokens, edit found: Findings) -> Amount {
 
 type Literal = Decimal(6)
 
-fn operand(edit input: Tokens, edit found: Findings) -> Term {
+fn operand(edit input: Tokens, edit found: List<Mention>) -> Term {
   at = input.here()
   for quantity in Quantity.all {
-    if input.eat(quantity.name) {
-      if quantity is :weight | :actual_weight { found.unjudged.push(:weight) }
-      return Term { at, kind: :amount(:quantity(quantity)) }
-    }
+    if input.eat(quantity.name) { return Term { at, kind: :amount(:quantity(quantity)) } }
   }
 
   kind: Kind = if input.is_number_next() {
-    number = input.number<Literal>("a number")
-    unit_at = input.here()
-    if input.eat("kg") { found.unjudged.push(:kg(unit_at)) }  // It doesn't change the value.
-    :amount(:constant(Fraction.of(number)))
+    number = Fraction.of(input.number<Literal>("a number"))
+    kg_at = input.here()
+    :amount(if input.eat("kg") { :kilograms(number, kg_at) } else { :constant(number) })
   } else if input.is_next("(") {
     parenthesized(edit input, edit found).kind
   } else if input.eat("ceil") {
@@ -249,14 +221,14 @@ fn operand(edit input: Tokens, edit found: Findings) -> Term {
   Term { at, kind }
 }
 
-fn parenthesized(edit input: Tokens, edit found: Findings) -> Term {
+fn parenthesized(edit input: Tokens, edit found: List<Mention>) -> Term {
   input.demand("(")
   inner = expression(edit input, edit found)
   input.demand(")")
   inner
 }
 
-fn pair(edit input: Tokens, edit found: Findings) -> (Amount, Amount) {
+fn pair(edit input: Tokens, edit found: List<Mention>) -> (Amount, Amount) {
   input.demand("(")
   left = expression(edit input, edit found).amount()
   input.demand(",")

@@ -2,10 +2,11 @@
 // syntax. Whether the definitions make sense together is for tariff.stet to check.
 import ./breaks { Break }
 import ./formula { Surcharge }
-import ./formula_syntax { Findings, Mention, parse_amount, parse_condition }
+import ./formula_syntax { Mention, parse_amount, parse_condition }
 import ./lanes { Lane }
 import ./periods { Day, Period }
 import ./places { Mistake, Placed }
+import ./stray_kgs { find_stray_kgs }
 import ./tokens { Tokens, check_tariff_line_breaks }
 import ./units { Charge, Kilograms, Money, PerKilogram, Weight }
 import ./versions { Scope }
@@ -171,10 +172,10 @@ fn parse_surcharge(edit input: Tokens, at: Size) -> SurchargeDefinition {
   period = parse_period(edit input)
   input.demand(":")
 
-  var found = Findings.new()
+  var found = List<Mention>()
   amount = parse_amount(edit input, edit found)
   condition = if input.eat("when") { some(parse_condition(edit input, edit found)) } else { none }
 
   surcharge = Surcharge { name, period, amount, condition }
-  SurchargeDefinition { at, surcharge, mentions: found.mentions, stray_kgs: found.stray_kgs }
+  SurchargeDefinition { at, surcharge, mentions: found, stray_kgs: find_stray_kgs(surcharge) }
 }

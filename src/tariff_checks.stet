@@ -19,7 +19,7 @@ fn Checker.tariff(edit self, definitions: Definitions) -> Tariff? {
   routes = @routes(definitions.versions)
   @check_surcharge_periods_meet(definitions)
   @check_mentions(definitions, cargo_types)
-  @check_kgs(definitions)
+  @check_no_stray_kg(definitions)
 
   // A setting is missing just when nothing was written for it.
   prove cargo_types.is_empty() == (definitions.cargo_types.size == 0)

@@ -91,8 +91,8 @@ fn Checker.check_no_day_left_out(edit self, namesakes: Namesakes) {
   }
 }
 
-// The parser finds these. They're reported here, so that they don't hide a tariff's other problems.
-fn Checker.check_kgs(edit self, definitions: Definitions) {
+// These aren't mistakes of syntax, so that they don't hide a tariff's other problems.
+fn Checker.check_no_stray_kg(edit self, definitions: Definitions) {
   claim (@mistakes.size == old @mistakes.size) == has_no_stray_kg(definitions)
   claim (old @mistakes).is_prefix_of(@mistakes)
 
