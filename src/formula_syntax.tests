@@ -4,9 +4,9 @@ import ./samples { flower_facts }
 
 // Returns a formula's value for 40 kg of flowers, or the offset and message of its mistake.
 fn outcome(text: Str) -> Text {
-  var input = Tokens.new(text), found = List<Mention>()
-  amount = parse_amount(edit input, edit found) catch e { return "{e.at}: {e.message}" }
-  expect input.is_at_end()
+  var input = Tokens.new(text)
+  (amount, condition, _) = parse_formulas(edit input) catch e { return "{e.at}: {e.message}" }
+  expect condition is none and input.is_at_end()
 
   value = amount.value(flower_facts()) catch _ { return "divides by 0" }
 
@@ -91,13 +91,13 @@ fn check_against_model(formula: Formula) {
     freight_cents: 18_450,
   }
 
-  var input = Tokens.new(text), found = List<Mention>()
-  amount = parse_amount(edit input, edit found)
-  expect input.is_at_end()
+  var input = Tokens.new(text)
+  (amount, condition, mentions) = parse_formulas(edit input)
+  expect condition is none and input.is_at_end()
 
   // A name that the parser didn't pass on could be misspelled unnoticed.
-  expect found.map(each => "{each.subject.name} {each.name.value}") == names_in(text)
-  expect found.all(each => text[each.name.at..].starts_with(each.name.value))
+  expect mentions.map(each => "{each.subject.name} {each.name.value}") == names_in(text)
+  expect mentions.all(each => text[each.name.at..].starts_with(each.name.value))
 
   facts = flower_facts()
   model = formula.value(situation) catch _ {

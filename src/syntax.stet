@@ -2,7 +2,7 @@
 // syntax. Whether the definitions make sense together is for tariff.stet to check.
 import ./breaks { Break }
 import ./formula { Surcharge }
-import ./formula_syntax { Mention, parse_amount, parse_condition }
+import ./formula_syntax { Mention, parse_formulas }
 import ./lanes { Lane }
 import ./periods { Day, Period }
 import ./places { Mistake, Placed }
@@ -172,10 +172,7 @@ fn parse_surcharge(edit input: Tokens, at: Size) -> SurchargeDefinition {
   period = parse_period(edit input)
   input.demand(":")
 
-  var found = List<Mention>()
-  amount = parse_amount(edit input, edit found)
-  condition = if input.eat("when") { some(parse_condition(edit input, edit found)) } else { none }
-
+  (amount, condition, mentions) = parse_formulas(edit input)
   surcharge = Surcharge { name, period, amount, condition }
-  SurchargeDefinition { at, surcharge, mentions: found, stray_kgs: find_stray_kgs(surcharge) }
+  SurchargeDefinition { at, surcharge, mentions, stray_kgs: find_stray_kgs(surcharge) }
 }
