@@ -35,32 +35,32 @@ table Lane | origin: Airport | destination: Airport {
 }
 
 // `change` is a day from which the surcharge has another amount.
-data Extra {
+data Surcharge {
   amount: Formula,
   condition: Question?,
   span: Span = Span {},
   change: (Day, Formula)? = none,
 }
 
-type Extras = List<Extra> where it.size <= 3
+type Surcharges = List<Surcharge> where it.size <= 3
 
-data Route {
+data Version {
   terms: Terms,
   bounded: List<(Width, Rate)>,
   last_rate: Rate,
-  last_width: Width?,  // which gives the route a limit
+  last_width: Width?,  // which gives the version a limit
   minimum: Cents,
-  extras: Extras,
+  surcharges: Surcharges,
   is_written_backward: Bool,
 }
 
-type Others = List<(Lane, Route)> where it.size <= 6
+type Others = List<(Lane, Version)> where it.size <= 6
 
-// Each lane has a version in `routes`, and may have more in `others`.
+// Each lane has a version in `firsts`, and may have more in `others`.
 data Rates {
-  routes: [Route; 4],
+  firsts: [Version; 4],
   others: Others,
-  extras: Extras,
+  surcharges: Surcharges,
   rounding: Rounding,
   divisor: Divisor,
 }
@@ -91,7 +91,7 @@ type Entry = good(Parcel) | in_other_case(Parcel) | bad(Parcel, Slip)
 type Entries = List<Entry> where it.size <= 12
 
 // The weights are in kilograms, and the rate in ten-thousandths.
-data Band { start: Int, end: Int?, rate: Int }
+data Break { start: Int, end: Int?, rate: Int }
 
 fn Rate.units(self) -> Int {
   match self {
@@ -116,15 +116,20 @@ fn Discount.cell(self) -> Text {
   }
 }
 
-fn Route.bands(self) -> List<Band> {
-  var bands = List<Band>(), start = 0
+fn Version.breaks(self) -> List<Break> {
+  var breaks = List<Break>(), start = 0
   for (width, rate) in @bounded {
-    bands.push(Band { start, end: start + width, rate: rate.units() })
+    breaks.push(Break { start, end: start + width, rate: rate.units() })
     start += width
   }
 
-  bands.push(Band { start, end: @last_width.map(width => start + width), rate: @last_rate.units() })
-  bands
+  breaks.push(Break {
+    start,
+    end: @last_width.map(width => start + width),
+    rate: @last_rate.units(),
+  })
+
+  breaks
 }
 
 fn money(cents: Int) -> Text {
@@ -149,11 +154,11 @@ fn percent(hundredths: Int) -> Text {
 fn Lane.text(self) -> Text { "{@origin.code()} -> {@destination.code()}" }
 
 // Leaves out any of the others that would clash.
-fn Rates.versions(self) -> List<(Lane, Route)> {
-  var versions = Lane.all.map(lane => (lane, @routes[Int(lane)]))
-  for (lane, route) in @others {
-    if not versions.any(each => each.0 == lane and each.1.terms.clash(route.terms)) {
-      versions.push((lane, route))
+fn Rates.versions(self) -> List<(Lane, Version)> {
+  var versions = Lane.all.map(lane => (lane, @firsts[Int(lane)]))
+  for (lane, version) in @others {
+    if not versions.any(each => each.0 == lane and each.1.terms.clash(version.terms)) {
+      versions.push((lane, version))
     }
   }
 
@@ -161,72 +166,75 @@ fn Rates.versions(self) -> List<(Lane, Route)> {
 }
 
 fn Rates.has_dates(self) -> Bool {
-  routes = @versions().map(each => each.1)
-  extras = @extras + routes.flat_map(route => route.extras)
-  routes.any(route => route.terms.span != Span {})
-    or named("", extras).any(each => each.1.span != Span {})
+  versions = @versions().map(each => each.1)
+  surcharges = @surcharges + versions.flat_map(version => version.surcharges)
+  versions.any(version => version.terms.span != Span {})
+    or named("", surcharges).any(each => each.1.span != Span {})
 }
 
 // The same tariff with no `for`, `from` or `until`.
 fn Rates.plain(self) -> Rates {
-  var routes = copy @routes
-  for edit route in routes {
-    route = Route { ..route, terms: Terms {}, extras: undated(route.extras) }
+  var firsts = copy @firsts
+  for edit version in firsts {
+    version = Version { ..version, terms: Terms {}, surcharges: undated(version.surcharges) }
   }
 
-  Rates { ..self, routes, others: [], extras: undated(@extras) }
+  Rates { ..self, firsts, others: [], surcharges: undated(@surcharges) }
 }
 
-fn undated(extras: [Extra]) -> List<Extra> {
-  extras.map(extra => Extra { amount: extra.amount, condition: extra.condition })
+fn undated(surcharges: [Surcharge]) -> List<Surcharge> {
+  surcharges.map(surcharge => Surcharge {
+    amount: surcharge.amount,
+    condition: surcharge.condition,
+  })
 }
 
 // A surcharge that changes within its period is written twice, with the later period first.
-fn Extra.parts(self) -> List<Extra> {
+fn Surcharge.parts(self) -> List<Surcharge> {
   if @change is some((day, amount)) and @span.days().has(day) and @span.days().has(day - 1) {
     return [
-      Extra { amount, condition: @condition, span: Span { ..@span, first: day } },
-      Extra { amount: @amount, condition: @condition, span: Span { ..@span, last: day - 1 } },
+      Surcharge { amount, condition: @condition, span: Span { ..@span, first: day } },
+      Surcharge { amount: @amount, condition: @condition, span: Span { ..@span, last: day - 1 } },
     ]
   }
 
   [self]
 }
 
-// Surcharges are named by their place, as in "Route 0".
-fn named(prefix: Str, extras: [Extra]) -> List<(Text, Extra)> {
+// Surcharges are named by their place, as in "Version 0".
+fn named(prefix: Str, surcharges: [Surcharge]) -> List<(Text, Surcharge)> {
   List
-    .filled_by(extras.size, at => at)
-    .flat_map(at => extras[at].parts().map(part => ("{prefix} {at}", part)))
+    .filled_by(surcharges.size, at => at)
+    .flat_map(at => surcharges[at].parts().map(part => ("{prefix} {at}", part)))
 }
 
-// A `kg` that would get the tariff refused is left out. tariff.tests has those.
-fn surcharge_lines(prefix: Str, extras: [Extra]) -> List<Text> {
-  named(prefix, extras).map(((name, extra)) => {
-    formulas = wording(extra.amount, extra.condition).corrected()
-    "surcharge \"{name}\"{extra.span.text()}: {formulas}"
+// A `kg` that would get the tariff refused is left out. stray_kgs.tests has those.
+fn surcharge_lines(prefix: Str, surcharges: [Surcharge]) -> List<Text> {
+  named(prefix, surcharges).map(((name, surcharge)) => {
+    formulas = wording(surcharge.amount, surcharge.condition).corrected()
+    "surcharge \"{name}\"{surcharge.span.text()}: {formulas}"
   })
 }
 
-// Returns the tariff's lines. `bands` has the breaks of each version.
-fn tariff_lines(rates: Rates, bands: [List<Band>]) -> List<Text> {
+// Returns the tariff's lines. `breaks` has the breaks of each version.
+fn tariff_lines(rates: Rates, breaks: [List<Break>]) -> List<Text> {
   var lines: List<Text> = ["currency USD", "divisor {rates.divisor.number} cm3 per kg"]
   if rates.rounding is not :unwritten {
     lines.push("round weight up to {decimal(rates.rounding.grams, 3)} kg")
   }
 
-  for at, (lane, route) in rates.versions() {
-    var breaks = bands[at].map(band => {
-      range = if band.end is some(end) { "to {end} kg" } else { "kg and over" }
-      "  break {band.start} {range} at {decimal(band.rate, 4)}"
+  for at, (lane, version) in rates.versions() {
+    var break_lines = breaks[at].map(weight_break => {
+      range = if weight_break.end is some(end) { "to {end} kg" } else { "kg and over" }
+      "  break {weight_break.start} {range} at {decimal(weight_break.rate, 4)}"
     })
 
-    if route.is_written_backward { breaks.reverse() }
-    lines += ["route {lane.text()}{route.terms.text()} \{", "  minimum {money(route.minimum)}"]
-    lines += breaks + surcharge_lines("Route", route.extras) + ["}"]
+    if version.is_written_backward { break_lines.reverse() }
+    lines += ["route {lane.text()}{version.terms.text()} \{", "  minimum {money(version.minimum)}"]
+    lines += break_lines + surcharge_lines("Version", version.surcharges) + ["}"]
   }
 
-  lines + surcharge_lines("Tariff", rates.extras) + ["cargo general, perishable, dangerous"]
+  lines + surcharge_lines("Tariff", rates.surcharges) + ["cargo general, perishable, dangerous"]
 }
 
 fn Entry.row(self, id: Str, has_dates: Bool, has_discounts: Bool) -> Text {
@@ -288,26 +296,26 @@ fn Way.working(self) -> Text { "{@text()} = {money(@cents())}" }
 
 const too_large = "its weight or its price is too large to work out"
 
-fn expected_version(rates: Rates, parcel: Parcel, id: Str) -> Route fails NotPriced {
+fn expected_version(rates: Rates, parcel: Parcel, id: Str) -> Version fails NotPriced {
   current = rates.versions()
     .filter(each => each.0 == parcel.lane and each.1.terms.span.days().has(parcel.day))
     .map(each => each.1)
-  if current.filter(each => each.terms.cargoes.has(parcel.cargo)) is [route] { return route }
-  if current.filter(each => each.terms.cargoes.is_empty()) is [route] { return route }
+  if current.filter(each => each.terms.cargoes.has(parcel.cargo)) is [version] { return version }
+  if current.filter(each => each.terms.cargoes.is_empty()) is [version] { return version }
 
   date = if rates.has_dates() { " on {dates[parcel.day]}" } else { "" }
   fail refused(id, "route {parcel.lane.text()} has no rates for {parcel.cargo.name}{date}")
 }
 
 fn expected_quote(rates: Rates, parcel: Parcel, id: Str) -> List<Text> fails NotPriced {
-  route = expected_version(rates, parcel, id)
+  version = expected_version(rates, parcel, id)
   var grams = 0
   while grams < parcel.grams or grams * rates.divisor.number < parcel.volume * 1000 {
     grams += rates.rounding.grams
   }
 
-  bands = route.bands()
-  if bands[bands.size - 1].end is some(limit) and grams >= limit * 1000 {
+  breaks = version.breaks()
+  if breaks[breaks.size - 1].end is some(limit) and grams >= limit * 1000 {
     fail refused(
       id,
       "its chargeable weight is {kilograms(grams)}, and the route takes only weights under {limit} kg",
@@ -315,10 +323,10 @@ fn expected_quote(rates: Rates, parcel: Parcel, id: Str) -> List<Text> fails Not
   }
 
   var own = Way { grams, rate: 0 }, best = own
-  for band in bands {
-    heavier = Way { grams: band.start * 1000, rate: band.rate }
+  for weight_break in breaks {
+    heavier = Way { grams: weight_break.start * 1000, rate: weight_break.rate }
     if heavier.grams <= grams {
-      own.rate = band.rate
+      own.rate = weight_break.rate
       best = own
     } else if heavier.cents() < best.cents() {
       best = heavier
@@ -332,15 +340,15 @@ fn expected_quote(rates: Rates, parcel: Parcel, id: Str) -> List<Text> fails Not
     "  Chargeable weight {kilograms(grams)} (actual {kilograms(parcel.grams)}, volumetric {volumetric})",
   ]
 
-  if route.terms != Terms {} { lines.insert(1, "  Rates{route.terms.text()}") }
+  if version.terms != Terms {} { lines.insert(1, "  Rates{version.terms.text()}") }
   if best != own {
     lines.push("  Heavier break is cheaper: {best.working()}, not {own.working()}")
   }
 
   var freight = best.cents(), basis = best.text()
-  if freight < route.minimum {
+  if freight < version.minimum {
     lines.push("  Minimum applies: {best.working()} is below it")
-    freight = route.minimum
+    freight = version.minimum
     basis = "minimum charge"
   }
 
@@ -348,11 +356,11 @@ fn expected_quote(rates: Rates, parcel: Parcel, id: Str) -> List<Text> fails Not
   if parcel.discount.hundredths() > 0 {
     parts = freight * parcel.discount.hundredths()
     var off = parts / 10_000 + Int(parts % 10_000 >= 5000)
-    if freight - off < route.minimum {
+    if freight - off < version.minimum {
       lines.push(
-        "  Discount is limited: the freight can't go below the minimum of {money(route.minimum)}"
+        "  Discount is limited: the freight can't go below the minimum of {money(version.minimum)}"
       )
-      off = freight - route.minimum
+      off = freight - version.minimum
     }
 
     charges.push(("Discount, {percent(parcel.discount.hundredths())}", -off))
@@ -369,9 +377,12 @@ fn expected_quote(rates: Rates, parcel: Parcel, id: Str) -> List<Text> fails Not
     freight_cents: freight,
   }
 
-  for (name, extra) in named("Tariff", rates.extras) + named("Route", route.extras) {
-    if not extra.span.days().has(parcel.day) { continue }
-    if expected_surcharge(extra, situation, name, id) is some(cents) { charges.push((name, cents)) }
+  for (name, surcharge) in named("Tariff", rates.surcharges)
+      + named("Version", version.surcharges) {
+    if not surcharge.span.days().has(parcel.day) { continue }
+    if expected_surcharge(surcharge, situation, name, id) is some(cents) {
+      charges.push((name, cents))
+    }
   }
 
   total = Int.of(charges.sum(charge => i128(charge.1))) else fail refused(id, too_large)
@@ -380,11 +391,11 @@ fn expected_quote(rates: Rates, parcel: Parcel, id: Str) -> List<Text> fails Not
   lines + charges.map(((label, cents)) => "  {label.pad_end(38)}  {money(cents).pad_start(width)}")
 }
 
-fn expected_surcharge(extra: Extra, situation: Situation, name: Str, id: Str) -> Int?
+fn expected_surcharge(surcharge: Surcharge, situation: Situation, name: Str, id: Str) -> Int?
     fails NotPriced {
   value = {
-    if extra.condition is some(question) and not question.answer(situation) { return none }
-    extra.amount.value(situation)
+    if surcharge.condition is some(question) and not question.answer(situation) { return none }
+    surcharge.amount.value(situation)
   } catch _ {
     fail refused(id, "surcharge \"{name}\" divides by zero")
   }
@@ -441,11 +452,11 @@ fn expected_run(rates: Rates, entries: [Entry], has_discounts: Bool) -> CommandR
   CommandResult { exit_code: if priced == shipments { 0 } else { 3 }, stdout, stderr }
 }
 
-fn Rates.bands(self) -> List<List<Band>> { @versions().map(each => each.1.bands()) }
+fn Rates.breaks(self) -> List<List<Break>> { @versions().map(each => each.1.breaks()) }
 
 // Prices the entries without their column of discounts, and then with it.
 fn check_run(rates: Rates, entries: [Entry]) {
-  tariff = tariff_lines(rates, rates.bands()).join("\n")
+  tariff = tariff_lines(rates, rates.breaks()).join("\n")
   for has_discounts in [false, true] {
     shipments = shipments_text(entries, rates.has_dates(), has_discounts)
     expect run_price(tariff, shipments) == expected_run(rates, entries, has_discounts)
@@ -462,29 +473,29 @@ test "a mix of good and bad rows gets just the model's quotes and reasons" (
 
 // Drawn surcharges and limits refuse many shipments, so this test has tariffs that price them all.
 test "a printed quote matches the model" (rates: Rates, parcels: [Parcel; 6]) with scenarios {
-  fuel = Extra { amount: :operation(:fact(:weight), :over, :whole(3)), condition: none }
+  fuel = Surcharge { amount: :operation(:fact(:weight), :over, :whole(3)), condition: none }
   is_dangerous = Question.cargo(Names { first: :dangerous, others: [], is_denied: false })
-  hazard = Extra {
+  hazard = Surcharge {
     amount: :greater(:whole(1), :percentage(:precise(12_500_000), :fact(:freight))),
     condition: :both(is_dangerous, :comparing(:fact(:weight), :at_least, :whole(5))),
   }
 
-  var routes = copy rates.routes
-  for edit route in routes {
-    route = Route { ..route, last_width: none, extras: [hazard] }
+  var firsts = copy rates.firsts
+  for edit version in firsts {
+    version = Version { ..version, last_width: none, surcharges: [hazard] }
   }
 
   entries = parcels.map(parcel => Entry.good(parcel))
-  check_run(Rates { ..rates, routes, extras: [fuel] }.plain(), entries)
+  check_run(Rates { ..rates, firsts, surcharges: [fuel] }.plain(), entries)
 }
 
 // The surcharges keep their drawn periods, with amounts that never refuse a shipment.
-fn flat_fees(extras: [Extra]) -> List<Extra> {
-  extras.map(extra => Extra {
+fn flat_fees(surcharges: [Surcharge]) -> List<Surcharge> {
+  surcharges.map(surcharge => Surcharge {
     amount: :whole(1),
     condition: none,
-    span: extra.span,
-    change: extra.change.map(change => (change.0, Formula.whole(2))),
+    span: surcharge.span,
+    change: surcharge.change.map(change => (change.0, Formula.whole(2))),
   })
 }
 
@@ -492,10 +503,13 @@ test "every day and type of cargo gets the model's version and surcharges" (
   rates: Rates,
   parcel: Parcel,
 ) with scenarios {
-  var routes = copy rates.routes
-  for edit route in routes { route.extras = flat_fees(route.extras) }
+  var firsts = copy rates.firsts
+  for edit version in firsts { version.surcharges = flat_fees(version.surcharges) }
   others = rates.others.map(
-    ((_, route)) => (parcel.lane, Route { ..route, extras: flat_fees(route.extras) })
+    ((_, version)) => (
+      parcel.lane,
+      Version { ..version, surcharges: flat_fees(version.surcharges) },
+    )
   )
 
   var entries = List<Entry>()
@@ -503,7 +517,7 @@ test "every day and type of cargo gets the model's version and surcharges" (
     for cargo in Cargo.all { entries.push(:good(Parcel { ..parcel, cargo, day })) }
   }
 
-  check_run(Rates { ..rates, routes, others, extras: flat_fees(rates.extras) }, entries)
+  check_run(Rates { ..rates, firsts, others, surcharges: flat_fees(rates.surcharges) }, entries)
 }
 
 test "moving any break's end is reported at the next break, and nothing is priced" (
@@ -514,23 +528,23 @@ test "moving any break's end is reported at the next break, and nothing is price
   is_gap: Bool,
 ) with scenarios {
   // Doubling the weights leaves room to move an end by 1 kg without passing another.
-  var bands = rates.bands().map(each => each.map(band => Band {
-    ..band,
-    start: band.start * 2,
-    end: band.end.map(end => end * 2),
+  var breaks = rates.breaks().map(each => each.map(weight_break => Break {
+    ..weight_break,
+    start: weight_break.start * 2,
+    end: weight_break.end.map(end => end * 2),
   }))
 
-  count = bands[Int(lane)].size
+  count = breaks[Int(lane)].size
   if count == 1 { return }
   next = 1 + Int(pick) % (count - 1)
-  bands[Int(lane)][next - 1].end = bands[Int(lane)][next].start + if is_gap { -1 } else { 1 }
+  breaks[Int(lane)][next - 1].end = breaks[Int(lane)][next].start + if is_gap { -1 } else { 1 }
 
-  lines = tariff_lines(rates, bands)
+  lines = tariff_lines(rates, breaks)
   first_line = 3
     + (lines.find_where(each => each.starts_with("route {lane.text()}"))
       else panic("every lane has a route"))
   line = first_line
-    + if rates.routes[Int(lane)].is_written_backward { count - 1 - next } else { next }
+    + if rates.firsts[Int(lane)].is_written_backward { count - 1 - next } else { next }
 
   run = run_price(lines.join("\n"), shipments_text(entries, rates.has_dates()))
   expect run.exit_code == 1 and run.stdout == ""
