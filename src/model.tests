@@ -237,11 +237,44 @@ fn tariff_lines(rates: Rates, breaks: [List<Break>]) -> List<Text> {
   lines + surcharge_lines("Tariff", rates.surcharges) + ["cargo general, perishable, dangerous"]
 }
 
-fn Entry.row(self, id: Str, has_dates: Bool, has_discounts: Bool) -> Text {
-  parcel = match self {
+// A file of shipments. Each shipment's id is its line's number after an S.
+data Sheet { columns: List<Column>, entries: List<Entry> }
+
+type Column = id | origin | destination | cargo | weight_kg | volume_m3 | date | discount_percent
+
+// The file has every column that's read with these rates.
+fn sheet_for(rates: Rates, entries: [Entry]) -> Sheet {
+  Sheet { columns: Column.all.filter(column => column is not :date or rates.has_dates()), entries }
+}
+
+// Takes out the column of discounts, and with it any slip that was in that column.
+fn Sheet.without_discounts(self) -> Sheet {
+  entries = @entries.map(entry => {
+    parcel = Parcel { ..entry.parcel(), discount: :blank }
+    match entry {
+      :good(_) | :bad(_, :discount_over_100) => Entry.good(parcel)
+      :in_other_case(_) => Entry.in_other_case(parcel)
+      :bad(_, slip) => Entry.bad(parcel, slip)
+    }
+  })
+
+  Sheet { columns: @columns.filter(column => column is not :discount_percent), entries }
+}
+
+fn Sheet.text(self) -> Text {
+  headings = @columns.map(column => Text(column.name))
+  rows = List.filled_by(@entries.size, at => @entries[at].row("S{at + 2}", @columns))
+  "{headings.join(",")}\n{rows.join("\n")}"
+}
+
+fn Entry.parcel(self) -> Parcel {
+  match self {
     :good(parcel) | :in_other_case(parcel) | :bad(parcel, _) => parcel
   }
+}
 
+fn Entry.row(self, id: Str, columns: [Column]) -> Text {
+  parcel = @parcel()
   var origin = parcel.lane.origin.code(), destination = parcel.lane.destination.code()
   var cargo = Text(parcel.cargo.name), weight = decimal(parcel.grams, 3)
   var discount = parcel.discount.cell()
@@ -264,18 +297,18 @@ fn Entry.row(self, id: Str, has_dates: Bool, has_discounts: Bool) -> Text {
     :bad(_, :discount_over_100) => discount = "100.01"
   }
 
-  date = if has_dates { ",{dates[parcel.day]}" } else { "" }
-  "{id},{origin},{destination},{cargo},{weight},{decimal(parcel.volume, 6)}{date}"
-    + if has_discounts { ",{discount}" } else { "" }
-}
+  cells = columns.map(column => match column {
+    :id => Text(id)
+    :origin => origin
+    :destination => destination
+    :cargo => cargo
+    :weight_kg => weight
+    :volume_m3 => decimal(parcel.volume, 6)
+    :date => Text(dates[parcel.day])
+    :discount_percent => discount
+  })
 
-// Each shipment's id is its line's number after an S.
-fn shipments_text(entries: [Entry], has_dates: Bool, has_discounts: Bool = false) -> Text {
-  "id,origin,destination,cargo,weight_kg,volume_m3{if has_dates { ",date" } else { "" }}"
-    + "{if has_discounts { ",discount_percent" } else { "" }}\n"
-    + List
-      .filled_by(entries.size, at => entries[at].row("S{at + 2}", has_dates, has_discounts))
-      .join("\n")
+  cells.join(",")
 }
 
 // The line of standard error, after the file's name and the line's number.
@@ -407,16 +440,10 @@ fn expected_surcharge(surcharge: Surcharge, situation: Situation, name: Str, id:
   value.cents() else fail refused(id, too_large)
 }
 
-fn expected_answer(rates: Rates, entry: Entry, id: Str, has_discounts: Bool) -> List<Text>
-    fails NotPriced {
+// `width` is the number of columns in the file.
+fn expected_answer(rates: Rates, entry: Entry, id: Str, width: Int) -> List<Text> fails NotPriced {
   match entry {
-    :bad(_, :discount_over_100) if has_discounts => fail NotPriced {
-      reason: "not priced: discount_percent '100.01' is more than 100",
-    }
-    :good(parcel) | :in_other_case(parcel) | :bad(parcel, :discount_over_100) => {
-      discount = if has_discounts { parcel.discount } else { Discount.blank }
-      expected_quote(rates, Parcel { ..parcel, discount }, id)
-    }
+    :good(parcel) | :in_other_case(parcel) => expected_quote(rates, parcel, id)
     :bad(_, :blank_row) => panic("a blank row is skipped")
     :bad(_, :wrong_way) => fail refused(id, "the tariff has no route JFK -> FRA")
     :bad(parcel, :misspelled_cargo) =>
@@ -425,21 +452,21 @@ fn expected_answer(rates: Rates, entry: Entry, id: Str, has_discounts: Bool) -> 
     :bad(_, :weight_in_words) => fail NotPriced {
       reason: "not priced: weight_kg 'ten' isn't a number",
     }
-    :bad(_, :extra_cell) => {
-      width = 6 + Int(rates.has_dates()) + Int(has_discounts)
-      fail NotPriced {
-        reason: "not priced: the row has {width + 1} cells, but the header has {width}",
-      }
+    :bad(_, :extra_cell) => fail NotPriced {
+      reason: "not priced: the row has {width + 1} cells, but the header has {width}",
+    }
+    :bad(_, :discount_over_100) => fail NotPriced {
+      reason: "not priced: discount_percent '100.01' is more than 100",
     }
   }
 }
 
-fn expected_run(rates: Rates, entries: [Entry], has_discounts: Bool) -> CommandResult {
+fn expected_run(rates: Rates, sheet: Sheet) -> CommandResult {
   var stdout = "", stderr = "", shipments = 0, priced = 0
-  for at, entry in entries {
+  for at, entry in sheet.entries {
     if entry is :bad(_, :blank_row) { continue }
     shipments += 1
-    lines = expected_answer(rates, entry, "S{at + 2}", has_discounts) catch e {
+    lines = expected_answer(rates, entry, "S{at + 2}", sheet.columns.size) catch e {
       stderr += "s.csv:{at + 2}: {e.reason}\n"
       continue
     }
@@ -457,9 +484,9 @@ fn Rates.breaks(self) -> List<List<Break>> { @versions().map(each => each.1.brea
 // Prices the entries without their column of discounts, and then with it.
 fn check_run(rates: Rates, entries: [Entry]) {
   tariff = tariff_lines(rates, rates.breaks()).join("\n")
-  for has_discounts in [false, true] {
-    shipments = shipments_text(entries, rates.has_dates(), has_discounts)
-    expect run_price(tariff, shipments) == expected_run(rates, entries, has_discounts)
+  with_discounts = sheet_for(rates, entries)
+  for sheet in [with_discounts.without_discounts(), with_discounts] {
+    expect run_price(tariff, sheet.text()) == expected_run(rates, sheet)
   }
 }
 
@@ -546,7 +573,7 @@ test "moving any break's end is reported at the next break, and nothing is price
   line = first_line
     + if rates.firsts[Int(lane)].is_written_backward { count - 1 - next } else { next }
 
-  run = run_price(lines.join("\n"), shipments_text(entries, rates.has_dates()))
+  run = run_price(lines.join("\n"), sheet_for(rates, entries).without_discounts().text())
   expect run.exit_code == 1 and run.stdout == ""
   expect run.stderr.starts_with("t:{line}:3: {if is_gap { "gap" } else { "overlap" }}")
   expect run.stderr.ends_with("\nt has 1 problem, and can't price anything\n")
