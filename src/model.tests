@@ -340,13 +340,42 @@ fn expected_version(rates: Rates, parcel: Parcel, id: Str) -> Version fails NotP
   fail refused(id, "route {parcel.lane.text()} has no rates for {parcel.cargo.name}{date}")
 }
 
+data Charge { label: Text, cents: Int }
+
+// What one step of pricing adds to a quote: the lines that explain it, and its charges.
+data Step { notes: List<Text> = [], charges: List<Charge> = [] }
+
+fn Step.cents(self) -> Int { @charges.sum(charge => charge.cents) }
+
 fn expected_quote(rates: Rates, parcel: Parcel, id: Str) -> List<Text> fails NotPriced {
   version = expected_version(rates, parcel, id)
+  grams = chargeable_grams(rates, parcel)
+  check_under_limit(version, grams, id)
+
+  freight = freight_step(version, grams)
+  discount = discount_step(parcel.discount.hundredths(), freight.cents(), version.minimum)
+  situation = parcel.situation(grams, freight.cents() + discount.cents())
+
+  var charges = freight.charges + discount.charges
+  for (name, surcharge) in surcharges_on(parcel.day, rates, version) {
+    cents = expected_surcharge(surcharge, situation, name, id) else continue
+    charges.push(Charge { label: name, cents })
+  }
+
+  notes = freight.notes + discount.notes
+  opening_lines(rates, version, parcel, grams, id) + notes + charge_lines(charges, id)
+}
+
+fn chargeable_grams(rates: Rates, parcel: Parcel) -> Int {
   var grams = 0
   while grams < parcel.grams or grams * rates.divisor.number < parcel.volume * 1000 {
     grams += rates.rounding.grams
   }
 
+  grams
+}
+
+fn check_under_limit(version: Version, grams: Int, id: Str) fails NotPriced {
   breaks = version.breaks()
   if breaks[breaks.size - 1].end is some(limit) and grams >= limit * 1000 {
     fail refused(
@@ -354,7 +383,10 @@ fn expected_quote(rates: Rates, parcel: Parcel, id: Str) -> List<Text> fails Not
       "its chargeable weight is {kilograms(grams)}, and the route takes only weights under {limit} kg",
     )
   }
+}
 
+// Returns the weight at its own break's rate, and the cheapest way to pay for it.
+fn own_and_best(breaks: [Break], grams: Int) -> (Way, Way) {
   var own = Way { grams, rate: 0 }, best = own
   for weight_break in breaks {
     heavier = Way { grams: weight_break.start * 1000, rate: weight_break.rate }
@@ -366,62 +398,52 @@ fn expected_quote(rates: Rates, parcel: Parcel, id: Str) -> List<Text> fails Not
     }
   }
 
-  volumetric = kilograms((parcel.volume * 1000).ceil_div(rates.divisor.number))
-  date = if rates.has_dates() { ", {dates[parcel.day]}" } else { "" }
-  var lines: List<Text> = [
-    "{id}: {parcel.lane.text()}, {parcel.cargo.name}{date}",
-    "  Chargeable weight {kilograms(grams)} (actual {kilograms(parcel.grams)}, volumetric {volumetric})",
-  ]
+  (own, best)
+}
 
-  if version.terms != Terms {} { lines.insert(1, "  Rates{version.terms.text()}") }
+fn freight_step(version: Version, grams: Int) -> Step {
+  (own, best) = own_and_best(version.breaks(), grams)
+  var notes = List<Text>(), charge = Charge { label: "Freight, {best.text()}", cents: best.cents() }
   if best != own {
-    lines.push("  Heavier break is cheaper: {best.working()}, not {own.working()}")
+    notes.push("  Heavier break is cheaper: {best.working()}, not {own.working()}")
   }
 
-  var freight = best.cents(), basis = best.text()
-  if freight < version.minimum {
-    lines.push("  Minimum applies: {best.working()} is below it")
-    freight = version.minimum
-    basis = "minimum charge"
+  if best.cents() < version.minimum {
+    notes.push("  Minimum applies: {best.working()} is below it")
+    charge = Charge { label: "Freight, minimum charge", cents: version.minimum }
   }
 
-  var charges: List<(Text, Int)> = [("Freight, {basis}", freight)]
-  if parcel.discount.hundredths() > 0 {
-    parts = freight * parcel.discount.hundredths()
-    var off = parts / 10_000 + Int(parts % 10_000 >= 5000)
-    if freight - off < version.minimum {
-      lines.push(
-        "  Discount is limited: the freight can't go below the minimum of {money(version.minimum)}"
-      )
-      off = freight - version.minimum
-    }
+  Step { notes, charges: [charge] }
+}
 
-    charges.push(("Discount, {percent(parcel.discount.hundredths())}", -off))
-    freight -= off
+fn discount_step(hundredths: Int, freight: Int, minimum: Int) -> Step {
+  if hundredths == 0 { return Step {} }
+
+  parts = freight * hundredths
+  var notes = List<Text>(), off = parts / 10_000 + Int(parts % 10_000 >= 5000)
+  if freight - off < minimum {
+    notes.push("  Discount is limited: the freight can't go below the minimum of {money(minimum)}")
+    off = freight - minimum
   }
 
-  situation = Situation {
-    origin: parcel.lane.origin,
-    destination: parcel.lane.destination,
-    cargo: parcel.cargo,
-    actual_grams: parcel.grams,
-    chargeable_grams: grams,
-    cubic_centimeters: parcel.volume,
-    freight_cents: freight,
-  }
+  Step { notes, charges: [Charge { label: "Discount, {percent(hundredths)}", cents: -off }] }
+}
 
-  for (name, surcharge) in named("Tariff", rates.surcharges)
-      + named("Version", version.surcharges) {
-    if not surcharge.span.days().has(parcel.day) { continue }
-    if expected_surcharge(surcharge, situation, name, id) is some(cents) {
-      charges.push((name, cents))
-    }
+fn Parcel.situation(self, chargeable_grams: Int, freight_cents: Int) -> Situation {
+  Situation {
+    origin: @lane.origin,
+    destination: @lane.destination,
+    cargo: @cargo,
+    actual_grams: @grams,
+    chargeable_grams,
+    cubic_centimeters: @volume,
+    freight_cents,
   }
+}
 
-  total = Int.of(charges.sum(charge => i128(charge.1))) else fail refused(id, too_large)
-  charges.push(("Total USD", total))
-  width = max(12, money(total).size)
-  lines + charges.map(((label, cents)) => "  {label.pad_end(38)}  {money(cents).pad_start(width)}")
+fn surcharges_on(day: Day, rates: Rates, version: Version) -> List<(Text, Surcharge)> {
+  written = named("Tariff", rates.surcharges) + named("Version", version.surcharges)
+  written.filter(((_, surcharge)) => surcharge.span.days().has(day))
 }
 
 fn expected_surcharge(surcharge: Surcharge, situation: Situation, name: Str, id: Str) -> Int?
@@ -438,6 +460,32 @@ fn expected_surcharge(surcharge: Surcharge, situation: Situation, name: Str, id:
   }
 
   value.cents() else fail refused(id, too_large)
+}
+
+fn opening_lines(
+  rates: Rates,
+  version: Version,
+  parcel: Parcel,
+  grams: Int,
+  id: Str,
+) -> List<Text> {
+  volumetric = kilograms((parcel.volume * 1000).ceil_div(rates.divisor.number))
+  date = if rates.has_dates() { ", {dates[parcel.day]}" } else { "" }
+  var lines: List<Text> = [
+    "{id}: {parcel.lane.text()}, {parcel.cargo.name}{date}",
+    "  Chargeable weight {kilograms(grams)} (actual {kilograms(parcel.grams)}, volumetric {volumetric})",
+  ]
+
+  if version.terms != Terms {} { lines.insert(1, "  Rates{version.terms.text()}") }
+  lines
+}
+
+// Lays out the charges, with their total under them.
+fn charge_lines(charges: [Charge], id: Str) -> List<Text> fails NotPriced {
+  total = Int.of(charges.sum(charge => i128(charge.cents))) else fail refused(id, too_large)
+  width = max(12, money(total).size)
+  rows = charges + [Charge { label: "Total USD", cents: total }]
+  rows.map(row => "  {row.label.pad_end(38)}  {money(row.cents).pad_start(width)}")
 }
 
 // `width` is the number of columns in the file.
