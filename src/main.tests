@@ -173,6 +173,14 @@ test "a quote prints large weights and amounts in full" with scenarios {
   expect run_price(rates, header + "A,FRA,JFK,general,123456.789,600\n") == CommandResult { stdout }
 }
 
+test "a name in wide characters doesn't push the amounts out of line" with scenarios {
+  run = run_price(usual_tariff + `surcharge "燃油": 1`, header + usual_row)
+  expect run.stdout.lines()[3..5] == [
+    "  燃油                                            1.00",
+    "  Total EUR                                     681.00",
+  ]
+}
+
 test "surcharges come after the minimum, and use the shipment's own weight" with scenarios {
   surcharges = """
     surcharge "Fuel": 0.85 * weight

@@ -29,8 +29,9 @@ pub fn quote_text(shipment: Shipment, quote: Quote, currency: Str) -> Text {
   is_minimum = quote.freight.charge > best.price
   if is_minimum { text.add("  Minimum applies: {working(best)} is below it\n") }
   if quote.discount.is_limited {
-    text.add("  Discount is limited: the freight can't go below the minimum of ")
-    text.add("{quote.discount.net_freight}\n")
+    // A limited discount leaves exactly the minimum, as `discounts.deduct` is proved to.
+    minimum = quote.discount.net_freight
+    text.add("  Discount is limited: the freight can't go below the minimum of {minimum}\n")
   }
 
   basis = if is_minimum { "minimum charge" } else { offer_text(best) }
@@ -42,6 +43,10 @@ pub fn quote_text(shipment: Shipment, quote: Quote, currency: Str) -> Text {
   }
 
   for item in quote.surcharges { rows.push(charge_row(item.name, item.amount)) }
+
+  // A column is as wide as its widest cell, so padding one label sets the width for every row. It's
+  // the total's, since that's always ASCII: `pad_end` counts characters and not the room they take,
+  // so it would make a surcharge's name in Chinese too wide.
   rows.push(charge_row("Total {currency}".pad_end(label_width), quote.total))
   text + unicode.format_table(rows, [:left, :right])
 }
