@@ -11,9 +11,11 @@ pub type Quantity = weight | actual_weight | volume | freight
 pub type Subject = cargo | origin | destination
 
 // A chain such as a + b - c is one list, so that a long chain doesn't make a deep tree.
+// `kilograms` is a constant with `kg` after it, for stray_kgs.stet to judge. Its number is behind a
+// pointer, or the offset beside it would make every Amount larger.
 pub type Amount =
   | constant(Fraction)
-  | kilograms(Fraction, kg_at: Size)  // a constant with `kg` after it, for stray_kgs.stet to judge
+  | kilograms(Frozen<Fraction>, kg_at: Size)
   | quantity(Quantity)
   | sum(List<Amount>)
   | product(List<Amount>)
@@ -58,7 +60,8 @@ pub fn Amount.value(self, facts: Facts) -> Fraction fails DivisionByZero {
   }
 
   match self {
-    :constant(number) | :kilograms(number, _) => number
+    :constant(number) => number
+    :kilograms(number, _) => number
     :quantity(quantity) => facts.quantity(quantity)
     :sum(terms) => {
       var sum = Fraction.ratio(0, 1)

@@ -206,7 +206,7 @@ fn Parser.operand(edit self) -> Term {
   kind: Kind = if @input.is_number_next() {
     number = Fraction.of(@input.number<Literal>("a number"))
     kg_at = @input.here()
-    :amount(if @input.eat("kg") { :kilograms(number, kg_at) } else { :constant(number) })
+    :amount(if @input.eat("kg") { :kilograms(Frozen.of(number), kg_at) } else { :constant(number) })
   } else if @input.is_next("(") {
     @parenthesized().kind
   } else if @input.eat("ceil") {

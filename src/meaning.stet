@@ -5,7 +5,8 @@ import ./ratio { Ratio, whole }
 
 pub spec fn amount(formula: Amount, facts: Facts) -> Ratio? {
   match formula {
-    :constant(number) | :kilograms(number, _) => number.terms()
+    :constant(number) => number.terms()
+    :kilograms(number, _) => number.terms()
     :quantity(:weight) => Ratio { top: facts.weight.units, bottom: 1000 }
     :quantity(:actual_weight) => Ratio { top: facts.shipment.weight.units, bottom: 1000 }
     :quantity(:volume) => Ratio { top: facts.shipment.volume.units, bottom: 1_000_000 }

@@ -96,7 +96,9 @@ fn Checker.check_no_stray_kg(edit self, definitions: Definitions) {
   claim (@mistakes.size == old @mistakes.size) == has_no_stray_kg(definitions)
   claim (old @mistakes).is_prefix_of(@mistakes)
 
-  for at in all_surcharges(definitions).flat_map(surcharge => surcharge.stray_kgs) {
+  strays = definitions.surcharges.flat_map(each => each.stray_kgs)
+    + definitions.versions.flat_map(version => version.surcharges.flat_map(each => each.stray_kgs))
+  for at in strays {
     @note(
       at,
       "this 'kg' has no weight or actual_weight with it: "
