@@ -16,7 +16,6 @@ None.
 ## Other rules that a user would notice
 - A discount can get a shipment refused, if a surcharge then divides by zero or is negative.
 - A discount is always in percent, so `0.1` is a tenth of a percent, even if a spreadsheet meant 10%.
-- One bad shipment doesn't stop the others. It's reported and gets no quote, the others are priced, and the exit code says that some are missing.
 - A shipment's number may have an exponent, as in `5E-05`. It's priced as it stands, even if a spreadsheet rounded it to `1.23E+05`.
 - A surcharge may be named like another line of a quote, so one named "Total EUR" prints a second line that looks like the total. The real one is always last.
 - A condition that its route can never meet isn't a mistake. In `route FRA -> NBO`, a surcharge `when destination is JFK` is accepted if any route goes to JFK, and is never charged. Nor is it a mistake for a surcharge's period to lie outside its version's.
