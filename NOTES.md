@@ -17,7 +17,6 @@ None.
 - A discount can get a shipment refused, if a surcharge then divides by zero or is negative.
 - A discount is always in percent, so `0.1` is a tenth of a percent, even if a spreadsheet meant 10%.
 - A shipment's number may have an exponent, as in `5E-05`. It's priced as it stands, even if a spreadsheet rounded it to `1.23E+05`.
-- A surcharge may be named like another line of a quote, so one named "Total EUR" prints a second line that looks like the total. The real one is always last.
 - A condition that its route can never meet isn't a mistake. In `route FRA -> NBO`, a surcharge `when destination is JFK` is accepted if any route goes to JFK, and is never charged. Nor is it a mistake for a surcharge's period to lie outside its version's.
 - Money has two decimal places in every currency. A weight may have 3, a rate 4, and a volume or a number in a formula 6. The divisor is a whole number. A number with more places is refused, and never rounded. In a tariff, zeros at the end count as places, so a divisor of `6.000` or a minimum of `1.200` is refused. In a file of shipments they don't.
 - A number can't have a comma, so in a formula `max(1,2)` has to be written `max(1, 2)`. A percentage has to say what it's of.

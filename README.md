@@ -198,7 +198,7 @@ A version's surcharge can never share a name with a tariff-wide one. Gaps aren't
 
 ## Numbers
 
-In a tariff and in a file of shipments, a point is always the decimal mark, so `1.200` is never 1200. As a weight, a volume, a discount, a rate or a number in a formula it's 1.2, with no warning. Write thousands with no point or comma, as in `1200`.
+In a tariff and in a file of shipments, a point is always the decimal mark, so `1.200` is never 1200. As a weight, a volume, a discount, a rate or a number in a formula it's 1.2, with no warning, and `break 0 to 1.000 kg` ends at 1 kg. Write thousands with no point or comma, as in `1200`.
 
 ## Rare slips, and the limits of what's caught
 
@@ -215,6 +215,10 @@ Units aren't checked beyond that, so `0.1 * weight + 0.85 kg` is accepted, and a
 ### Surcharges
 
 A surcharge's name can't be blank, and one that's repeated is "already defined". Case, the kind and number of spaces, and invisible characters don't tell names apart. Control characters and the blank Braille cell U+2800 count as invisible, except that a tab is a space. Names that only look alike are different, and are both charged, such as "X-ray" with an ordinary hyphen and with a non-breaking one.
+
+A surcharge may be named like another line of a quote, such as "Total EUR" or "Discount, 10%". It's added like any other surcharge, and the real total is always last.
+
+Once a surcharge's last period has ended, it's left off with no warning.
 
 ### A misspelled discount heading
 
@@ -245,6 +249,12 @@ If that row is a real address, put it on one line or take out some commas.
 The limit catches any stray quotes that join two complete rows. It misses two cases, which are read as plain CSV, so compare the count on the last line with the number of shipments that you expect:
 - A quote is on a line that's short of cells. With `"` alone on the lines above and below a shipment, the three lines get one reason, at the first, and the exit code is 3. With only two lines, the row can come out at the header's width, and is then priced as one shipment with exit code 0.
 - A quote opens in the header and closes in an earlier column of a row. That widens the header, and the limit with it, so the row can be lost in the header. The rows below are then too short and get reasons, but if there are none, it's "Priced 0 of 0 shipments" with exit code 0.
+
+The first case can also give one shipment another's discount. Here B vanishes and A gets its 50%, with "Priced 1 of 1 shipment" and exit code 0:
+
+    id,origin,destination,cargo,weight_kg,volume_m3,note,discount_percent
+    A,FRA,JFK,general,200,0,"
+    B,FRA,JFK,general,30,0,",50
 
 ### Damaged numbers
 
