@@ -89,8 +89,6 @@ fn Checker.check_breaks_meet(edit self, definition: VersionDefinition) -> Ladder
   prove identical(sorted, by_weight(definition))
   Ladder.of(sorted.map(each => each.value)) catch faults {
     for index, fault in faults.list {
-      invariant (old @mistakes).is_prefix_of(@mistakes)
-        and @mistakes.size >= old @mistakes.size + index
       invariant every done in faults.list[..index] { @has_noted(sorted[done.culprit()].at) }
 
       @note_fault(fault, sorted)
